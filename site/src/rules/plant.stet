@@ -1,0 +1,86 @@
+// The shape of a plant: which coil grows from which, and how stiff each one is. It never changes.
+
+// A spring is known by the color of the paper round it.
+pub table Spring | stiffness: Int {
+  yellow         | 1
+  green          | 2
+  blue           | 3
+  violet         | 4
+  pink           | 5
+}
+
+// How a coil is drawn, which makes no difference to the air. Angles are clockwise, in radians.
+pub data Form {
+  // The angle at which it leaves its parent, or from upright if it's rooted in the rock.
+  lean: F64 = 0.0,
+  // How far it turns from foot to tip when it's open. It rolls up toward the same side.
+  bend: F64 = 0.3,
+  // The length of the stalk at its foot, which never rolls up.
+  stalk: F64 = 1.0,
+  width: F64 = 1.0,
+}
+
+// One unit of air unrolls one unit of length. A coil needs room for a pinhole and a tip beyond it.
+pub type Length = Int where it >= 3
+
+// A coil and all that grows from it, as a plant's designer writes them down.
+pub data Sprout {
+  opening: Size = 0,
+  length: Length,
+  spring: Spring,
+  form: Form = Form {},
+  sides: List<Sprout> = [],
+}
+
+pub data Coil {
+  // This is none for a stem that's rooted in the rock.
+  parent: Size?,
+  // How far along its parent it's joined.
+  opening: Size,
+  length: Length,
+  spring: Spring,
+  form: Form,
+  // A coil is numbered just before all that grows from it, so its branch is a range of numbers.
+  branch_end: Size,
+}
+
+// A pinhole is always made here.
+pub fn Coil.halfway(self) -> Int { @length / 2 }
+
+pub type Plant { pub readonly coils: List<Coil> }
+  claim is_tree(@coils)
+
+// Says that parents come first, and that a branch's range holds just the coils that grow from it.
+fn is_tree(coils: [Coil]) -> Bool {
+  every id, coil in coils {
+    id < coil.branch_end <= coils.size and (coil.parent else -1) < id and every stem in 0..id {
+      (id < coils[stem].branch_end) == is_in_branch(coils, coil.parent else -1, stem)
+    }
+  }
+}
+
+fn is_in_branch(coils: [Coil], id: Int, stem: Int) -> Bool { stem <= id < coils[stem].branch_end }
+
+pub fn Plant.new(stems: [Sprout]) -> Plant {
+  var coils = List<Coil>()
+  for stem in stems { add_branch(edit coils, stem, none) }
+  if not is_tree(coils) { panic("the coils were numbered wrongly") }
+  Plant { coils }
+}
+
+fn add_branch(edit coils: List<Coil>, sprout: Sprout, parent: Size?) {
+  id = coils.size
+  Sprout { opening, length, spring, form, sides } = sprout
+  coils.push(Coil { parent, opening, length, spring, form, branch_end: id })
+  for side in sides {
+    if side.opening >= length { panic("a side coil is joined beyond its parent's tip") }
+    add_branch(edit coils, side, id)
+  }
+
+  coils[id].branch_end = coils.size
+}
+
+// Whether the coil is that stem, or grows from it at any depth.
+pub fn Plant.is_within(self, id: Int, stem: Int) -> Bool { is_in_branch(@coils, id, stem) }
+
+pub fn Plant.capacity(self) -> Int { @coils.sum(coil => coil.length) }

@@ -1,0 +1,53 @@
+import ./plant { Sprout }
+import ./samples { small_plant }
+
+fn blow_in(edit fern: Fern, units: Int) {
+  for _ in 0..units { _ = fern.blow() }
+}
+
+fn let_out(edit fern: Fern, units: Int) {
+  for _ in 0..units { _ = fern.exhale() }
+}
+
+fn blown(units: Int) -> Fern {
+  var fern = Fern(small_plant())
+  blow_in(edit fern, units)
+  fern
+}
+
+test "a side coil waits until its parent has unrolled past it, however weak it is" {
+  expect blown(5).air == [5, 0, 0, 0]
+  expect blown(6).air == [5, 0, 1, 0]
+  expect blown(10).air == [5, 0, 5, 0]
+  expect blown(11).air == [5, 0, 5, 1]
+}
+
+test "the weakest spring opens all the way before a stiffer one moves" {
+  expect blown(13).air == [5, 0, 5, 3]
+  expect blown(14).air == [5, 0, 6, 3]
+  expect blown(17).air == [8, 0, 6, 3]
+  expect blown(21).air == [8, 4, 6, 3]
+}
+
+test "a full fern takes no more, and an empty one gives none" {
+  var full = blown(21), empty = blown(0)
+  expect full.blow() is none and empty.exhale() is none
+}
+
+test "equal springs unroll side by side" {
+  var fern = Fern(Plant([Sprout { length: 4, spring: :blue }, Sprout { length: 8, spring: :blue }]))
+  blow_in(edit fern, 6)
+  expect fern.air == [2, 4]
+}
+
+test "the stiffest spring snaps back first, but never over a side coil that's out" {
+  var fern = blown(21)
+  let_out(edit fern, 4)
+  expect fern.air == [8, 0, 6, 3]
+  let_out(edit fern, 4)
+  expect fern.air == [5, 0, 5, 3]
+  let_out(edit fern, 8)
+  expect fern.air == [5, 0, 0, 0]
+  let_out(edit fern, 5)
+  expect fern.air == [0, 0, 0, 0]
+}

@@ -2,12 +2,20 @@
 import ./plant { Plant }
 import ./ranking { lowest }
 
-pub type Fern { pub readonly plant: Plant, pub readonly air: List<Int> }
+pub type Fern {
+  pub readonly plant: Plant,
+  pub readonly air: List<Int>,
+  // The coils that are pinched. A peg grips a coil's foot, and so shuts off its whole branch.
+  pub readonly pegs: List<Int> = [],
+}
   claim @air.size == @plant.coils.size
   claim every id, coil in @plant.coils { 0 <= @air[id] <= coil.length }
-  // A side coil has no air unless its parent is unrolled past it.
+  claim every peg in @pegs { 0 <= peg < @air.size }
+  // A side coil has no air, and no peg, unless its parent is unrolled past it.
   claim every id, coil in @plant.coils {
-    if coil.parent is some(parent) and @air[id] > 0 { @air[parent] > coil.opening }
+    if coil.parent is some(parent) and (@air[id] > 0 or @pegs.has(id)) {
+      @air[parent] > coil.opening
+    }
   }
 
 pub fn Fern.new(take plant: Plant) -> Fern {
@@ -24,6 +32,16 @@ pub fn Fern.is_uncovered(self, id: Int) -> Bool {
   @air[parent] > coil.opening
 }
 
+// The units in a coil and in all that grows from it.
+pub fn Fern.branch_air(self, stem: Int) -> Int { @air[stem..@plant.coils[stem].branch_end].sum() }
+
+// Two coils share air unless there's a peg between them.
+fn Fern.share_air(self, a: Int, b: Int) -> Bool {
+  @pegs.all(peg => @plant.is_within(a, peg) == @plant.is_within(b, peg))
+}
+
+pub fn Fern.reaches_mouth(self, id: Int) -> Bool { @pegs.all(peg => not @plant.is_within(id, peg)) }
+
 fn Fern.stiffness(self, id: Int) -> Int { @plant.coils[id].spring.stiffness }
 
 fn Fern.can_open(self, id: Int) -> Bool { @is_uncovered(id) and not @is_full(id) }
@@ -33,10 +51,10 @@ fn Fern.would_cover(self, id: Int, side: Int) -> Bool {
   @plant.coils[side].parent == id and @plant.coils[side].opening == @air[id] - 1
 }
 
-// A roll can't pass a side coil that's still sticking out.
+// A roll can't pass a peg, or a side coil that's still sticking out.
 fn Fern.can_close(self, id: Int) -> Bool {
   @air[id] > 0 and every side in id..@plant.coils[id].branch_end {
-    @air[side] == 0 or not @would_cover(id, side)
+    not @would_cover(id, side) or (@air[side] == 0 and not @pegs.has(side))
   }
 }
 
@@ -46,7 +64,6 @@ fn Fern.pressure(self, id: Int) -> Int {
   @stiffness(id) * 1000 + @air[id] * 999 / @plant.coils[id].length
 }
 
-// The coil whose spring pushes least, among those that pass the test.
 fn Fern.weakest(self, is_candidate: fn(Int) -> Bool) -> Int? {
   lowest(@air.size, is_candidate, id => @pressure(id))
 }
@@ -55,33 +72,72 @@ fn Fern.stiffest(self, is_candidate: fn(Int) -> Bool) -> Int? {
   lowest(@air.size, is_candidate, id => -@pressure(id))
 }
 
-// A coil gains air only if every weaker one that's uncovered is full.
+// A coil gains air only if no weaker one that shares its air could open instead.
 spec fn opens_weakest_first(before: Fern, after: Fern) -> Bool {
   every id in 0..before.air.size {
     every other in 0..before.air.size {
-      if after.air[id] > before.air[id] and before.stiffness(other) < before.stiffness(id) {
-        before.is_full(other) or not before.is_uncovered(other)
+      if after.air[id] > before.air[id] and before.share_air(id, other) and before.can_open(other) {
+        before.stiffness(id) <= before.stiffness(other)
       }
     }
   }
 }
 
+// Every branch that was sealed still has exactly the units that it had.
+pub spec fn keeps_sealed_air(before: Fern, after: Fern) -> Bool {
+  every peg in before.pegs {
+    end = before.plant.coils[peg].branch_end
+    after.air[peg..end].sum() == before.air[peg..end].sum()
+  }
+}
+
 // Blows in one unit, and returns the coil that took it, if any had room.
 pub fn Fern.blow(edit self) -> Int? {
-  claim opens_weakest_first(old self, self)
+  claim opens_weakest_first(old self, self) and keeps_sealed_air(old self, self)
   claim @air.sum() == old @air.sum() + (if result is none { 0 } else { 1 })
-  claim (result is none) == every id in 0..@air.size { not old @can_open(id) }
+  claim (result is none)
+    == every id in 0..@air.size { not (old @can_open(id) and old @reaches_mouth(id)) }
 
-  id = try @weakest(it => @can_open(it))
+  id = try @weakest(it => @can_open(it) and @reaches_mouth(it))
   @air[id] += 1
   id
 }
 
 // Lets one unit out of the mouthpiece, and returns the coil that gave it up, if any could.
 pub fn Fern.exhale(edit self) -> Int? {
+  claim opens_weakest_first(old self, self) and keeps_sealed_air(old self, self)
   claim @air.sum() == old @air.sum() - (if result is none { 0 } else { 1 })
 
-  id = try @stiffest(it => @can_close(it))
+  id = try @stiffest(it => @can_close(it) and @reaches_mouth(it))
   @air[id] -= 1
   id
+}
+
+// Behind a peg, a stiff spring squeezes one unit into a weaker one. Returns whether any moved.
+pub fn Fern.settle(edit self, peg: Int) -> Bool {
+  claim opens_weakest_first(old self, self) and keeps_sealed_air(old self, self)
+  claim @air.sum() == old @air.sum()
+
+  taker = @weakest(it => @share_air(it, peg) and @can_open(it)) else return false
+  giver = @stiffest(it => @share_air(it, peg) and @can_close(it) and not @would_cover(it, taker))
+    else return false
+  if @stiffness(giver) <= @stiffness(taker) { return false }
+  @air[giver] -= 1
+  @air[taker] += 1
+  true
+}
+
+// Puts a peg on a coil, unless it has one or is still wound inside its parent.
+pub fn Fern.pinch(edit self, id: Int) {
+  claim @air == old @air
+  claim @pegs.has(id) == old @is_uncovered(id)
+
+  if @is_uncovered(id) and not @pegs.has(id) { @pegs.push(id) }
+}
+
+pub fn Fern.release(edit self, id: Int) {
+  claim @air == old @air
+  claim every peg: Int { @pegs.has(peg) == (peg != id and old @pegs.has(peg)) }
+
+  @pegs.retain(peg => peg != id)
 }

@@ -1,5 +1,5 @@
 import ./plant { Sprout }
-import ./samples { small_plant }
+import ./samples { leaflet, small_plant, stem, stiff_frond, weak_frond }
 
 fn blow_in(edit fern: Fern, units: Int) {
   for _ in 0..units { _ = fern.blow() }
@@ -50,4 +50,46 @@ test "the stiffest spring snaps back first, but never over a side coil that's ou
   expect fern.air == [5, 0, 0, 0]
   let_out(edit fern, 5)
   expect fern.air == [0, 0, 0, 0]
+}
+
+test "a peg traps a frond outstretched, and the stem rolls back only as far as the peg" {
+  var fern = blown(21)
+  fern.pinch(weak_frond)
+  let_out(edit fern, 50)
+  expect fern.air == [5, 0, 6, 3] and fern.branch_air(weak_frond) == 9
+  fern.release(weak_frond)
+  let_out(edit fern, 50)
+  expect fern.air == [0, 0, 0, 0]
+}
+
+test "a peg keeps air out as well as in" {
+  var fern = blown(7)
+  fern.pinch(weak_frond)
+  blow_in(edit fern, 50)
+  expect fern.air == [8, 4, 2, 0]
+}
+
+test "a peg on an empty coil still stops its parent's roll" {
+  var fern = blown(5)
+  fern.pinch(stiff_frond)
+  let_out(edit fern, 50)
+  expect fern.air == [2, 0, 0, 0]
+}
+
+test "a coil takes one peg, and only once it's uncovered" {
+  var fern = blown(4)
+  for id in [weak_frond, stiff_frond, stiff_frond] { fern.pinch(id) }
+  expect fern.pegs == [stiff_frond]
+}
+
+test "inside a sealed branch, the stiffest spring hands its air to the weakest" {
+  var fern = blown(10)
+  fern.pinch(leaflet)
+  blow_in(edit fern, 50)
+  fern.pinch(stem)
+  expect not fern.settle(stem) and fern.air == [8, 4, 6, 0]
+
+  fern.release(leaflet)
+  while fern.settle(stem) { expect fern.branch_air(stem) == 18 }
+  expect fern.air == [8, 1, 6, 3]
 }

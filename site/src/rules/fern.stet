@@ -7,10 +7,13 @@ pub type Fern {
   pub readonly air: List<Int>,
   // The coils that are pinched. A peg grips a coil's foot, and so shuts off its whole branch.
   pub readonly pegs: List<Int> = [],
+  // The coils that have a pinhole. The roll covers one, just as it covers a side coil's opening.
+  pub readonly holes: List<Int> = [],
 }
   claim @air.size == @plant.coils.size
   claim every id, coil in @plant.coils { 0 <= @air[id] <= coil.length }
   claim every peg in @pegs { 0 <= peg < @air.size }
+  claim every hole in @holes { 0 <= hole < @air.size }
   // A side coil has no air, and no peg, unless its parent is unrolled past it.
   claim every id, coil in @plant.coils {
     if coil.parent is some(parent) and (@air[id] > 0 or @pegs.has(id)) {
@@ -44,7 +47,34 @@ pub fn Fern.reaches_mouth(self, id: Int) -> Bool { @pegs.all(peg => not @plant.i
 
 fn Fern.stiffness(self, id: Int) -> Int { @plant.coils[id].spring.stiffness }
 
-fn Fern.can_open(self, id: Int) -> Bool { @is_uncovered(id) and not @is_full(id) }
+pub fn Fern.has_open_hole(self, id: Int) -> Bool {
+  @holes.has(id) and @air[id] > @plant.coils[id].halfway()
+}
+
+// The most air that a coil can keep. A pinhole robs all that lies beyond it, up to the next peg.
+fn Fern.keeps(self, id: Int) -> Int {
+  claim result <= @plant.coils[id].length
+  claim if @holes.is_empty() { result == @plant.coils[id].length }
+  claim terminates
+  decreases id
+
+  coil = @plant.coils[id]
+  if coil.parent is some(parent) and not @pegs.has(id) and coil.opening >= @keeps(parent) {
+    return 0
+  }
+
+  if @holes.has(id) { coil.halfway() } else { coil.length }
+}
+
+// A pricked coil takes one unit more than it can keep, which uncovers its hole. So it trembles.
+fn Fern.can_open(self, id: Int) -> Bool {
+  claim if result { @is_uncovered(id) and not @is_full(id) }
+  claim if @holes.is_empty() { result == (@is_uncovered(id) and not @is_full(id)) }
+
+  if @is_full(id) or not @is_uncovered(id) { return false }
+  kept = @keeps(id)
+  @air[id] < kept or (@holes.has(id) and 0 < kept and @air[id] == kept)
+}
 
 // Whether the side coil's opening would be covered if that coil rolled back by one unit.
 fn Fern.would_cover(self, id: Int, side: Int) -> Bool {
@@ -84,11 +114,12 @@ spec fn opens_weakest_first(before: Fern, after: Fern) -> Bool {
 }
 
 // Every branch that was sealed still has exactly the units that it had.
-pub spec fn keeps_sealed_air(before: Fern, after: Fern) -> Bool {
-  every peg in before.pegs {
-    end = before.plant.coils[peg].branch_end
-    after.air[peg..end].sum() == before.air[peg..end].sum()
-  }
+spec fn keeps_sealed_air(before: Fern, after: Fern) -> Bool {
+  every peg in before.pegs { units_behind(after, peg) == units_behind(before, peg) }
+}
+
+pub spec fn units_behind(fern: Fern, peg: Int) -> Int {
+  fern.air[peg..fern.plant.coils[peg].branch_end].sum()
 }
 
 // Blows in one unit, and returns the coil that took it, if any had room.
@@ -127,6 +158,26 @@ pub fn Fern.settle(edit self, peg: Int) -> Bool {
   true
 }
 
+// Lets one unit out of a pinhole, and returns whether any came. What's beyond the hole goes first.
+// If a peg holds the roll off the hole, the rest of the air that it shares drains too.
+pub fn Fern.leak(edit self, hole: Int) -> Bool {
+  claim every id in 0..@air.size { @air[id] <= old @air[id] }
+  claim @air.sum() == old @air.sum() - (if result { 1 } else { 0 })
+  claim if result { old @has_open_hole(hole) }
+  claim every peg in @pegs {
+    @plant.is_within(hole, peg) or units_behind(self, peg) == units_behind(old self, peg)
+  }
+
+  if not @has_open_hole(hole) { return false }
+  beyond =
+    @stiffest(it => @can_drain(it, hole) and @plant.is_within(it, hole) and @air[it] > @keeps(it))
+  giver = (beyond else @stiffest(it => @can_drain(it, hole))) else return false
+  @air[giver] -= 1
+  true
+}
+
+fn Fern.can_drain(self, id: Int, hole: Int) -> Bool { @share_air(id, hole) and @can_close(id) }
+
 // Puts a peg on a coil, unless it has one or is still wound inside its parent.
 pub fn Fern.pinch(edit self, id: Int) {
   claim @air == old @air
@@ -140,4 +191,17 @@ pub fn Fern.release(edit self, id: Int) {
   claim every peg: Int { @pegs.has(peg) == (peg != id and old @pegs.has(peg)) }
 
   @pegs.retain(peg => peg != id)
+}
+
+// Makes a pinhole halfway along a coil, unless it has one or is still wound inside its parent.
+pub fn Fern.prick(edit self, id: Int) {
+  claim @air == old @air and @pegs == old @pegs
+
+  if @is_uncovered(id) and not @holes.has(id) { @holes.push(id) }
+}
+
+pub fn Fern.patch(edit self, id: Int) {
+  claim @air == old @air and @pegs == old @pegs
+
+  @holes.retain(hole => hole != id)
 }

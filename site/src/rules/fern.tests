@@ -93,3 +93,45 @@ test "inside a sealed branch, the stiffest spring hands its air to the weakest" 
   while fern.settle(stem) { expect fern.branch_air(stem) == 18 }
   expect fern.air == [8, 1, 6, 3]
 }
+
+test "a pinhole lets a full frond down to halfway, with all that's beyond the hole" {
+  var fern = blown(21)
+  fern.prick(weak_frond)
+  while fern.leak(weak_frond) {}
+  expect fern.air == [8, 4, 3, 0]
+}
+
+test "a pricked frond trembles at its hole under a steady breath, until it's patched" {
+  var fern = blown(5)
+  fern.prick(weak_frond)
+  blow_in(edit fern, 50)
+  for _ in 0..3 {
+    expect fern.air == [8, 4, 4, 0]
+    expect fern.leak(weak_frond) and fern.air == [8, 4, 3, 0]
+    expect fern.blow() == weak_frond
+  }
+
+  fern.patch(weak_frond)
+  blow_in(edit fern, 50)
+  expect fern.air == [8, 4, 6, 3]
+}
+
+test "a peg saves a leaflet from a pinhole below it" {
+  var fern = blown(21)
+  fern.pinch(leaflet)
+  fern.prick(weak_frond)
+  while fern.leak(weak_frond) {}
+  expect fern.air == [5, 0, 5, 3]
+}
+
+test "a pinhole behind a peg drains the stiffer coils, and spares the weaker ones" {
+  var fern = blown(21)
+  fern.pinch(stem)
+  fern.prick(stiff_frond)
+  while fern.leak(stiff_frond) or fern.settle(stem) {}
+  expect fern.air == [8, 2, 6, 3]
+
+  fern.prick(weak_frond)
+  while fern.leak(weak_frond) or fern.settle(stem) {}
+  expect fern.air == [5, 0, 3, 0]
+}

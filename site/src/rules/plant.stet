@@ -53,10 +53,15 @@ pub type Plant { pub readonly coils: List<Coil> }
 // Says that parents come first, and that a branch's range holds just the coils that grow from it.
 fn is_tree(coils: [Coil]) -> Bool {
   every id, coil in coils {
-    id < coil.branch_end <= coils.size and (coil.parent else -1) < id and every stem in 0..id {
+    id < coil.branch_end <= coils.size and is_joined(coils, id) and every stem in 0..id {
       (id < coils[stem].branch_end) == is_in_branch(coils, coil.parent else -1, stem)
     }
   }
+}
+
+fn is_joined(coils: [Coil], id: Int) -> Bool {
+  parent = coils[id].parent else return true
+  parent < id and coils[id].opening < coils[parent].length
 }
 
 fn is_in_branch(coils: [Coil], id: Int, stem: Int) -> Bool { stem <= id < coils[stem].branch_end }
@@ -64,7 +69,7 @@ fn is_in_branch(coils: [Coil], id: Int, stem: Int) -> Bool { stem <= id < coils[
 pub fn Plant.new(stems: [Sprout]) -> Plant {
   var coils = List<Coil>()
   for stem in stems { add_branch(edit coils, stem, none) }
-  if not is_tree(coils) { panic("the coils were numbered wrongly") }
+  if not is_tree(coils) { panic("the coils don't make a tree") }
   Plant { coils }
 }
 
@@ -72,11 +77,7 @@ fn add_branch(edit coils: List<Coil>, sprout: Sprout, parent: Size?) {
   id = coils.size
   Sprout { opening, length, spring, form, sides } = sprout
   coils.push(Coil { parent, opening, length, spring, form, branch_end: id })
-  for side in sides {
-    if side.opening >= length { panic("a side coil is joined beyond its parent's tip") }
-    add_branch(edit coils, side, id)
-  }
-
+  for side in sides { add_branch(edit coils, side, id) }
   coils[id].branch_end = coils.size
 }
 

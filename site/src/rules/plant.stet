@@ -18,6 +18,8 @@ pub data Form {
   // The length of the stalk at its foot, which never rolls up.
   stalk: F64 = 1.0,
   width: F64 = 1.0,
+  // This shrinks or enlarges the whole coil, so that leaflets can taper toward a tip.
+  scale: F64 = 1.0,
 }
 
 // One unit of air unrolls one unit of length. A coil needs room for a pinhole and a tip beyond it.

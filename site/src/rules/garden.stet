@@ -18,13 +18,13 @@ pub fn grow(number: Size) -> Plant {
   side = if number % 2 == 0 { 1.0 } else { -1.0 }
   tall = Form {
     lean: -0.16 * side,
-    bend: (0.5 + 0.25 * rng.float()) * side,
-    stalk: 22.0,
-    width: 2.1,
+    bend: (0.4 + 0.2 * rng.float()) * side,
+    stalk: 20.0,
+    width: 2.4,
   }
 
-  left = Form { lean: -0.62, bend: -0.75 - 0.15 * rng.float(), stalk: 17.0, width: 1.8 }
-  right = Form { lean: 0.62, bend: 0.75 + 0.15 * rng.float(), stalk: 15.0, width: 1.8 }
+  left = Form { lean: -0.7, bend: -0.7 - 0.15 * rng.float(), stalk: 17.0, width: 2.0 }
+  right = Form { lean: 0.7, bend: 0.7 + 0.15 * rng.float(), stalk: 18.0, width: 2.0 }
 
   Plant([
     grow_stem(edit rng, species, tall, pairs: 7, is_tallest: true),
@@ -50,7 +50,7 @@ fn grow_stem(
       sides.push(Sprout { ..grow_frond(species, spring, length, side, height), opening })
     }
 
-    opening += 3 + length / 5
+    opening += 3 + length / 4
   }
 
   Sprout { length: opening + 1, spring: stem_spring(species, is_tallest), form, sides }

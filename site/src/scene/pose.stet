@@ -31,11 +31,29 @@ pub fn Tube.tip(self) -> Spot { @at(@unrolled) }
 // Where a peg grips it.
 pub fn Tube.grip(self) -> Spot { @foot.along_arc(@stalk * 0.75, @curvature) }
 
+// The length of the open part, with its stalk.
+pub fn Tube.reach(self) -> F64 { @stalk + @unrolled * @scale }
+
+// A tube tapers toward its far end. It's also pressed flat where it meets the roll, and all along
+// if it has no air.
+fn Tube.width_at(self, distance: F64) -> F64 {
+  round = @width * (1.0 - 0.5 * distance / (@reach() + @rolled * @scale))
+  flat = @width * 0.45
+  swell = min(min(@unrolled / 2.0, (@reach() - distance) / (@width * 1.5)), 1.0)
+  flat + (round - flat) * swell
+}
+
+// A point on the open part, this far from the foot. `across` goes from -1 on the left edge to 1.
+pub fn Tube.skin(self, distance: F64, across: F64) -> Spot {
+  within = distance.clamp(0.0, @reach())
+  @foot.along_arc(within, @curvature).to_right(across * @width_at(within) / 2.0)
+}
+
 // Evenly spaced points from the foot to the end of the open part.
-pub fn Tube.spine(self) -> List<Spot> {
-  reach = @stalk + @unrolled * @scale
+pub fn Tube.seam(self, across: F64) -> List<Spot> {
+  reach = @reach()
   pieces = (reach / 1.2).ceil().to_int_clamped(1, 100)
-  List.filled_by(pieces + 1, i => @foot.along_arc(reach * F64(i) / F64(pieces), @curvature))
+  List.filled_by(pieces + 1, i => @skin(reach * F64(i) / F64(pieces), across))
 }
 
 // The distance from one turn of the roll to the next.

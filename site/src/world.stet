@@ -1,0 +1,14 @@
+// The fern that's on the stage now.
+import ./breath
+import ./rules/fern { Fern }
+import ./rules/garden
+import ./rules/play { Play }
+import ./scene/motion { Motion }
+
+pub var current = Play(Fern(garden.grow(0)), 10.0)
+pub var paper = Motion(@current.fern)
+
+pub fn advance(seconds: F64) {
+  @current.advance(seconds, breath.is_blowing)
+  @paper.follow(@current.fern, seconds, breath.is_blowing)
+}

@@ -2,5 +2,5 @@
 
 @palette { color: #ffd84d }
 
-main { background: #171535 }
-#fern { display: block; width: 100%; height: 90dvh }
+canvas { position: absolute; inset: 0; width: 100%; height: 100% }
+#air { position: relative }

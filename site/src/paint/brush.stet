@@ -1,7 +1,7 @@
 // Small helpers for painting on a canvas.
 import browser
 import math { tau }
-import ../scene/geometry { Spot }
+import ../scene/geometry { Camera, Spot }
 
 pub type Pen = CanvasRenderingContext2D
 
@@ -27,6 +27,18 @@ pub fn fill(pen: Pen, color: Str) {
   pen.fill()
 }
 
+// A shape is written as an SVG path is.
+pub fn fill_shape(pen: Pen, shape: Str, color: Str) {
+  pen.fill_style = color
+  pen.fill(Path2D(shape))
+}
+
+pub fn stroke_shape(pen: Pen, shape: Str, color: Str, width: F64) {
+  pen.stroke_style = color
+  pen.line_width = width
+  pen.stroke(Path2D(shape))
+}
+
 pub fn dot(pen: Pen, x: F64, y: F64, radius: F64, color: Str) {
   pen.begin_path()
   pen.arc(x, y, radius, 0, tau)
@@ -41,4 +53,21 @@ pub fn at_spot(pen: Pen, spot: Spot, scale: F64, paint: fn()) {
   pen.scale(scale, scale)
   paint()
   pen.restore()
+}
+
+// Wipes a canvas, gives it the screen's own pixels, and sets its pen to the scene's units.
+pub fn prepare(pen: Pen, camera: Camera) {
+  ratio = min(window.device_pixel_ratio, 2.0)
+  width = (camera.width * ratio).to_int_clamped(1, 8192)
+  height = (camera.height * ratio).to_int_clamped(1, 8192)
+  canvas = pen.canvas
+  if canvas.width != width { canvas.width = width }
+  if canvas.height != height { canvas.height = height }
+
+  pen.reset_transform()
+  pen.clear_rect(0, 0, width, height)
+  pen.translate(camera.root_x * ratio, camera.root_y * ratio)
+  pen.scale(camera.zoom * ratio, camera.zoom * ratio)
+  pen.line_cap = :round
+  pen.line_join = :round
 }

@@ -45,3 +45,9 @@ pub fn Camera.new(bounds: Bounds, width: F64, height: F64) -> Camera {
 pub fn Camera.spot_at(self, x: F64, y: F64) -> Spot {
   Spot { x: (x - @root_x) / @zoom, y: (y - @root_y) / @zoom }
 }
+
+// All of the scene that's on the canvas.
+pub fn Camera.in_view(self) -> Bounds {
+  (start, end) = (@spot_at(0.0, 0.0), @spot_at(@width, @height))
+  Bounds { left: start.x, top: start.y, right: end.x, bottom: end.y }
+}

@@ -132,6 +132,6 @@ pub fn open_pose(plant: Plant) -> List<Tube> {
 
 // Widens the bounds to hold the plant when it's fully open.
 pub fn room_for(plant: Plant, take bounds: Bounds) -> Bounds {
-  for tube in open_pose(plant) { bounds.include(tube.tip(), 4.0) }
+  for tube in open_pose(plant) { bounds.include(tube.tip(), 2.0 + 2.0 * tube.width) }
   bounds
 }

@@ -1,7 +1,9 @@
 // The canvas, and the loop that moves the fern and paints it.
 import browser
 import ../paint/blowers { paint_fern }
-import ../paint/brush { Pen }
+import ../paint/brush { Pen, prepare }
+import ../paint/child { paint_child }
+import ../paint/scenery { paint_scenery, paint_stones }
 import ../scene/geometry { Bounds, Camera }
 import ../scene/pose
 import ../world
@@ -14,7 +16,11 @@ const ground = Bounds { left: -32.0, top: -40.0, right: 32.0, bottom: 19.0 }
 
 live bounds = pose.room_for(world.current.fern.plant, ground)
 
+var camera = Camera(ground, 1.0, 1.0)
+
+// The scenery has a canvas of its own, so that it's painted only when the camera moves.
 pub view Stage() {
+  <canvas id="scenery" aria-hidden="true"></canvas>
   <canvas
     id="fern"
     role="img"
@@ -27,31 +33,28 @@ fn animate(canvas: HTMLCanvasElement) {
   pen = canvas.get_context("2d") else return
   var last_frame = await Window.next_frame()
   loop {
+    aim_camera(canvas)
+    paint_frame(pen)
     now = await Window.next_frame()
     world.advance(min((now - last_frame) / 1000.0, longest_frame))
     last_frame = now
-
-    camera = Camera(@bounds, F64(canvas.client_width), F64(canvas.client_height))
-    is_calm = Window.matches_media("(prefers-reduced-motion: reduce)")
-    fern = world.current.fern
-    prepare(pen, camera)
-    paint_fern(pen, fern.plant, pose.pose(fern.plant, world.paper.stances(fern, is_calm)))
   }
 }
 
-// Wipes a canvas, gives it the screen's own pixels, and sets its pen to the scene's units.
-fn prepare(pen: Pen, camera: Camera) {
-  ratio = min(window.device_pixel_ratio, 2.0)
-  width = (camera.width * ratio).to_int_clamped(1, 8192)
-  height = (camera.height * ratio).to_int_clamped(1, 8192)
-  canvas = pen.canvas
-  if canvas.width != width { canvas.width = width }
-  if canvas.height != height { canvas.height = height }
+fn aim_camera(canvas: HTMLCanvasElement) {
+  fitted = Camera(@bounds, F64(max(canvas.client_width, 1)), F64(max(canvas.client_height, 1)))
+  if fitted == @camera { return }
+  @camera = fitted
+  pen = document.element("canvas#scenery").get_context("2d") else return
+  prepare(pen, fitted)
+  paint_scenery(pen, fitted.in_view())
+}
 
-  pen.reset_transform()
-  pen.clear_rect(0, 0, width, height)
-  pen.translate(camera.root_x * ratio, camera.root_y * ratio)
-  pen.scale(camera.zoom * ratio, camera.zoom * ratio)
-  pen.line_cap = :round
-  pen.line_join = :round
+fn paint_frame(pen: Pen) {
+  is_calm = Window.matches_media("(prefers-reduced-motion: reduce)")
+  fern = world.current.fern
+  prepare(pen, @camera)
+  paint_fern(pen, fern.plant, pose.pose(fern.plant, world.paper.stances(fern, is_calm)))
+  paint_child(pen, world.paper.puff)
+  paint_stones(pen)
 }

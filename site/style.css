@@ -2,5 +2,53 @@
 
 @palette { color: #ffd84d }
 
-canvas { position: absolute; inset: 0; width: 100%; height: 100% }
-#air { position: relative }
+:root {
+  --gold: #ffd84d;
+  --cream: #fff3df;
+  --soft: #bdb5d6;
+  --ink: #241604;
+  --night: #14122b;
+  --font-size: 15px;
+  --font-heading: Georgia, "Liberation Serif", serif;
+}
+
+body { background: var(--night) }
+
+main {
+  display: grid;
+  grid-template: minmax(0, 1fr) / minmax(0, 1fr) 22rem;
+  height: 100dvh;
+  background: var(--night);
+  color: var(--cream);
+}
+
+aside {
+  display: flex;
+  flex-direction: column;
+  gap: 1.25rem;
+  padding: 1.4rem 1.5rem;
+  overflow-y: auto;
+  border-inline-start: 1px solid #ffffff18;
+}
+
+aside > * { flex-shrink: 0 }
+aside ul { margin: 0; padding: 0; list-style: none }
+h1 { font-size: 1.6rem; font-weight: 400; line-height: 1.15 }
+h1 em { color: var(--gold) }
+h2 { margin-bottom: 0.35rem; font-size: 1.25rem; font-weight: 400 }
+h2 small { margin-inline-start: 0.6rem; color: var(--soft); font: 0.8rem var(--font-sans) }
+
+button {
+  border: 1px solid #ffffff30;
+  border-radius: 2rem;
+  background: #262242;
+  color: var(--cream);
+}
+
+button:hover { border-color: #ffffff80 }
+button[aria-pressed="true"] { background: var(--cream); color: var(--ink) }
+
+@media (max-width: 56rem) {
+  main { display: block; height: auto }
+  aside { border: 0 }
+}

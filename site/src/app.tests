@@ -1,14 +1,57 @@
-import test_tabs { css, open_tab, wait }
+import test_tabs { css, wait }
+import ./driving { is_blowing, open_page, readings }
 
 with test_tabs
 
 test "holding Space blows air in, and letting go lets it all out" {
-  tab = open_tab("/")
-  tab.set_frame_rate(4)
+  tab = open_page()
+  at_rest = readings(tab)
   tab.key_down("space")
   wait(2s)
-  expect tab.texts(css("#air")) != ["0 units of air"]
+  expect is_blowing(tab) and readings(tab) != at_rest
   tab.key_up("space")
   wait(2s)
-  expect tab.texts(css("#air")) == ["0 units of air"]
+  expect not is_blowing(tab) and readings(tab) == at_rest
+}
+
+test "a breath lasts until both the key and the button are let go" {
+  tab = open_page()
+  tab.key_down("space")
+  tab.point_at("Hold to blow", 20.0, 20.0)
+  tab.pointer_down()
+  tab.key_up("space")
+  tab.point_at(css("h1"), 5.0, 5.0)
+  expect is_blowing(tab)
+  tab.pointer_up()
+  expect not is_blowing(tab)
+}
+
+test "Space doesn't press the button that has the focus" {
+  tab = open_page()
+  tab.click("Keep blowing")
+  tab.press("space")
+  expect is_blowing(tab)
+  tab.click("Keep blowing")
+  expect not is_blowing(tab)
+}
+
+test "a breath ends if the tab is left, or the touch is canceled" {
+  tab = open_page()
+  tab.key_down("space")
+  tab.hide()
+  tab.show()
+  expect not is_blowing(tab)
+
+  tab.finger_down("Hold to blow", 20.0, 20.0)
+  expect is_blowing(tab)
+  tab.cancel_touch()
+  expect not is_blowing(tab)
+}
+
+test "the page fits a phone" {
+  tab = open_page()
+  tab.resize(360, 640)
+  expect not tab.overflows_horizontally(css("html"))
+  dock = tab.bounding_box(css(".dock"))
+  expect dock.y + dock.height <= 640.0
 }

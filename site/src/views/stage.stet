@@ -20,13 +20,15 @@ var camera = Camera(ground, 1.0, 1.0)
 
 // The scenery has a canvas of its own, so that it's painted only when the camera moves.
 pub view Stage() {
-  <canvas id="scenery" aria-hidden="true"></canvas>
-  <canvas
-    id="fern"
-    role="img"
-    aria-label="A fern made of party blowers"
-    on.mount={await animate(element)}
-  ></canvas>
+  <div class="stage">
+    <canvas id="scenery" aria-hidden="true"></canvas>
+    <canvas
+      id="fern"
+      role="img"
+      aria-label="A fern made of party blowers"
+      on.mount={await animate(element)}
+    ></canvas>
+  </div>
 }
 
 fn animate(canvas: HTMLCanvasElement) {

@@ -1,0 +1,40 @@
+.dock {
+  grid-area: 1 / 1;
+  align-self: end;
+  z-index: 1;
+  display: flex;
+  flex-wrap: wrap;
+  justify-content: center;
+  align-items: center;
+  gap: 0.6rem;
+  padding: 0 0.75rem 1.1rem;
+  user-select: none;
+  -webkit-user-select: none;
+}
+
+button { min-height: 2.75rem }
+
+.blow {
+  min-height: 3.25rem;
+  padding-inline: 1.5rem;
+  border: 0;
+  background: var(--gold);
+  box-shadow: 0 4px 0 #a9761a;
+  color: var(--ink);
+  font-size: 1.1rem;
+  font-weight: 700;
+  translate: 0 -2px;
+  touch-action: none;
+}
+
+.blow.held { background: #ffeb9e; box-shadow: 0 0 1.5rem #ffd84d70; translate: 0 2px }
+.blow kbd { border: 0; background: #00000020; color: inherit }
+
+@media (hover: none) {
+  kbd { display: none }
+}
+
+@media (max-width: 56rem) {
+  .dock { grid-area: auto; padding-block: 0.75rem; background: #0c0a11 }
+  .blow { flex-basis: 100% }
+}

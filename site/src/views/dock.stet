@@ -1,0 +1,30 @@
+// The controls that lie on the rock, under the fern.
+import icons { Icon }
+import ../breath
+
+pub view Dock() {
+  <div class="dock">
+    <BlowButton/>
+    <button aria-pressed={breath.is_latched} on.click={breath.toggle_latch()}>
+      <Icon name={icons.infinity}/>"Keep blowing"
+    </button>
+  </div>
+}
+
+// Having on.pointermove makes the button follow a pointer that slides off it, until it's lifted.
+view BlowButton() {
+  <button
+    class="blow"
+    class.held={breath.is_blowing}
+    aria-label="Hold to blow"
+    aria-keyshortcuts="Space"
+    on.pointerdown={if event.button == 0 { breath.hold(:pointer(event.id)) }}
+    on.pointermove={}
+    on.pointerup={breath.let_go(:pointer(event.id))}
+    on.pointercancel={breath.let_go(:pointer(event.id))}
+    on.contextmenu.prevent={}
+    on.keydown.enter={breath.hold(:key(event.key))}
+  >
+    <Icon name={icons.wind}/>"Hold to blow" <kbd>"Space"</kbd>
+  </button>
+}

@@ -20,7 +20,7 @@ pub fn paint_fern(pen: Pen, plant: Plant, tubes: [Tube]) {
     // The buds of a bud are too small to see.
     if coil.parent is some(parent) and tubes[parent].emerged < 0.8 { continue }
     dye = dye_of(coil.spring)
-    if coil.length > 3 { paint_feathers(pen, tubes[id], dye) }
+    if not plant.is_leaflet(id) { paint_feathers(pen, tubes[id], dye) }
     paint_open_part(pen, tubes[id], dye)
     if tubes[id].rolled > 0.05 { paint_roll(pen, tubes[id], dye) }
   }

@@ -27,7 +27,7 @@ pub fn play_beat(edit fern: Fern, number: Int, is_blowing: Bool) -> Bool {
 
 // Only air has moved, and each pinched branch that has no pinhole has exactly the units that it
 // had.
-spec fn has_kept_sealed_air(before: Fern, after: Fern) -> Bool {
+pub spec fn has_kept_sealed_air(before: Fern, after: Fern) -> Bool {
   identical(after.plant, before.plant)
     and after.pegs == before.pegs
     and after.holes == before.holes

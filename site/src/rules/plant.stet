@@ -87,3 +87,25 @@ fn add_branch(edit coils: List<Coil>, sprout: Sprout, parent: Size?) {
 pub fn Plant.is_within(self, id: Int, stem: Int) -> Bool { is_in_branch(@coils, id, stem) }
 
 pub fn Plant.capacity(self) -> Int { @coils.sum(coil => coil.length) }
+
+// A stem grows from the rock, a frond from a stem, and a leaflet from a frond.
+pub fn Plant.is_leaflet(self, id: Int) -> Bool {
+  parent = @coils[id].parent else return false
+  @coils[parent].parent is not none
+}
+
+// What the page calls a stem or a frond. Fronds are counted up from the foot of their stem.
+pub fn Plant.name_of(self, id: Int) -> Text {
+  coil = @coils[id]
+  parent = coil.parent else return @stem_name(id)
+  frond = "{coil.spring.name} frond {@coils[..id + 1].count(other => other.parent == parent)}"
+  if @has_one_stem() { frond } else { "{frond}, {@stem_name(parent)}" }
+}
+
+fn Plant.has_one_stem(self) -> Bool { @coils.count(coil => coil.parent is none) == 1 }
+
+fn Plant.stem_name(self, id: Int) -> Text {
+  if @has_one_stem() { return "main stem" }
+  lean = @coils[id].form.lean
+  if lean < -0.3 { "left stem" } else if lean > 0.3 { "right stem" } else { "middle stem" }
+}

@@ -1,28 +1,80 @@
 // A fern that's being played with, in real time.
-import ./beat { play_beat }
+import ./beat { has_kept_sealed_air, play_beat }
 import ./fern { Fern }
 
 // The springs push air out this much faster than a child blows it in.
 const snap_speed = 2.4
 
+pub type Tool = peg | pin
+
+// How many of each tool may be in use at once.
+pub data Kit { pegs: Size = 0, pins: Size = 0 }
+
+pub type Outcome = pinched | released | pricked | patched | none_left | still_covered
+
 pub type Play {
   pub readonly fern: Fern,
+  pub readonly kit: Kit,
   // The units of air in one second of blowing.
   pace: F64,
   beats_played: Int = 0,
   // The part of a beat that's left over from the last frame.
   beats_due: F64 = 0.0,
 }
+  claim @fern.pegs.size <= @kit.pegs and @fern.holes.size <= @kit.pins
 
-pub fn Play.new(take fern: Fern, seconds_to_fill: F64) -> Play {
-  Play { pace: F64(fern.plant.capacity()) / seconds_to_fill, fern }
+pub fn Play.new(take fern: Fern, kit: Kit, seconds_to_fill: F64) -> Play {
+  require fern.pegs.size <= kit.pegs and fern.holes.size <= kit.pins
+
+  Play { pace: F64(fern.plant.capacity()) / seconds_to_fill, fern, kit }
 }
 
 pub fn Play.advance(edit self, seconds: F64, is_blowing: Bool) {
+  claim has_kept_sealed_air(old @fern, @fern)
+
   @beats_due += seconds * @pace * (if is_blowing { 1.0 } else { snap_speed })
   while @beats_due >= 1.0 {
     _ = play_beat(edit @fern, @beats_played, is_blowing)
     @beats_played += 1
     @beats_due -= 1.0
   }
+}
+
+pub fn Play.spare(self, tool: Tool) -> Int {
+  match tool {
+    :peg => @kit.pegs - @fern.pegs.size
+    :pin => @kit.pins - @fern.holes.size
+  }
+}
+
+pub fn Play.is_applied(self, tool: Tool, id: Int) -> Bool {
+  match tool {
+    :peg => @fern.pegs.has(id)
+    :pin => @fern.holes.has(id)
+  }
+}
+
+// Using a tool on a coil a second time undoes the first.
+pub fn Play.apply(edit self, tool: Tool, id: Int) -> Outcome {
+  claim @fern.air == old @fern.air
+
+  outcome = outcome_of(tool, @is_applied(tool, id), @fern.is_uncovered(id), @spare(tool) > 0)
+  match outcome {
+    :pinched => @fern.pinch(id)
+    :released => @fern.release(id)
+    :pricked => @fern.prick(id)
+    :patched => @fern.patch(id)
+    :none_left | :still_covered => {}
+  }
+
+  outcome
+}
+
+table outcome_of(tool: Tool, is_applied: Bool, is_uncovered: Bool, has_spare: Bool) -> Outcome {
+  :peg | true | _     | _     => :released
+  :pin | true | _     | _     => :patched
+  _    | _    | false | _     => :still_covered
+  _    | _    | _     | false => :none_left
+  :peg | _    | _     | _     => :pinched
+  :pin | _    | _     | _     => :pricked
 }

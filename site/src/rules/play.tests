@@ -1,10 +1,26 @@
-import ./samples { small_plant }
+import ./samples { small_plant, stem, weak_frond }
 
 test "a breath fills a fern at the same pace at any frame rate" {
   frames = each(1, 30, 144)
-  var play = Play(Fern(small_plant()), 2.0)
+  var play = Play(Fern(small_plant()), Kit {}, 2.0)
   for _ in 0..frames { play.advance(1.0 / F64(frames), true) }
   expect play.fern.air.sum() == 10
   play.advance(0.25, false)
   expect play.fern.air.sum() == 4
+}
+
+test "tools run out, come back when they're undone, and can't reach a covered coil" {
+  var play = Play(Fern(small_plant()), Kit { pegs: 1, pins: 1 }, 2.0)
+  expect play.apply(:peg, weak_frond) == :still_covered
+  play.advance(3.0, true)
+
+  expect play.apply(:peg, weak_frond) == :pinched
+  expect play.apply(:peg, stem) == :none_left
+  expect play.apply(:pin, stem) == :pricked
+  expect play.apply(:pin, weak_frond) == :none_left
+  expect play.fern.pegs == [weak_frond] and play.fern.holes == [stem]
+
+  expect play.apply(:peg, weak_frond) == :released
+  expect play.apply(:pin, stem) == :patched
+  expect play.spare(:peg) == 1 and play.spare(:pin) == 1
 }

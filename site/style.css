@@ -35,8 +35,8 @@ aside > * { flex-shrink: 0 }
 aside ul { margin: 0; padding: 0; list-style: none }
 h1 { font-size: 1.6rem; font-weight: 400; line-height: 1.15 }
 h1 em { color: var(--gold) }
-h2 { margin-bottom: 0.35rem; font-size: 1.25rem; font-weight: 400 }
-h2 small { margin-inline-start: 0.6rem; color: var(--soft); font: 0.8rem var(--font-sans) }
+h2 { margin-bottom: 0.35rem; font: 1.25rem var(--font-heading) }
+h2 small { margin-inline-start: 0.6rem; color: var(--soft); font: 0.8rem var(--font-sans); letter-spacing: 0 }
 
 button {
   border: 1px solid #ffffff30;

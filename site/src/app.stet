@@ -1,6 +1,8 @@
+import widgets/toasts
 import ./breath
 import ./views/dock { Dock }
 import ./views/gauges { Gauges }
+import ./views/seals { Seals }
 import ./views/stage { Stage }
 
 view Page() {
@@ -10,7 +12,9 @@ view Page() {
     <aside>
       <h1>"A Fern Made of " <em>"Blowers"</em></h1>
       <Gauges/>
+      <Seals/>
     </aside>
+    <toasts.ToastList/>
   </main>
 }
 

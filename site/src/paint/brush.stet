@@ -45,6 +45,14 @@ pub fn dot(pen: Pen, x: F64, y: F64, radius: F64, color: Str) {
   fill(pen, color)
 }
 
+// Writes a few characters, 13 units high, centered on the origin.
+pub fn write(pen: Pen, text: Str, color: Str) {
+  pen.font = "bold 13px system-ui, sans-serif"
+  pen.text_align = :center
+  pen.fill_style = color
+  pen.fill_text(text, 0, 4.6)
+}
+
 // Paints a small picture that has its own origin, where up is the way that the spot faces.
 pub fn at_spot(pen: Pen, spot: Spot, scale: F64, paint: fn()) {
   pen.save()

@@ -38,6 +38,10 @@ pub fn Fern.is_uncovered(self, id: Int) -> Bool {
 // The units in a coil and in all that grows from it.
 pub fn Fern.branch_air(self, stem: Int) -> Int { @air[stem..@plant.coils[stem].branch_end].sum() }
 
+pub fn Fern.is_pricked_within(self, stem: Int) -> Bool {
+  @holes.any(hole => @plant.is_within(hole, stem))
+}
+
 // Two coils share air unless there's a peg between them.
 fn Fern.share_air(self, a: Int, b: Int) -> Bool {
   @pegs.all(peg => @plant.is_within(a, peg) == @plant.is_within(b, peg))

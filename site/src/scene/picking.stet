@@ -6,10 +6,7 @@ import ./pose { Tube }
 // The uncovered stem or frond that's nearest to the spot, if any is within reach.
 pub fn coil_near(fern: Fern, tubes: [Tube], spot: Spot, reach: F64) -> Int? {
   // A peg lies on top of everything else.
-  if fern.pegs.min_by(id => tubes[id].grip().distance_to(spot)) is some(peg)
-      and tubes[peg].grip().distance_to(spot) < reach {
-    return peg
-  }
+  if fern.pegs.last_where(id => is_on_peg(tubes[id], spot)) is some(peg) { return peg }
 
   var nearest: Int? = none, least_gap = reach
   for id, tube in tubes {
@@ -20,6 +17,11 @@ pub fn coil_near(fern: Fern, tubes: [Tube], spot: Spot, reach: F64) -> Int? {
 
   found = try nearest
   if fern.plant.is_leaflet(found) { try fern.plant.coils[found].parent } else { found }
+}
+
+fn is_on_peg(tube: Tube, spot: Spot) -> Bool {
+  tube.grip().distance_to(spot) < 1.3 * tube.tool_size()
+    or tube.peg_end().distance_to(spot) < 2.2 * tube.tool_size()
 }
 
 // No part of a tube is farther than this from its foot.

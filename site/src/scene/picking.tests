@@ -12,13 +12,13 @@ test "a spot on a leaflet picks its frond, and one in the sky picks nothing" {
   expect coil_near(fern, tubes, Spot { x: -40.0, y: -60.0 }, 2.0) is none
 }
 
-test "a peg is picked before the stem that it lies across" {
+test "a peg is picked before the stem beside it" {
   var fern = Fern(garden.grow(0))
   while fern.blow() is not none {}
   tubes = open_pose(fern.plant)
-  expect coil_near(fern, tubes, tubes[1].foot, 2.5) == 0
+  expect coil_near(fern, tubes, tubes[1].peg_end(), 2.5) == 0
   fern.pinch(1)
-  expect coil_near(fern, tubes, tubes[1].foot, 2.5) == 1
+  expect coil_near(fern, tubes, tubes[1].peg_end(), 2.5) == 1
 }
 
 test "the keys go round the coils that are uncovered" {

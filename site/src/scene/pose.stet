@@ -28,8 +28,15 @@ pub fn Tube.at(self, units: F64) -> Spot { @foot.along_arc(@stalk + units * @sca
 
 pub fn Tube.tip(self) -> Spot { @at(@unrolled) }
 
-// Where a peg grips it.
-pub fn Tube.grip(self) -> Spot { @foot.along_arc(@stalk * 0.75, @curvature) }
+// Where a peg grips it. The peg lies across the tube, with its handles away from the roll.
+pub fn Tube.grip(self) -> Spot {
+  @foot.along_arc(@stalk * 0.75, @curvature).turned(-@curl * pi / 2.0)
+}
+
+// Pegs and pins are drawn larger on a wider tube.
+pub fn Tube.tool_size(self) -> F64 { 0.6 + @width * 0.32 }
+
+pub fn Tube.peg_end(self) -> Spot { @grip().ahead(3.2 * @tool_size()) }
 
 // The length of the open part, with its stalk.
 pub fn Tube.reach(self) -> F64 { @stalk + @unrolled * @scale }

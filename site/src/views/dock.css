@@ -14,6 +14,11 @@
 
 button { min-height: 2.75rem }
 
+.tools { display: flex }
+.tools button:first-child { border-radius: 2rem 0 0 2rem }
+.tools button:last-child { border-radius: 0 2rem 2rem 0 }
+.spare { opacity: 0.7; font-variant-numeric: tabular-nums }
+
 .blow {
   min-height: 3.25rem;
   padding-inline: 1.5rem;
@@ -37,4 +42,5 @@ button { min-height: 2.75rem }
 @media (max-width: 56rem) {
   .dock { grid-area: auto; padding-block: 0.75rem; background: #0c0a11 }
   .blow { flex-basis: 100% }
+  button { padding-inline: 0.65rem }
 }

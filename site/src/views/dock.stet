@@ -1,6 +1,9 @@
 // The controls that lie on the rock, under the fern.
 import icons { Icon }
 import ../breath
+import ../hand
+import ../rules/play { Tool }
+import ../world
 
 pub view Dock() {
   <div class="dock">
@@ -8,7 +11,25 @@ pub view Dock() {
     <button aria-pressed={breath.is_latched} on.click={breath.toggle_latch()}>
       <Icon name={icons.infinity}/>"Keep blowing"
     </button>
+    <div class="tools" role="group" aria-label="Tool">
+      <ToolButton tool={:peg} label="Peg"><Icon name={icons.paperclip}/></ToolButton>
+      <ToolButton tool={:pin} label="Pin"><Icon name={icons.pin}/></ToolButton>
+    </div>
   </div>
+}
+
+view ToolButton(tool: Tool, label: Str, children: view()) {
+  spare = world.current.spare(tool)
+
+  <button
+    aria-label="{label}, {spare} left"
+    aria-pressed={hand.tool == tool}
+    on.click={hand.pick_up(tool)}
+  >
+    children()
+    {label}
+    <span class="spare">"{spare}"</span>
+  </button>
 }
 
 // Having on.pointermove makes the button follow a pointer that slides off it, until it's lifted.

@@ -1,5 +1,9 @@
 .stage { grid-area: 1 / 1; position: relative }
-canvas { position: absolute; inset: 0; width: 100%; height: 100% }
+canvas { position: absolute; inset: 0; width: 100%; height: 100%; touch-action: pan-y }
+canvas.aiming { cursor: pointer }
+
+.offer { position: absolute; inset: 1rem auto auto 1rem; margin: 0; pointer-events: none }
+.offer span { padding: 0.4rem 0.9rem; border-radius: 1rem; background: #262242e0 }
 
 @media (max-width: 56rem) {
   .stage { height: clamp(12rem, 100svh - 9rem, 105vw) }

@@ -1,9 +1,11 @@
 // The canvas, and the loop that moves the fern and paints it.
 import browser
+import ../hand
 import ../paint/blowers { paint_fern }
 import ../paint/brush { Pen, prepare }
 import ../paint/child { paint_child }
 import ../paint/scenery { paint_scenery, paint_stones }
+import ../paint/tools { paint_aim, paint_tools }
 import ../scene/geometry { Bounds, Camera }
 import ../scene/pose
 import ../world
@@ -26,9 +28,32 @@ pub view Stage() {
       id="fern"
       role="img"
       aria-label="A fern made of party blowers"
+      class.aiming={hand.target is not none}
       on.mount={await animate(element)}
+      on.pointerdown={if not event.touch { use_tool(event) }}
+      on.pointerup={if event.touch { use_tool(event) }}
+      on.pointermove={if not event.touch { aim(event) }}
+      on.pointerleave={hand.aim_at(:nowhere)}
     ></canvas>
+    <p class="offer" aria-live="polite">
+      if hand.offer is some(offer) { <span>{offer}</span> }
+    </p>
+    <p class="sr-only" role="status">{hand.report}</p>
   </div>
+}
+
+fn aim(event: PointerEvent) {
+  pixels = if event.touch { 22.0 } else { 16.0 }
+  hand.aim_at(:pointer(@camera.spot_at(event.x, event.y), pixels / @camera.zoom))
+}
+
+// This doesn't wait for a click, since a finger makes none while another is holding the breath.
+// A finger acts when it's lifted, so that one that scrolls the page does nothing.
+fn use_tool(event: PointerEvent) {
+  if event.button != 0 { return }
+  aim(event)
+  hand.use_on_target(hand.tool)
+  if event.touch { hand.aim_at(:nowhere) }
 }
 
 fn animate(canvas: HTMLCanvasElement) {
@@ -53,10 +78,15 @@ fn aim_camera(canvas: HTMLCanvasElement) {
 }
 
 fn paint_frame(pen: Pen) {
-  is_calm = Window.matches_media("(prefers-reduced-motion: reduce)")
   fern = world.current.fern
+  seconds = if world.is_calm { 0.0 } else { world.paper.seconds }
   prepare(pen, @camera)
-  paint_fern(pen, fern.plant, pose.pose(fern.plant, world.paper.stances(fern, is_calm)))
+  if hand.target is some(id) {
+    paint_aim(pen, world.tubes[id..fern.plant.coils[id].branch_end])
+  }
+
+  paint_fern(pen, fern.plant, world.tubes)
   paint_child(pen, world.paper.puff)
   paint_stones(pen)
+  paint_tools(pen, fern, world.tubes, seconds, 1.0 / @camera.zoom)
 }

@@ -32,6 +32,7 @@ aside {
 }
 
 aside > * { flex-shrink: 0 }
+aside footer { margin-top: auto }
 aside ul { margin: 0; padding: 0; list-style: none }
 h1 { font-size: 1.6rem; font-weight: 400; line-height: 1.15 }
 h1 em { color: var(--gold) }

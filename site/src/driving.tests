@@ -26,3 +26,8 @@ pub fn click_at(tab: BrowserTab, x: F64, y: F64) {
 pub fn is_painted(tab: BrowserTab, x: F64, y: F64) -> Bool {
   tab.color_at(css("#fern"), x, y).a == 255
 }
+
+// Presses each of the keys, which are written with spaces between them.
+pub fn press_all(tab: BrowserTab, names: Str) {
+  for name in names.split(' ') { tab.press(name) }
+}

@@ -1,0 +1,50 @@
+// The keyboard.
+import widgets/shortcuts { Command }
+import ./breath
+import ./hand
+
+pub type Shortcut = next_coil | previous_coil | peg | pin | drop_aim | keep_blowing | help
+
+pub const commands: List<Command<Shortcut>> = [
+  Command { id: :next_coil, label: "Choose the next coil", keys: "right" },
+  Command { id: :previous_coil, label: "Choose the coil before", keys: "left" },
+  Command { id: :peg, label: "Pinch it, or release it", keys: "p" },
+  Command { id: :pin, label: "Make a hole in it, or patch it", keys: "h" },
+  Command { id: :drop_aim, label: "Choose none", keys: "escape" },
+  Command { id: :keep_blowing, label: "Keep blowing, or stop", keys: "k" },
+  Command { id: :help, label: "Show this help", keys: "?" },
+]
+
+var listener = shortcuts.Listener()
+
+pub var is_help_open = false
+
+pub fn show_help(is_open: Bool) { @is_help_open = is_open }
+
+// Space blows wherever the focus is, so it mustn't also press a button or scroll the page.
+pub fn press(event: KeyEvent) {
+  if event.key == " " {
+    event.prevent_default()
+    breath.hold(:key(event.key))
+  } else if @listener.press(event, commands) is some(shortcut) {
+    // The other keys undo themselves, so holding one down would make it flicker.
+    if not event.repeat or shortcut is :next_coil | :previous_coil { run(shortcut) }
+  }
+}
+
+pub fn lift(event: KeyEvent) {
+  if event.key == " " and not @is_help_open { event.prevent_default() }
+  breath.let_go(:key(event.key))
+}
+
+fn run(shortcut: Shortcut) {
+  match shortcut {
+    :next_coil => hand.step_aim(true)
+    :previous_coil => hand.step_aim(false)
+    :peg => hand.use_on_target(:peg)
+    :pin => hand.use_on_target(:pin)
+    :drop_aim => hand.aim_at(:nowhere)
+    :keep_blowing => breath.toggle_latch()
+    :help => show_help(true)
+  }
+}

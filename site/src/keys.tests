@@ -1,0 +1,56 @@
+import test_tabs { role, wait }
+import ./driving { is_blowing, open_page, press_all, seals }
+
+with test_tabs
+
+test "the keys alone can pinch a frond and prick it" {
+  tab = open_page()
+  tab.press("k")
+  wait(3s)
+  press_all(tab, "right right right left p")
+  expect seals(tab) == ["66 units", "blue frond 1, middle stem"]
+  expect not tab.is_visible("with a pinhole")
+
+  // Half of the frond is 9 units, and has 8 leaflets of 3.
+  press_all(tab, "k h")
+  wait(3s)
+  expect seals(tab) == ["33 units", "blue frond 1, middle stem"]
+  expect tab.is_visible("with a pinhole")
+}
+
+test "a key that's held down pinches only once" {
+  tab = open_page()
+  tab.press("right")
+  tab.key_down("p")
+  tab.key_repeat("p")
+  expect seals(tab) == ["0 units", "middle stem"]
+}
+
+test "a chosen coil can't be pinched once it has rolled out of reach" {
+  tab = open_page()
+  tab.press("k")
+  wait(1s)
+  press_all(tab, "right right k")
+  expect tab.is_visible("Pinch blue frond 1, middle stem")
+  wait(2s)
+  tab.press("p")
+  expect seals(tab).is_empty() and not tab.is_visible("Pinch blue frond 1, middle stem")
+}
+
+test "the page says so when the pins run out" {
+  tab = open_page()
+  tab.press("k")
+  wait(3s)
+  for _ in 0..5 { press_all(tab, "right h") }
+  expect tab.is_visible("Pin, 0 left") and tab.is_visible("You have no pin to spare.")
+}
+
+test "a breath ends if Space is let go while the help is open" {
+  tab = open_page()
+  tab.key_down("space")
+  tab.click("How it works")
+  expect tab.is_visible(role(:dialog))
+  tab.key_up("space")
+  tab.click("Back to the fern")
+  expect not is_blowing(tab) and not tab.is_visible(role(:dialog))
+}

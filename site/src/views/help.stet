@@ -1,0 +1,22 @@
+import widgets/dialog
+import widgets/shortcuts
+import ../keys
+
+pub view Help() {
+  <dialog.Dialog aria-label="How it works" on.close={keys.show_help(false)}>
+    <div class="stack">
+      <h2>"How it works"</h2>
+      <ol>
+        <li>"A side coil gets no air until its parent has unrolled past it."</li>
+        <li>
+          "Among coils that share air, the weakest spring opens first. Yellow is weakest, then green, blue, violet and pink."
+        </li>
+        <li>"A peg seals a branch, which keeps exactly its count of air until it's released."</li>
+        <li>"A pinhole leaks until the coil has rolled back over it, halfway."</li>
+      </ol>
+      <p>"Hold Space to blow, and click a coil to use the peg or the pin. Or use these keys:"</p>
+      <shortcuts.Sheet commands={keys.commands}/>
+      <button on.click={keys.show_help(false)}>"Back to the fern"</button>
+    </div>
+  </dialog.Dialog>
+}

@@ -56,6 +56,11 @@ fn grow_stem(
   Sprout { length: opening + 1, spring: stem_spring(species, is_tallest), form, sides }
 }
 
+// A frond of 50 units that's all of one color.
+pub fn plain_frond(spring: Spring, side: F64, height: F64) -> Sprout {
+  grow_frond(:harlequin, spring, 14, side, height)
+}
+
 // A frond's side is -1 or 1, and its height goes from 0 at the foot of its stem to 1 at the tip.
 fn grow_frond(species: Species, spring: Spring, length: Int, side: F64, height: F64) -> Sprout {
   bulk = 0.55 + F64(length) / 40.0

@@ -1,5 +1,5 @@
 // A fern that's being played with, in real time.
-import ./beat { has_kept_sealed_air, play_beat }
+import ./beat { beats_per_leak, has_kept_sealed_air, play_beat }
 import ./fern { Fern }
 
 // The springs push air out this much faster than a child blows it in.
@@ -18,6 +18,8 @@ pub type Play {
   // The units of air in one second of blowing.
   pace: F64,
   beats_played: Int = 0,
+  // The beats since anyone blew or any air moved.
+  quiet_beats: Int = 0,
   // The part of a beat that's left over from the last frame.
   beats_due: F64 = 0.0,
 }
@@ -34,11 +36,15 @@ pub fn Play.advance(edit self, seconds: F64, is_blowing: Bool) {
 
   @beats_due += seconds * @pace * (if is_blowing { 1.0 } else { snap_speed })
   while @beats_due >= 1.0 {
-    _ = play_beat(edit @fern, @beats_played, is_blowing)
+    has_moved = play_beat(edit @fern, @beats_played, is_blowing)
+    @quiet_beats = if has_moved or is_blowing { 0 } else { @quiet_beats + 1 }
     @beats_played += 1
     @beats_due -= 1.0
   }
 }
+
+// Whether the fern is holding its pose by itself, even after every pinhole has had its turn.
+pub fn Play.is_at_rest(self) -> Bool { @quiet_beats >= beats_per_leak }
 
 pub fn Play.spare(self, tool: Tool) -> Int {
   match tool {
@@ -67,6 +73,7 @@ pub fn Play.apply(edit self, tool: Tool, id: Int) -> Outcome {
     :none_left | :still_covered => {}
   }
 
+  @quiet_beats = 0
   outcome
 }
 

@@ -1,0 +1,108 @@
+// Tricks are small puzzles. Each asks for a pose that the fern has to hold with nobody blowing.
+import ./fern { Fern }
+import ./garden { plain_frond }
+import ./plant { Form, Plant, Spring, Sprout }
+import ./play { Kit, Play }
+
+pub table Trick | title: Str         | stem: Spring | pegs: Size | pins: Size {
+  hold          | "Hold it there"    | :blue        | 1          | 0
+  weakest       | "Weakest first"    | :yellow      | 1          | 0
+  tremble       | "All of a tremble" | :violet      | 2          | 1
+  doorstop      | "The doorstop"     | :green       | 2          | 0
+  handover      | "Out of breath"    | :yellow      | 4          | 0
+  drain         | "Down the drain"   | :yellow      | 1          | 1
+  finale        | "The party piece"  | :green       | 3          | 1
+}
+
+pub table riddle_of(trick: Trick) -> Str {
+  :hold     => "Leave one frond touching its star, and the other two asleep. It only counts once you've stopped blowing."
+  :weakest  => "Two stars, two sleepers, and only one peg. The blue fronds can do as they please."
+  :tremble  => "One star is at a frond's tip, but the other is only halfway along."
+  :doorstop => "The sleeper has the weakest spring of all, so it's always the first to wake."
+  :handover => "There's no blowing this time. The air that's sealed in the fern is all that you get."
+  :drain    => "One peg and one pin have to put five fronds in their places."
+  :finale   => "Five stars and one light sleeper. You'll need everything that you've learned."
+}
+
+pub table hint_of(trick: Trick) -> Str {
+  :hold     => "Blow until the frond is open, put the peg on it, and then stop blowing."
+  :weakest  => "A peg on the main stem holds everything. Put it on while the blue fronds are opening."
+  :tremble  => "Pinch both fronds while they're open, and then prick the green one."
+  :doorstop => "Pinch a high frond and stop blowing. The stem can't roll past that peg, so the sleeper stays within reach."
+  :handover => "The stiffest spring gives up its air first, unless it has a peg of its own."
+  :drain    => "Seal the whole fern when it's full. Stiffer springs will push their air out through a hole in a weaker one."
+  :finale   => "Pinch the sleeper, then the blue frond, and then the stem. A frond that's pinched stays halfway even after it's patched."
+}
+
+pub type Wish = open | halfway | asleep | free
+
+// A trick's fronds, from the foot of the stem to its tip.
+table fronds_of(trick: Trick) -> List<(Spring, Wish)> {
+  :hold     => [(:green, :asleep), (:green, :open), (:green, :asleep)]
+  :weakest  => [(:pink, :asleep), (:green, :open), (:blue, :free), (:violet, :asleep), (:green, :open), (:blue, :free)]
+  :tremble  => [(:blue, :open), (:green, :halfway), (:yellow, :asleep)]
+  :doorstop => [(:yellow, :asleep), (:blue, :open), (:violet, :open), (:pink, :open)]
+  :handover => [(:yellow, :asleep), (:pink, :open), (:green, :open), (:violet, :asleep)]
+  :drain    => [(:pink, :asleep), (:green, :open), (:blue, :halfway), (:violet, :asleep), (:green, :open)]
+  :finale   => [(:yellow, :asleep), (:violet, :open), (:blue, :halfway), (:pink, :halfway), (:green, :open), (:violet, :open)]
+}
+
+pub fn Trick.has_breath(self) -> Bool { self != :handover }
+
+pub fn Trick.next(self) -> Trick? { Trick.all.get(Int(self) + 1) }
+
+fn Trick.plant(self) -> Plant {
+  var sides = List<Sprout>()
+  for i, (spring, _) in fronds_of(self) {
+    side = if i % 2 == 0 { -1.0 } else { 1.0 }
+    sides.push(Sprout { ..plain_frond(spring, side, F64(i) / 5.0), opening: 2 + 5 * i })
+  }
+
+  form = Form { lean: -0.08, bend: 0.25, stalk: 13.0, width: 2.0 }
+  Plant([Sprout { length: 5 * sides.size + 5, spring: @stem, form, sides }])
+}
+
+pub fn Trick.start(self) -> Play {
+  var fern = Fern(@plant())
+  if not @has_breath() { fill_stiff_fronds(edit fern) }
+  Play(fern, Kit { pegs: @pegs, pins: @pins }, 1.5 * F64(fronds_of(self).size))
+}
+
+// Leaves the weak fronds pinched shut, and the rest full behind a peg on the stem.
+fn fill_stiff_fronds(edit fern: Fern) {
+  weak = frond_ids(fern.plant).filter(id => fern.plant.coils[id].spring is :yellow | :green)
+  while fern.blow() is not none {
+    for id in weak { fern.pinch(id) }
+  }
+
+  fern.pinch(0)
+}
+
+fn frond_ids(plant: Plant) -> List<Int> {
+  List.filled_by(plant.coils.size, id => Int(id)).filter(id => plant.coils[id].parent == 0)
+}
+
+pub data Goal { coil: Int, wish: Wish, is_met: Bool }
+
+// How each frond that matters is doing, in a fern that this trick started.
+pub fn Trick.goals(self, fern: Fern) -> List<Goal> {
+  ids = frond_ids(fern.plant)
+  var goals = List<Goal>()
+  for i, (_, wish) in fronds_of(self) {
+    coil = ids[i]
+    is_met = match wish {
+      :open => fern.is_full(coil)
+      :halfway => fern.air[coil] - fern.plant.coils[coil].halfway() is 0..=1
+      :asleep => fern.air[coil] == 0
+      :free => continue
+    }
+
+    goals.push(Goal { coil, wish, is_met })
+  }
+
+  goals
+}
+
+pub fn Trick.is_done(self, play: Play) -> Bool {
+  play.is_at_rest() and @goals(play.fern).all(goal => goal.is_met)
+}

@@ -1,0 +1,58 @@
+// Plays moves such as "blow:3 peg:2 rest:5". A breath or a rest has its seconds, and a tool has
+// the number of its frond, or 0 for the stem.
+fn played(trick: Trick, moves: Str) -> Play {
+  var play = trick.start()
+  ids = [0] + frond_ids(play.fern.plant)
+  for move in moves.split(' ') {
+    (verb, digits) = move.cut(':')
+    number = digits?.to_int() else panic("a move needs a number")
+    match verb {
+      "blow" => play.advance(F64(number), true)
+      "rest" => play.advance(F64(number), false)
+      "peg" => expect play.apply(:peg, ids[number]) is :pinched | :released
+      "pin" => expect play.apply(:pin, ids[number]) is :pricked | :patched
+      else => panic("there's no such move")
+    }
+  }
+
+  play
+}
+
+fn solves(trick: Trick, moves: Str) -> Bool { trick.is_done(played(trick, "{moves} rest:15")) }
+
+table solution_of(trick: Trick) -> Str {
+  :hold     => "blow:5 peg:2"
+  :weakest  => "blow:5 peg:0"
+  :tremble  => "blow:5 peg:1 peg:2 pin:2"
+  :doorstop => "blow:7 peg:4 rest:4 peg:1 peg:4 blow:7 peg:0"
+  :handover => "peg:2 peg:3"
+  :drain    => "blow:8 peg:0 pin:3"
+  :finale   => "blow:9 peg:3 pin:3 rest:6 peg:1 pin:3 blow:9 peg:0 pin:4"
+}
+
+test "each trick can be done with its own kit, and none does itself" {
+  for trick in Trick.all {
+    expect solves(trick, solution_of(trick))
+    expect not solves(trick, "rest:1")
+    expect not solves(trick, "blow:10 peg:0")
+  }
+}
+
+test "a pose doesn't count while a breath holds it, or as the fern passes through it" {
+  var play = played(:weakest, "blow:5")
+  expect not Trick.weakest.is_done(play)
+  play.advance(0.2, false)
+  expect Trick.weakest.goals(play.fern).all(goal => goal.is_met)
+  expect not Trick.weakest.is_done(play)
+
+  held = played(:doorstop, "blow:7 peg:4 rest:4 peg:1 blow:9")
+  expect Trick.doorstop.goals(held.fern).all(goal => goal.is_met)
+  expect not Trick.doorstop.is_done(held)
+}
+
+test "near misses don't count" {
+  expect not solves(:weakest, "blow:3 peg:0")
+  expect not solves(:weakest, "blow:7 peg:0")
+  expect not solves(:tremble, "blow:5 peg:1 peg:2")
+  expect not solves(:handover, "peg:3")
+}

@@ -39,15 +39,18 @@ h1 em { color: var(--gold) }
 h2 { margin-bottom: 0.35rem; font: 1.25rem var(--font-heading) }
 h2 small { margin-inline-start: 0.6rem; color: var(--soft); font: 0.8rem var(--font-sans); letter-spacing: 0 }
 
-button {
+button:where(:not([role="tab"])) {
   border: 1px solid #ffffff30;
   border-radius: 2rem;
   background: #262242;
   color: var(--cream);
 }
 
-button:hover { border-color: #ffffff80 }
+button:where(:not([role="tab"]):enabled):hover { border-color: #ffffff80 }
 button[aria-pressed="true"] { background: var(--cream); color: var(--ink) }
+
+[role="tab"] { flex: 1; justify-content: center; font-size: 1.05rem }
+[role="tab"][aria-selected="true"] { border-color: var(--gold); color: var(--gold) }
 
 @media (max-width: 56rem) {
   main { display: block; height: auto }

@@ -4,6 +4,7 @@ import ./keys
 import ./views/dock { Dock }
 import ./views/gauges { Gauges }
 import ./views/help { Help }
+import ./views/program { Program }
 import ./views/seals { Seals }
 import ./views/stage { Stage }
 
@@ -13,6 +14,7 @@ view Page() {
     <Dock/>
     <aside>
       <h1>"A Fern Made of " <em>"Blowers"</em></h1>
+      <Program/>
       <Gauges/>
       <Seals/>
       <footer class="row">

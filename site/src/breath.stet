@@ -5,7 +5,10 @@ pub type Hold = key(Text) | pointer(Int) | latch
 
 var holds = Set<Hold>()
 
-pub live is_blowing = not @holds.is_empty()
+// One trick has to be done without blowing.
+pub var is_allowed = true
+
+pub live is_blowing = @is_allowed and not @holds.is_empty()
 pub live is_latched = @holds.has(:latch)
 
 pub fn hold(by: Hold) { _ = @holds.add(by) }
@@ -13,7 +16,12 @@ pub fn hold(by: Hold) { _ = @holds.add(by) }
 pub fn let_go(by: Hold) { _ = @holds.swap_remove(by) }
 
 pub fn toggle_latch() {
-  if @is_latched { let_go(:latch) } else { hold(:latch) }
+  if @is_latched { let_go(:latch) } else if @is_allowed { hold(:latch) }
+}
+
+pub fn start_over(may_blow: Bool) {
+  @is_allowed = may_blow
+  let_go(:latch)
 }
 
 // A key or a button that's let go in another window is never reported.

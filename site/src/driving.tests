@@ -7,6 +7,7 @@ pub fn open_page() -> BrowserTab {
   tab.resize(1100, 700)
   tab.set_frame_rate(4)
   tab.set_reduced_motion(true)
+  tab.click("Start over")
   tab
 }
 

@@ -5,9 +5,10 @@ import ./hand
 
 pub type Shortcut = next_coil | previous_coil | peg | pin | drop_aim | keep_blowing | help
 
+// Left and Right belong to the tabs.
 pub const commands: List<Command<Shortcut>> = [
-  Command { id: :next_coil, label: "Choose the next coil", keys: "right" },
-  Command { id: :previous_coil, label: "Choose the coil before", keys: "left" },
+  Command { id: :next_coil, label: "Choose the next coil", keys: "up" },
+  Command { id: :previous_coil, label: "Choose the coil before", keys: "down" },
   Command { id: :peg, label: "Pinch it, or release it", keys: "p" },
   Command { id: :pin, label: "Make a hole in it, or patch it", keys: "h" },
   Command { id: :drop_aim, label: "Choose none", keys: "escape" },

@@ -7,7 +7,7 @@ test "the keys alone can pinch a frond and prick it" {
   tab = open_page()
   tab.press("k")
   wait(3s)
-  press_all(tab, "right right right left p")
+  press_all(tab, "up up up down p")
   expect seals(tab) == ["66 units", "blue frond 1, middle stem"]
   expect not tab.is_visible("with a pinhole")
 
@@ -20,7 +20,7 @@ test "the keys alone can pinch a frond and prick it" {
 
 test "a key that's held down pinches only once" {
   tab = open_page()
-  tab.press("right")
+  tab.press("up")
   tab.key_down("p")
   tab.key_repeat("p")
   expect seals(tab) == ["0 units", "middle stem"]
@@ -30,7 +30,7 @@ test "a chosen coil can't be pinched once it has rolled out of reach" {
   tab = open_page()
   tab.press("k")
   wait(1s)
-  press_all(tab, "right right k")
+  press_all(tab, "up up k")
   expect tab.is_visible("Pinch blue frond 1, middle stem")
   wait(2s)
   tab.press("p")
@@ -41,7 +41,7 @@ test "the page says so when the pins run out" {
   tab = open_page()
   tab.press("k")
   wait(3s)
-  for _ in 0..5 { press_all(tab, "right h") }
+  for _ in 0..5 { press_all(tab, "up h") }
   expect tab.is_visible("Pin, 0 left") and tab.is_visible("You have no pin to spare.")
 }
 

@@ -1,18 +1,26 @@
 // The fern that's on the stage now.
 import ./breath
-import ./rules/fern { Fern }
 import ./rules/garden
-import ./rules/play { Kit, Outcome, Play, Tool }
+import ./rules/play { Outcome, Play, Tool }
 import ./scene/motion { Motion }
 import ./scene/pose
 
-pub var current = Play(Fern(garden.grow(0)), Kit { pegs: 8, pins: 4 }, 10.0)
+pub var current = garden.welcome()
 pub var paper = Motion(@current.fern)
+
+// Where the tubes would lie if the fern were full.
+pub var open_tubes = pose.open_pose(@current.fern.plant)
 
 // Whether the person has asked their device for less motion.
 pub var is_calm = false
 
 pub live tubes = pose.pose(@current.fern.plant, @paper.stances(@current.fern, @is_calm))
+
+pub fn begin(take next: Play) {
+  @paper = Motion(next.fern)
+  @open_tubes = pose.open_pose(next.fern.plant)
+  @current = next
+}
 
 pub fn advance(seconds: F64) {
   @is_calm = Window.matches_media("(prefers-reduced-motion: reduce)")

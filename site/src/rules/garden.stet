@@ -1,7 +1,11 @@
 // Grows the big ferns of the garden. A species is a way of handing out springs, and that alone
 // decides the order in which a fern opens.
 import random { Rng }
+import ./fern { Fern }
 import ./plant { Form, Plant, Spring, Sprout }
+import ./play { Kit, Play }
+
+const seconds_to_fill = 10.0
 
 pub table Species | label: Str       | habit: Str {
   lady            | "Lady fern"      | "Its leaflets are weakest, so each frond opens before the stem moves on."
@@ -11,6 +15,20 @@ pub table Species | label: Str       | habit: Str {
 
 // The ferns are numbered from 0, and take the species in turn.
 pub fn species_of(number: Size) -> Species { Species.all[number % Species.all.size] }
+
+pub fn start(number: Size) -> Play {
+  Play(Fern(grow(number)), Kit { pegs: 8, pins: 4 }, seconds_to_fill)
+}
+
+// The page opens with two fronds already pinched, to show what's wound up in the rest.
+pub fn welcome() -> Play {
+  var play = start(0)
+  fronds = play.fern.plant.sides_of(0)
+  play.advance(seconds_to_fill / 2.0, true)
+  for id in [fronds[1], fronds[4]] { _ = play.apply(:peg, id) }
+  play.advance(seconds_to_fill / 4.0, false)
+  play
+}
 
 pub fn grow(number: Size) -> Plant {
   var rng = random.new(number)

@@ -86,6 +86,11 @@ fn add_branch(edit coils: List<Coil>, sprout: Sprout, parent: Size?) {
 // Whether the coil is that stem, or grows from it at any depth.
 pub fn Plant.is_within(self, id: Int, stem: Int) -> Bool { is_in_branch(@coils, id, stem) }
 
+// The coils that grow straight from this one.
+pub fn Plant.sides_of(self, stem: Int) -> List<Int> {
+  List.filled_by(@coils.size, id => Int(id)).filter(id => @coils[id].parent == stem)
+}
+
 pub fn Plant.capacity(self) -> Int { @coils.sum(coil => coil.length) }
 
 // A stem grows from the rock, a frond from a stem, and a leaflet from a frond.

@@ -49,7 +49,11 @@ table fronds_of(trick: Trick) -> List<(Spring, Wish)> {
 
 pub fn Trick.has_breath(self) -> Bool { self != :handover }
 
-pub fn Trick.next(self) -> Trick? { Trick.all.get(Int(self) + 1) }
+// The next trick that isn't done, going round to any that were skipped.
+pub fn Trick.next(self, done: [Trick]) -> Trick {
+  left = Trick.all.filter(trick => not done.has(trick))
+  left.first_where(trick => Int(trick) > Int(self)) else (left.first() else self)
+}
 
 fn Trick.plant(self) -> Plant {
   var sides = List<Sprout>()
@@ -70,7 +74,7 @@ pub fn Trick.start(self) -> Play {
 
 // Leaves the weak fronds pinched shut, and the rest full behind a peg on the stem.
 fn fill_stiff_fronds(edit fern: Fern) {
-  weak = frond_ids(fern.plant).filter(id => fern.plant.coils[id].spring is :yellow | :green)
+  weak = fern.plant.sides_of(0).filter(id => fern.plant.coils[id].spring is :yellow | :green)
   while fern.blow() is not none {
     for id in weak { fern.pinch(id) }
   }
@@ -78,15 +82,11 @@ fn fill_stiff_fronds(edit fern: Fern) {
   fern.pinch(0)
 }
 
-fn frond_ids(plant: Plant) -> List<Int> {
-  List.filled_by(plant.coils.size, id => Int(id)).filter(id => plant.coils[id].parent == 0)
-}
-
 pub data Goal { coil: Int, wish: Wish, is_met: Bool }
 
 // How each frond that matters is doing, in a fern that this trick started.
 pub fn Trick.goals(self, fern: Fern) -> List<Goal> {
-  ids = frond_ids(fern.plant)
+  ids = fern.plant.sides_of(0)
   var goals = List<Goal>()
   for i, (_, wish) in fronds_of(self) {
     coil = ids[i]

@@ -2,7 +2,7 @@
 // the number of its frond, or 0 for the stem.
 fn played(trick: Trick, moves: Str) -> Play {
   var play = trick.start()
-  ids = [0] + frond_ids(play.fern.plant)
+  ids = [0] + play.fern.plant.sides_of(0)
   for move in moves.split(' ') {
     (verb, digits) = move.cut(':')
     number = digits?.to_int() else panic("a move needs a number")
@@ -55,4 +55,9 @@ test "near misses don't count" {
   expect not solves(:weakest, "blow:7 peg:0")
   expect not solves(:tremble, "blow:5 peg:1 peg:2")
   expect not solves(:handover, "peg:3")
+}
+
+test "the next trick is one that isn't done" {
+  expect Trick.weakest.next([:weakest, :tremble]) == :doorstop
+  expect Trick.finale.next([:hold, :finale]) == :weakest
 }

@@ -137,8 +137,8 @@ pub fn open_pose(plant: Plant) -> List<Tube> {
   pose(plant, plant.coils.map(coil => Stance { unrolled: F64(coil.length) }))
 }
 
-// Widens the bounds to hold the plant when it's fully open.
-pub fn room_for(plant: Plant, take bounds: Bounds) -> Bounds {
-  for tube in open_pose(plant) { bounds.include(tube.tip(), 2.0 + 2.0 * tube.width) }
+// Widens the bounds to hold every tip, with its feathers.
+pub fn room_for(tubes: [Tube], take bounds: Bounds) -> Bounds {
+  for tube in tubes { bounds.include(tube.tip(), 2.0 + 2.0 * tube.width) }
   bounds
 }

@@ -8,7 +8,11 @@ import ../world
 pub view Dock() {
   <div class="dock">
     <BlowButton/>
-    <button aria-pressed={breath.is_latched} on.click={breath.toggle_latch()}>
+    <button
+      disabled={not breath.is_allowed}
+      aria-pressed={breath.is_latched}
+      on.click={breath.toggle_latch()}
+    >
       <Icon name={icons.infinity}/>"Keep blowing"
     </button>
     <div class="tools" role="group" aria-label="Tool">
@@ -36,6 +40,7 @@ view ToolButton(tool: Tool, label: Str, children: view()) {
 view BlowButton() {
   <button
     class="blow"
+    disabled={not breath.is_allowed}
     class.held={breath.is_blowing}
     aria-label="Hold to blow"
     aria-keyshortcuts="Space"

@@ -2,9 +2,11 @@
 canvas { position: absolute; inset: 0; width: 100%; height: 100%; touch-action: pan-y }
 canvas.aiming { cursor: pointer }
 
+.verdict { position: absolute; inset: 1rem 1rem auto auto; margin-inline-start: 1rem }
 .offer { position: absolute; inset: 1rem auto auto 1rem; margin: 0; pointer-events: none }
 .offer span { padding: 0.4rem 0.9rem; border-radius: 1rem; background: #262242e0 }
 
 @media (max-width: 56rem) {
   .stage { height: clamp(12rem, 100svh - 9rem, 105vw) }
+  .offer, .verdict { inset-block: auto 0.5rem }
 }

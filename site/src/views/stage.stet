@@ -4,11 +4,14 @@ import ../hand
 import ../paint/blowers { paint_fern }
 import ../paint/brush { Pen, prepare }
 import ../paint/child { paint_child }
+import ../paint/goals { paint_goals, paint_guides }
 import ../paint/scenery { paint_scenery, paint_stones }
 import ../paint/tools { paint_aim, paint_tools }
 import ../scene/geometry { Bounds, Camera }
 import ../scene/pose
+import ../show
 import ../world
+import ./program { Applause }
 
 // A hidden tab gets no frames, so the fern doesn't try to catch up on a long gap.
 const longest_frame = 0.25
@@ -16,7 +19,7 @@ const longest_frame = 0.25
 // The rock and the child are always in view.
 const ground = Bounds { left: -32.0, top: -40.0, right: 32.0, bottom: 19.0 }
 
-live bounds = pose.room_for(world.current.fern.plant, ground)
+live bounds = pose.room_for(world.open_tubes, ground)
 
 var camera = Camera(ground, 1.0, 1.0)
 
@@ -38,6 +41,9 @@ pub view Stage() {
     <p class="offer" aria-live="polite">
       if hand.offer is some(offer) { <span>{offer}</span> }
     </p>
+    <div class="verdict" aria-live="polite">
+      if show.has_won { <Applause/> }
+    </div>
     <p class="sr-only" role="status">{hand.report}</p>
   </div>
 }
@@ -63,7 +69,7 @@ fn animate(canvas: HTMLCanvasElement) {
     aim_camera(canvas)
     paint_frame(pen)
     now = await Window.next_frame()
-    world.advance(min((now - last_frame) / 1000.0, longest_frame))
+    show.advance(min((now - last_frame) / 1000.0, longest_frame))
     last_frame = now
   }
 }
@@ -81,6 +87,7 @@ fn paint_frame(pen: Pen) {
   fern = world.current.fern
   seconds = if world.is_calm { 0.0 } else { world.paper.seconds }
   prepare(pen, @camera)
+  if show.mode == :tricks { paint_guides(pen, fern.plant, show.goals, world.open_tubes) }
   if hand.target is some(id) {
     paint_aim(pen, world.tubes[id..fern.plant.coils[id].branch_end])
   }
@@ -88,5 +95,6 @@ fn paint_frame(pen: Pen) {
   paint_fern(pen, fern.plant, world.tubes)
   paint_child(pen, world.paper.puff)
   paint_stones(pen)
+  paint_goals(pen, fern.plant, show.goals, world.open_tubes, seconds)
   paint_tools(pen, fern, world.tubes, seconds, 1.0 / @camera.zoom)
 }

@@ -1,0 +1,60 @@
+// Which fern is on show: one from the garden, or a trick.
+import storage
+import ./breath
+import ./hand
+import ./rules/garden
+import ./rules/tricks { Goal, Trick }
+import ./world
+
+pub table Mode | label: Str {
+  garden       | "Garden"
+  tricks       | "Tricks"
+}
+
+pub var mode = Mode.garden
+pub var fern_number: Size = 0
+pub var trick = Trick.hold
+
+// Whether this try at the trick has worked. It stays true if someone goes on playing with the fern.
+pub var has_won = false
+
+live done_names = storage.slot("tricks-done", List<Text>())
+pub live done = Trick.all.filter(it => @done_names.value.has(it.name))
+
+pub live goals: List<Goal> = if @mode == :tricks { @trick.goals(world.current.fern) } else { [] }
+
+pub fn switch_to(chosen: Mode) {
+  if chosen == @mode { return }
+  @mode = chosen
+  @trick = Trick.all.first_where(it => not @done.has(it)) else @trick
+  start_over()
+}
+
+pub fn grow_another() {
+  @fern_number += 1
+  start_over()
+}
+
+pub fn choose(chosen: Trick) {
+  @trick = chosen
+  start_over()
+}
+
+pub fn start_over() {
+  @has_won = false
+  hand.aim_at(:nowhere)
+  hand.pick_up(:peg)
+  breath.start_over(@mode == :garden or @trick.has_breath())
+  world.begin(if @mode == :garden { garden.start(@fern_number) } else { @trick.start() })
+}
+
+pub fn advance(seconds: F64) {
+  world.advance(seconds)
+  if @mode == :tricks and not @has_won and @trick.is_done(world.current) { win() }
+}
+
+fn win() {
+  @has_won = true
+  name: Text = @trick.name
+  @done_names.change(names => if not names.has(name) { names.push(name) })
+}

@@ -1,0 +1,99 @@
+import test_tabs { BrowserTab, css, wait }
+import ./driving { is_blowing, open_page, press_all, readings, seals }
+
+with test_tabs
+
+fn heading(tab: BrowserTab) -> Text { tab.texts(css(".notes h2")).join("") }
+
+fn goals_met(tab: BrowserTab) -> List<Text> { tab.texts(css(".goals .met .wish")) }
+
+fn pinch_the_starred_frond(tab: BrowserTab) {
+  tab.click("Tricks")
+  tab.press("k")
+  wait(5s)
+  press_all(tab, "up up up p")
+}
+
+test "the page opens with two fronds pinched, and Start over frees them" {
+  tab = open_page()
+  expect seals(tab).is_empty()
+  tab.reload()
+  expect seals(tab)
+    == ["66 units", "blue frond 2, middle stem", "54 units", "blue frond 5, middle stem"]
+}
+
+test "a trick is won once the fern holds its pose alone, and is remembered" {
+  tab = open_page()
+  pinch_the_starred_frond(tab)
+  expect goals_met(tab) == ["green frond 2 open"] and not tab.is_visible("Ta-da!")
+  tab.press("k")
+  wait(3s)
+  expect goals_met(tab) == ["green frond 1 asleep", "green frond 2 open", "green frond 3 asleep"]
+  expect readings(tab) == ["50 / 150", "8 / 20"] and tab.is_visible("Ta-da!")
+
+  tab.click("Next trick")
+  expect heading(tab) == "Weakest first" and not tab.is_visible("Ta-da!")
+  tab.reload()
+  tab.click("Tricks")
+  expect heading(tab) == "Weakest first" and tab.is_visible("Trick 1, done")
+}
+
+test "the last trick to be won leads back to the garden" {
+  tab = open_page()
+  tab.store(
+    :local,
+    "tricks-done",
+    `["weakest","tremble","doorstop","handover","drain","finale","unknown"]`,
+  )
+  pinch_the_starred_frond(tab)
+  tab.press("k")
+  wait(3s)
+  tab.click("Back to the garden")
+  expect heading(tab) == "Lady fern"
+}
+
+test "nothing blows in the trick that has no breath, and its sealed count never changes" {
+  tab = open_page()
+  tab.click("Tricks")
+  tab.key_down("space")
+  tab.click("Trick 5")
+  tab.press("k")
+  expect not is_blowing(tab) and tab.is_disabled("Hold to blow")
+  expect readings(tab) == ["25 / 75", "0 / 50", "50 / 50", "50 / 50"]
+  expect seals(tab).has("125 units")
+
+  press_all(tab, "up up up p up p")
+  wait(2s)
+  expect readings(tab) == ["25 / 75", "50 / 50", "0 / 50", "50 / 50"]
+  expect seals(tab).has("125 units") and tab.is_visible("Ta-da!")
+}
+
+test "a new fern drops the pegs, the aim and the steady breath of the last" {
+  tab = open_page()
+  press_all(tab, "k up down p")
+  expect tab.is_visible("Release right stem")
+  tab.click("Garden")
+  expect seals(tab) == ["0 units", "right stem"]
+  tab.click("Tricks")
+  wait(1s)
+  expect seals(tab).is_empty() and not is_blowing(tab) and tab.count(css(".offer span")) == 0
+}
+
+test "Grow another goes through the species" {
+  tab = open_page()
+  for name in ["Firework fern", "Harlequin fern", "Lady fern"] {
+    tab.click("Grow another")
+    expect heading(tab) == name
+  }
+}
+
+test "a hint isn't left open for the next trick" {
+  tab = open_page()
+  tab.click("Tricks")
+  tab.click("Hint")
+  expect tab.is_visible(css(".hint"))
+  tab.click("Trick 2")
+  expect not tab.is_visible(css(".hint"))
+}
+
+test "random clicks don't break the page" { open_page().run_random_steps(40) }

@@ -1,0 +1,35 @@
+.notes { display: grid; gap: 0.6rem; padding-top: 1rem }
+.notes h2 { margin: 0 }
+p { margin: 0; color: var(--soft) }
+.lead { color: var(--cream) }
+.hint { color: var(--gold) }
+
+.picker { display: flex; justify-content: space-between; margin-bottom: 0.2rem }
+.picker button { position: relative; width: 2.4rem; height: 2.4rem; min-height: 0; padding: 0 }
+
+.picker .done::after {
+  content: "★";
+  position: absolute;
+  inset: -0.5rem -0.3rem auto auto;
+  color: var(--gold);
+  font-size: 1.1rem;
+  text-shadow: 0 0 3px var(--night);
+}
+
+.goals { display: grid; grid-template-columns: auto auto; gap: 0.15rem 0.4rem; font-size: 0.8rem }
+.goals li { display: flex; align-items: center; gap: 0.3rem; color: var(--soft) }
+.goals .met { color: #8fe896 }
+
+.applause {
+  display: flex;
+  flex-wrap: wrap;
+  align-items: center;
+  gap: 0.4rem 1rem;
+  padding: 0.6rem 0.7rem 0.6rem 1.3rem;
+  border-radius: 1.8rem;
+  background: var(--cream);
+  box-shadow: 0 0.4rem 2rem #00000080;
+  color: var(--ink);
+}
+
+.applause strong { font: italic 1.4rem var(--font-heading) }

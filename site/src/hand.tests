@@ -13,31 +13,31 @@ fn open_full_fern() -> BrowserTab {
 
 test "a pinched frond stays out with all its air, until it's released" {
   tab = open_full_fern()
-  expect is_painted(tab, 471.0, 345.0)
-  click_at(tab, 324.0, 385.0)
+  expect is_painted(tab, 479.0, 346.0)
+  click_at(tab, 321.0, 382.0)
   tab.key_up("space")
   wait(8s)
   expect seals(tab) == ["66 units", "blue frond 1, middle stem"]
   expect readings(tab) == ["12 / 198", "36 / 726", "18 / 384", "4 / 43", "0 / 68"]
-  expect is_painted(tab, 253.0, 338.0) and not is_painted(tab, 471.0, 345.0)
+  expect is_painted(tab, 254.0, 336.0) and not is_painted(tab, 479.0, 346.0)
   expect tab.is_visible("Peg, 7 left")
 
   tab.click("Release blue frond 1, middle stem")
   wait(3s)
-  expect seals(tab).is_empty() and not is_painted(tab, 253.0, 338.0)
+  expect seals(tab).is_empty() and not is_painted(tab, 254.0, 336.0)
   expect readings(tab) == ["0 / 198", "0 / 726", "0 / 384", "0 / 43", "0 / 68"]
 }
 
 test "a pricked frond sinks halfway, and opens again when it's patched" {
   tab = open_full_fern()
   tab.click("Pin, 4 left")
-  click_at(tab, 324.0, 385.0)
+  click_at(tab, 321.0, 382.0)
   wait(4s)
   expect readings(tab)[..2] == ["186 / 198", "714 / 726"]
-  expect is_painted(tab, 324.0, 385.0) and not is_painted(tab, 253.0, 338.0)
+  expect is_painted(tab, 321.0, 382.0) and not is_painted(tab, 254.0, 336.0)
 
   expect tab.is_visible("Patch blue frond 1, middle stem")
-  click_at(tab, 324.0, 385.0)
+  click_at(tab, 321.0, 382.0)
   wait(2s)
   expect readings(tab)[..3] == ["198 / 198", "726 / 726", "384 / 384"]
 }
@@ -46,7 +46,7 @@ test "one finger pinches while another blows, and a scroll or a tap on the sky d
   tab = open_page()
   tab.finger_down("Hold to blow", 20.0, 20.0)
   wait(3s)
-  for (x, y) in [(100.0, 150.0), (324.0, 385.0)] {
+  for (x, y) in [(100.0, 150.0), (321.0, 382.0)] {
     tab.finger_down(css("#fern"), x, y, finger: 2)
     tab.finger_up(finger: 2)
   }

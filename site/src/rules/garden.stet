@@ -37,12 +37,12 @@ pub fn grow(number: Size) -> Plant {
   tall = Form {
     lean: -0.16 * side,
     bend: (0.4 + 0.2 * rng.float()) * side,
-    stalk: 20.0,
+    stalk: 22.0,
     width: 2.4,
   }
 
-  left = Form { lean: -0.7, bend: -0.7 - 0.15 * rng.float(), stalk: 17.0, width: 2.0 }
-  right = Form { lean: 0.7, bend: 0.7 + 0.15 * rng.float(), stalk: 18.0, width: 2.0 }
+  left = Form { lean: -0.7, bend: -0.7 - 0.15 * rng.float(), stalk: 20.0, width: 2.0 }
+  right = Form { lean: 0.7, bend: 0.7 + 0.15 * rng.float(), stalk: 20.0, width: 2.0 }
 
   Plant([
     grow_stem(edit rng, species, tall, pairs: 7, is_tallest: true),
@@ -89,9 +89,9 @@ fn grow_frond(species: Species, spring: Spring, length: Int, side: F64, height: 
     form = Form {
       lean: 1.1 * hand,
       bend: -0.45 * hand,
-      stalk: 0.5,
-      width: 1.35,
-      scale: bulk * (1.0 - 0.5 * along * along),
+      stalk: 1.1,
+      width: 1.45,
+      scale: bulk * (0.9 - 0.42 * along * along),
     }
 
     sides.push(Sprout { opening, length: 3, spring: leaflet_spring(species, spring, along), form })
@@ -100,7 +100,7 @@ fn grow_frond(species: Species, spring: Spring, length: Int, side: F64, height: 
   form = Form {
     lean: (1.3 - 0.4 * height) * side,
     bend: -0.5 * side,
-    stalk: 2.4 * bulk,
+    stalk: 3.9 * bulk,
     width: 1.15 * bulk,
   }
 

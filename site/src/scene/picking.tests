@@ -16,9 +16,11 @@ test "a peg is picked before the stem beside it" {
   var fern = Fern(garden.grow(0))
   while fern.blow() is not none {}
   tubes = open_pose(fern.plant)
-  expect coil_near(fern, tubes, tubes[1].peg_end(), 2.5) == 0
+  handles = tubes[1].peg_end()
+  between = Spot { ..handles, x: handles.x + 1.5 }
+  expect coil_near(fern, tubes, between, 2.5) == 0
   fern.pinch(1)
-  expect coil_near(fern, tubes, tubes[1].peg_end(), 2.5) == 1
+  expect coil_near(fern, tubes, between, 2.5) == 1
 }
 
 test "the keys go round the coils that are uncovered" {

@@ -139,6 +139,6 @@ pub fn open_pose(plant: Plant) -> List<Tube> {
 
 // Widens the bounds to hold every tip, with its feathers.
 pub fn room_for(tubes: [Tube], take bounds: Bounds) -> Bounds {
-  for tube in tubes { bounds.include(tube.tip(), 2.0 + 2.0 * tube.width) }
+  for tube in tubes { bounds.include(tube.tip(), 3.5 + 1.5 * tube.width) }
   bounds
 }

@@ -38,5 +38,5 @@ test "a side coil is a bud until its parent has unrolled past it" {
 
 test "there's room for the open plant" {
   bounds = room_for(open_pose(signpost()), Bounds { left: -9.0, top: 0.0, right: 0.0, bottom: 2.0 })
-  expect bounds == Bounds { left: -9.0, top: -27.0, right: 10.0, bottom: 2.0 }
+  expect bounds == Bounds { left: -9.0, top: -28.0, right: 11.0, bottom: 2.0 }
 }

@@ -14,6 +14,8 @@ pub type Fern {
   claim every id, coil in @plant.coils { 0 <= @air[id] <= coil.length }
   claim every peg in @pegs { 0 <= peg < @air.size }
   claim every hole in @holes { 0 <= hole < @air.size }
+  // One coil never uses up two of the kit's pegs, or two of its pins.
+  claim has_no_repeats(@pegs) and has_no_repeats(@holes)
   // A side coil has no air, and no peg, unless its parent is unrolled past it.
   claim every id, coil in @plant.coils {
     if coil.parent is some(parent) and (@air[id] > 0 or @pegs.has(id)) {
@@ -21,8 +23,15 @@ pub type Fern {
     }
   }
 
+fn has_no_repeats(ids: [Int]) -> Bool {
+  every later in 0..ids.size {
+    every earlier in 0..later { ids[earlier] != ids[later] }
+  }
+}
+
 pub fn Fern.new(take plant: Plant) -> Fern {
   claim every units in result.air { units == 0 }
+  claim result.pegs.is_empty() and result.holes.is_empty()
 
   Fern { air: List.filled(plant.coils.size, 0), plant }
 }
@@ -182,30 +191,41 @@ pub fn Fern.leak(edit self, hole: Int) -> Bool {
 
 fn Fern.can_drain(self, id: Int, hole: Int) -> Bool { @share_air(id, hole) and @can_close(id) }
 
+// No coil but this one has joined the list or left it.
+pub spec fn differs_only_at(before: [Int], after: [Int], id: Int) -> Bool {
+  every other: Int { other == id or after.has(other) == before.has(other) }
+}
+
 // Puts a peg on a coil, unless it has one or is still wound inside its parent.
 pub fn Fern.pinch(edit self, id: Int) {
-  claim @air == old @air
+  claim identical(self, Fern { ..old self, pegs: @pegs })
+  claim differs_only_at(old @pegs, @pegs, id)
   claim @pegs.has(id) == old @is_uncovered(id)
 
   if @is_uncovered(id) and not @pegs.has(id) { @pegs.push(id) }
 }
 
 pub fn Fern.release(edit self, id: Int) {
-  claim @air == old @air
-  claim every peg: Int { @pegs.has(peg) == (peg != id and old @pegs.has(peg)) }
+  claim identical(self, Fern { ..old self, pegs: @pegs })
+  claim differs_only_at(old @pegs, @pegs, id)
+  claim not @pegs.has(id)
 
   @pegs.retain(peg => peg != id)
 }
 
 // Makes a pinhole halfway along a coil, unless it has one or is still wound inside its parent.
 pub fn Fern.prick(edit self, id: Int) {
-  claim @air == old @air and @pegs == old @pegs
+  claim identical(self, Fern { ..old self, holes: @holes })
+  claim differs_only_at(old @holes, @holes, id)
+  claim @holes.has(id) == (old @holes.has(id) or old @is_uncovered(id))
 
   if @is_uncovered(id) and not @holes.has(id) { @holes.push(id) }
 }
 
 pub fn Fern.patch(edit self, id: Int) {
-  claim @air == old @air and @pegs == old @pegs
+  claim identical(self, Fern { ..old self, holes: @holes })
+  claim differs_only_at(old @holes, @holes, id)
+  claim not @holes.has(id)
 
   @holes.retain(hole => hole != id)
 }

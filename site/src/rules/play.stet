@@ -1,6 +1,6 @@
 // A fern that's being played with, in real time.
 import ./beat { beats_per_leak, has_kept_sealed_air, play_beat }
-import ./fern { Fern }
+import ./fern { Fern, differs_only_at }
 
 // The springs push air out this much faster than a child blows it in.
 const snap_speed = 2.4
@@ -63,6 +63,34 @@ pub fn Play.is_applied(self, tool: Tool, id: Int) -> Bool {
 // Using a tool on a coil a second time undoes the first.
 pub fn Play.apply(edit self, tool: Tool, id: Int) -> Outcome {
   claim @fern.air == old @fern.air
+  claim identical(@fern.plant, old @fern.plant) and @kit == old @kit
+  claim match tool {
+    :peg => @fern.holes == old @fern.holes and differs_only_at(old @fern.pegs, @fern.pegs, id)
+    :pin => @fern.pegs == old @fern.pegs and differs_only_at(old @fern.holes, @fern.holes, id)
+  }
+
+  // A peg comes off only when it's released, and then it always does.
+  claim every peg in old @fern.pegs { @fern.pegs.has(peg) == not (tool == :peg and id == peg) }
+
+  // A tool works whenever the coil is in reach and there's one to spare.
+  spec had_peg = old @fern.pegs.has(id)
+  spec had_hole = old @fern.holes.has(id)
+  spec is_in_reach = old @fern.is_uncovered(id)
+  claim match tool {
+    :peg => @fern.pegs.has(id) == (not had_peg and is_in_reach and old @fern.pegs.size < @kit.pegs)
+    :pin =>
+      @fern.holes.has(id) == (not had_hole and is_in_reach and old @fern.holes.size < @kit.pins)
+  }
+
+  // The outcome says what happened.
+  claim match result {
+    :pinched => not had_peg and @fern.pegs.has(id)
+    :released => had_peg and not @fern.pegs.has(id)
+    :pricked => not had_hole and @fern.holes.has(id)
+    :patched => had_hole and not @fern.holes.has(id)
+    :none_left => is_in_reach and identical(@fern, old @fern)
+    :still_covered => not is_in_reach and identical(@fern, old @fern)
+  }
 
   outcome = outcome_of(tool, @is_applied(tool, id), @fern.is_uncovered(id), @spare(tool) > 0)
   match outcome {

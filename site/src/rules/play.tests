@@ -1,4 +1,4 @@
-import ./samples { small_plant, stem, weak_frond }
+import ./samples { leaflet, small_plant, stem, weak_frond }
 
 test "a breath fills a fern at the same pace at any frame rate" {
   frames = each(1, 30, 144)
@@ -23,4 +23,15 @@ test "tools run out, come back when they're undone, and can't reach a covered co
   expect play.apply(:peg, weak_frond) == :released
   expect play.apply(:pin, stem) == :patched
   expect play.spare(:peg) == 1 and play.spare(:pin) == 1
+}
+
+test "a tool leaves the other coils' pegs and pinholes where they are" {
+  var play = Play(Fern(small_plant()), Kit { pegs: 3, pins: 3 }, 2.0)
+  play.advance(3.0, true)
+  for id in [leaflet, stem, weak_frond] {
+    expect play.apply(:peg, id) == :pinched and play.apply(:pin, id) == :pricked
+  }
+
+  expect play.apply(:peg, weak_frond) == :released and play.apply(:pin, stem) == :patched
+  expect play.fern.pegs == [leaflet, stem] and play.fern.holes == [leaflet, weak_frond]
 }

@@ -1,6 +1,11 @@
 // The air in a plant. It moves one whole unit at a time, and only the methods here can move it.
+import ./laws {
+  chamber, could_open, is_beyond_hole, is_next_to_open, mouthpiece, opens_weakest_first, strength,
+}
 import ./plant { Plant }
 import ./ranking { lowest }
+
+part proofs/fern
 
 pub type Fern {
   pub readonly plant: Plant,
@@ -53,10 +58,21 @@ pub fn Fern.is_pricked_within(self, stem: Int) -> Bool {
 
 // Two coils share air unless there's a peg between them.
 fn Fern.share_air(self, a: Int, b: Int) -> Bool {
+  require 0 <= a < @air.size and 0 <= b < @air.size
+  claim result == (chamber(self, a) == chamber(self, b))
+
+  proof pegs_divide_chambers(@plant, @pegs, a)
+  proof pegs_divide_chambers(@plant, @pegs, b)
   @pegs.all(peg => @plant.is_within(a, peg) == @plant.is_within(b, peg))
 }
 
-pub fn Fern.reaches_mouth(self, id: Int) -> Bool { @pegs.all(peg => not @plant.is_within(id, peg)) }
+pub fn Fern.reaches_mouth(self, id: Int) -> Bool {
+  require 0 <= id < @air.size
+  claim result == (chamber(self, id) == mouthpiece)
+
+  proof pegs_divide_chambers(@plant, @pegs, id)
+  @pegs.all(peg => not @plant.is_within(id, peg))
+}
 
 fn Fern.stiffness(self, id: Int) -> Int { @plant.coils[id].spring.stiffness }
 
@@ -66,8 +82,11 @@ pub fn Fern.has_open_hole(self, id: Int) -> Bool {
 
 // The most air that a coil can keep. A pinhole robs all that lies beyond it, up to the next peg.
 fn Fern.keeps(self, id: Int) -> Int {
-  claim result <= @plant.coils[id].length
-  claim if @holes.is_empty() { result == @plant.coils[id].length }
+  require 0 <= id < @air.size
+  spec length = @plant.coils[id].length
+  claim result
+    == if is_beyond_hole(self, id) { 0 } else if @holes.has(id) { length / 2 } else { length }
+  claim never panics except ["deep recursion"]
   claim terminates
   decreases id
 
@@ -81,8 +100,10 @@ fn Fern.keeps(self, id: Int) -> Int {
 
 // A pricked coil takes one unit more than it can keep, which uncovers its hole. So it trembles.
 fn Fern.can_open(self, id: Int) -> Bool {
-  claim if result { @is_uncovered(id) and not @is_full(id) }
-  claim if @holes.is_empty() { result == (@is_uncovered(id) and not @is_full(id)) }
+  require 0 <= id < @air.size
+  claim result == could_open(self, id)
+  claim never panics except ["deep recursion"]
+  claim terminates
 
   if @is_full(id) or not @is_uncovered(id) { return false }
   kept = @keeps(id)
@@ -104,6 +125,10 @@ fn Fern.can_close(self, id: Int) -> Bool {
 // How hard a coil squeezes its air. The spring decides that. Fullness only tells equal springs
 // apart, so that they unroll side by side.
 fn Fern.pressure(self, id: Int) -> Int {
+  require 0 <= id < @air.size
+  claim strength(self, id) * 1000 <= result < (strength(self, id) + 1) * 1000
+  claim never panics
+
   @stiffness(id) * 1000 + @air[id] * 999 / @plant.coils[id].length
 }
 
@@ -113,17 +138,6 @@ fn Fern.weakest(self, is_candidate: fn(Int) -> Bool) -> Int? {
 
 fn Fern.stiffest(self, is_candidate: fn(Int) -> Bool) -> Int? {
   lowest(@air.size, is_candidate, id => -@pressure(id))
-}
-
-// A coil gains air only if no weaker one that shares its air could open instead.
-spec fn opens_weakest_first(before: Fern, after: Fern) -> Bool {
-  every id in 0..before.air.size {
-    every other in 0..before.air.size {
-      if after.air[id] > before.air[id] and before.share_air(id, other) and before.can_open(other) {
-        before.stiffness(id) <= before.stiffness(other)
-      }
-    }
-  }
 }
 
 // Every branch that was sealed still has exactly the units that it had.
@@ -139,8 +153,9 @@ pub spec fn units_behind(fern: Fern, peg: Int) -> Int {
 pub fn Fern.blow(edit self) -> Int? {
   claim opens_weakest_first(old self, self) and keeps_sealed_air(old self, self)
   claim @air.sum() == old @air.sum() + (if result is none { 0 } else { 1 })
-  claim (result is none)
-    == every id in 0..@air.size { not (old @can_open(id) and old @reaches_mouth(id)) }
+  claim (result is none) == every id in 0..@air.size {
+    not (could_open(old self, id) and chamber(old self, id) == mouthpiece)
+  }
 
   id = try @weakest(it => @can_open(it) and @reaches_mouth(it))
   @air[id] += 1
@@ -159,6 +174,7 @@ pub fn Fern.exhale(edit self) -> Int? {
 
 // Behind a peg, a stiff spring squeezes one unit into a weaker one. Returns whether any moved.
 pub fn Fern.settle(edit self, peg: Int) -> Bool {
+  require 0 <= peg < @air.size
   claim opens_weakest_first(old self, self) and keeps_sealed_air(old self, self)
   claim @air.sum() == old @air.sum()
 
@@ -200,7 +216,7 @@ pub spec fn differs_only_at(before: [Int], after: [Int], id: Int) -> Bool {
 pub fn Fern.pinch(edit self, id: Int) {
   claim identical(self, Fern { ..old self, pegs: @pegs })
   claim differs_only_at(old @pegs, @pegs, id)
-  claim @pegs.has(id) == old @is_uncovered(id)
+  claim @pegs.has(id) == laws.is_in_reach(old self, id)
 
   if @is_uncovered(id) and not @pegs.has(id) { @pegs.push(id) }
 }
@@ -217,7 +233,7 @@ pub fn Fern.release(edit self, id: Int) {
 pub fn Fern.prick(edit self, id: Int) {
   claim identical(self, Fern { ..old self, holes: @holes })
   claim differs_only_at(old @holes, @holes, id)
-  claim @holes.has(id) == (old @holes.has(id) or old @is_uncovered(id))
+  claim @holes.has(id) == (old @holes.has(id) or laws.is_in_reach(old self, id))
 
   if @is_uncovered(id) and not @holes.has(id) { @holes.push(id) }
 }

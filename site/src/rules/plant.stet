@@ -23,7 +23,8 @@ pub data Form {
 }
 
 // One unit of air unrolls one unit of length. A coil needs room for a pinhole and a tip beyond it.
-pub type Length = Int where it >= 3
+// The upper limit is far above any coil that's grown, and shows that a pressure can't overflow.
+pub type Length = Int where 3 <= it <= 1_000_000
 
 // A coil and all that grows from it, as a plant's designer writes them down.
 pub data Sprout {

@@ -1,6 +1,7 @@
 // A fern that's being played with, in real time.
 import ./beat { beats_per_leak, has_kept_sealed_air, play_beat }
 import ./fern { Fern, differs_only_at }
+import ./laws
 
 // The springs push air out this much faster than a child blows it in.
 const snap_speed = 2.4
@@ -75,7 +76,7 @@ pub fn Play.apply(edit self, tool: Tool, id: Int) -> Outcome {
   // A tool works whenever the coil is in reach and there's one to spare.
   spec had_peg = old @fern.pegs.has(id)
   spec had_hole = old @fern.holes.has(id)
-  spec is_in_reach = old @fern.is_uncovered(id)
+  spec is_in_reach = laws.is_in_reach(old @fern, id)
   claim match tool {
     :peg => @fern.pegs.has(id) == (not had_peg and is_in_reach and old @fern.pegs.size < @kit.pegs)
     :pin =>

@@ -1,0 +1,112 @@
+// The terms in which the claims state the rules. None of this runs.
+//
+// They're written from the brief, and follow each coil's parent. They call none of the code that
+// they judge, and have to stay apart from it however alike the two look, or one slip would change
+// both.
+import ./fern { Fern }
+import ./plant { Plant }
+
+// The chamber of all the coils that no peg shuts off.
+pub const mouthpiece = -1
+
+// Whether the coil is that stem, or grows from it at any depth.
+pub spec fn grows_from(plant: Plant, id: Int, stem: Int) -> Bool {
+  require 0 <= id < plant.coils.size
+  decreases id
+
+  id == stem or (plant.coils[id].parent is some(parent) and grows_from(plant, parent, stem))
+}
+
+// So a sum over a branch's range counts just the coils that grow from its stem.
+pub proof fn branches_are_ranges(plant: Plant, id: Int, stem: Int) {
+  require 0 <= id < plant.coils.size and 0 <= stem < plant.coils.size
+  decreases id
+
+  claim grows_from(plant, id, stem) == (stem <= id < plant.coils[stem].branch_end)
+
+  if plant.coils[id].parent is some(parent) { branches_are_ranges(plant, parent, stem) }
+}
+
+// Coils share air if they're in the same chamber, which is known by the nearest peg below them.
+pub spec fn chamber(fern: Fern, id: Int) -> Int { nearest_peg(fern.plant, fern.pegs, id) }
+
+pub spec fn nearest_peg(plant: Plant, pegs: [Int], id: Int) -> Int {
+  require 0 <= id < plant.coils.size
+  decreases id
+
+  if pegs.has(id) { return id }
+  parent = plant.coils[id].parent else return mouthpiece
+  nearest_peg(plant, pegs, parent)
+}
+
+// Whether air would have to pass a pinhole in its chamber to get to this coil.
+pub spec fn is_beyond_hole(fern: Fern, id: Int) -> Bool {
+  require 0 <= id < fern.air.size
+  decreases id
+
+  coil = fern.plant.coils[id]
+  parent = coil.parent else return false
+  if fern.pegs.has(id) { return false }
+  (fern.holes.has(parent) and coil.opening >= middle(fern, parent)) or is_beyond_hole(fern, parent)
+}
+
+pub spec fn middle(fern: Fern, id: Int) -> Int { fern.plant.coils[id].length / 2 }
+
+// Whether the coil has a pinhole, and has unrolled past it.
+pub spec fn is_past_hole(fern: Fern, id: Int) -> Bool {
+  fern.holes.has(id) and fern.air[id] > middle(fern, id)
+}
+
+// Whether its parent has unrolled past it.
+pub spec fn is_in_reach(fern: Fern, id: Int) -> Bool {
+  coil = fern.plant.coils[id]
+  parent = coil.parent else return true
+  coil.opening < fern.air[parent]
+}
+
+pub spec fn has_room(fern: Fern, id: Int) -> Bool {
+  is_in_reach(fern, id) and fern.air[id] < fern.plant.coils[id].length
+}
+
+pub spec fn could_open(fern: Fern, id: Int) -> Bool {
+  has_room(fern, id) and not is_past_hole(fern, id) and not is_beyond_hole(fern, id)
+}
+
+// The colors are in the order that the help sheet gives.
+pub spec fn strength(fern: Fern, id: Int) -> Int {
+  match fern.plant.coils[id].spring {
+    :yellow => 1
+    :green => 2
+    :blue => 3
+    :violet => 4
+    :pink => 5
+  }
+}
+
+// It could open, and no weaker coil that shares its air could.
+pub spec fn is_next_to_open(fern: Fern, id: Int) -> Bool {
+  could_open(fern, id) and every other in 0..fern.air.size {
+    if chamber(fern, other) == chamber(fern, id) and could_open(fern, other) {
+      strength(fern, id) <= strength(fern, other)
+    }
+  }
+}
+
+// Rule 2: a coil gains air only in its turn.
+pub spec fn opens_weakest_first(before: Fern, after: Fern) -> Bool {
+  every id in 0..before.air.size {
+    if after.air[id] > before.air[id] { is_next_to_open(before, id) }
+  }
+}
+
+// A pinhole never keeps a coil shut unless it's in that coil, or in one that it grows from.
+pub proof fn far_pinholes_stop_nothing(fern: Fern, id: Int) {
+  require 0 <= id < fern.air.size
+  require every hole in fern.holes { not grows_from(fern.plant, id, hole) }
+  decreases id
+
+  claim not is_beyond_hole(fern, id)
+  claim could_open(fern, id) == has_room(fern, id)
+
+  if fern.plant.coils[id].parent is some(parent) { far_pinholes_stop_nothing(fern, parent) }
+}

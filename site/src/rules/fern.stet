@@ -117,6 +117,9 @@ fn Fern.would_cover(self, id: Int, side: Int) -> Bool {
 
 // A roll can't pass a peg, or a side coil that's still sticking out.
 fn Fern.can_close(self, id: Int) -> Bool {
+  require 0 <= id < @air.size
+  claim result == laws.could_close(self, id)
+
   @air[id] > 0 and every side in id..@plant.coils[id].branch_end {
     not @would_cover(id, side) or (@air[side] == 0 and not @pegs.has(side))
   }
@@ -153,6 +156,11 @@ pub spec fn units_behind(fern: Fern, peg: Int) -> Int {
 pub fn Fern.blow(edit self) -> Int? {
   claim opens_weakest_first(old self, self) and keeps_sealed_air(old self, self)
   claim @air.sum() == old @air.sum() + (if result is none { 0 } else { 1 })
+  claim match result {
+    some(id) => laws.changes_one_coil(old self, self, id, 1) and chamber(self, id) == mouthpiece
+    none => identical(self, old self)
+  }
+
   claim (result is none) == every id in 0..@air.size {
     not (could_open(old self, id) and chamber(old self, id) == mouthpiece)
   }
@@ -166,7 +174,18 @@ pub fn Fern.blow(edit self) -> Int? {
 pub fn Fern.exhale(edit self) -> Int? {
   claim opens_weakest_first(old self, self) and keeps_sealed_air(old self, self)
   claim @air.sum() == old @air.sum() - (if result is none { 0 } else { 1 })
+  claim match result {
+    some(id) => laws.changes_one_coil(old self, self, id, -1) and chamber(self, id) == mouthpiece
+    none => identical(self, old self)
+  }
 
+  claim if result is some(id) { laws.is_next_to_close(old self, id) }
+  claim (result is none) == laws.is_drained(old self, mouthpiece)
+
+  // Nothing but a peg can leave a coil stuck open.
+  claim if result is none { laws.has_snapped_back(self) }
+
+  proof drained_ferns_have_snapped_back(self)
   id = try @stiffest(it => @can_close(it) and @reaches_mouth(it))
   @air[id] -= 1
   id

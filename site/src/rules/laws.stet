@@ -110,3 +110,54 @@ pub proof fn far_pinholes_stop_nothing(fern: Fern, id: Int) {
 
   if fern.plant.coils[id].parent is some(parent) { far_pinholes_stop_nothing(fern, parent) }
 }
+
+// Whether it has air, and has no peg or open side coil in the last unit that it unrolled.
+pub spec fn could_close(fern: Fern, id: Int) -> Bool {
+  fern.air[id] > 0 and every side in 0..fern.air.size {
+    if is_next_to_roll(fern, side, id) { fern.air[side] == 0 and not fern.pegs.has(side) }
+  }
+}
+
+// Whether the side coil grows from the last unit that the stem unrolled.
+pub spec fn is_next_to_roll(fern: Fern, side: Int, stem: Int) -> Bool {
+  fern.plant.coils[side].parent == stem and fern.plant.coils[side].opening + 1 == fern.air[stem]
+}
+
+// It could close, and no stiffer coil that shares its air could.
+pub spec fn is_next_to_close(fern: Fern, id: Int) -> Bool {
+  could_close(fern, id) and every other in 0..fern.air.size {
+    if chamber(fern, other) == chamber(fern, id) and could_close(fern, other) {
+      strength(fern, id) >= strength(fern, other)
+    }
+  }
+}
+
+// No coil in the chamber could close any further.
+pub spec fn is_drained(fern: Fern, which: Int) -> Bool {
+  every id in 0..fern.air.size { not (chamber(fern, id) == which and could_close(fern, id)) }
+}
+
+// Whether the coil's roll has come right up to a side branch that has a peg in it.
+pub spec fn is_propped_open(fern: Fern, id: Int) -> Bool {
+  any side in 0..fern.air.size {
+    is_next_to_roll(fern, side, id) and has_peg_within(fern, side)
+  }
+}
+
+pub spec fn has_peg_within(fern: Fern, stem: Int) -> Bool {
+  any peg in fern.pegs { stem <= peg < fern.plant.coils[stem].branch_end }
+}
+
+// Each coil that isn't pinched off is curled right up, or as far as a peg lets it.
+pub spec fn has_snapped_back(fern: Fern) -> Bool {
+  every id in 0..fern.air.size {
+    if chamber(fern, id) == mouthpiece { fern.air[id] == 0 or is_propped_open(fern, id) }
+  }
+}
+
+// That coil has gained this many units, and no other's air has changed.
+pub spec fn changes_one_coil(before: Fern, after: Fern, id: Int, units: Int) -> Bool {
+  0 <= id < before.air.size and every other in 0..before.air.size {
+    after.air[other] == before.air[other] + (if other == id { units } else { 0 })
+  }
+}

@@ -209,14 +209,36 @@ pub fn Fern.settle(edit self, peg: Int) -> Bool {
 // Lets one unit out of a pinhole, and returns whether any came. What's beyond the hole goes first.
 // If a peg holds the roll off the hole, the rest of the air that it shares drains too.
 pub fn Fern.leak(edit self, hole: Int) -> Bool {
+  require 0 <= hole < @air.size
   claim every id in 0..@air.size { @air[id] <= old @air[id] }
   claim @air.sum() == old @air.sum() - (if result { 1 } else { 0 })
-  claim if result { old @has_open_hole(hole) }
+  claim result == laws.could_leak(old self, hole)
+  claim result or identical(self, old self)
+  claim every id in 0..@air.size {
+    if @air[id] < old @air[id] { chamber(self, id) == chamber(self, hole) }
+  }
+
   claim every peg in @pegs {
     @plant.is_within(hole, peg) or units_behind(self, peg) == units_behind(old self, peg)
   }
 
+  // A pinhole never lets its own coil down below halfway.
+  claim @air[hole] >= min(old @air[hole], laws.middle(self, hole))
+
+  // Unless a peg holds the roll off it, it leaks until then, and takes only air beyond a pinhole.
+  claim if not laws.is_propped_open(old self, hole) {
+    result == laws.is_past_hole(old self, hole) and every id in 0..@air.size {
+      if @air[id] < old @air[id] {
+        hole <= id < @plant.coils[hole].branch_end and laws.is_lost_to_hole(old self, id)
+      }
+    }
+  }
+
   if not @has_open_hole(hole) { return false }
+  prove if not laws.is_propped_open(self, hole) {
+    laws.could_close(self, first_to_close(self, hole))
+  }
+
   beyond =
     @stiffest(it => @can_drain(it, hole) and @plant.is_within(it, hole) and @air[it] > @keeps(it))
   giver = (beyond else @stiffest(it => @can_drain(it, hole))) else return false

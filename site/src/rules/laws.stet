@@ -57,6 +57,11 @@ pub spec fn is_past_hole(fern: Fern, id: Int) -> Bool {
   fern.holes.has(id) and fern.air[id] > middle(fern, id)
 }
 
+// Whether the last unit in this coil lies beyond a pinhole.
+pub spec fn is_lost_to_hole(fern: Fern, id: Int) -> Bool {
+  is_past_hole(fern, id) or is_beyond_hole(fern, id)
+}
+
 // Whether its parent has unrolled past it.
 pub spec fn is_in_reach(fern: Fern, id: Int) -> Bool {
   coil = fern.plant.coils[id]
@@ -135,6 +140,10 @@ pub spec fn is_next_to_close(fern: Fern, id: Int) -> Bool {
 // No coil in the chamber could close any further.
 pub spec fn is_drained(fern: Fern, which: Int) -> Bool {
   every id in 0..fern.air.size { not (chamber(fern, id) == which and could_close(fern, id)) }
+}
+
+pub spec fn could_leak(fern: Fern, hole: Int) -> Bool {
+  is_past_hole(fern, hole) and not is_drained(fern, chamber(fern, hole))
 }
 
 // Whether the coil's roll has come right up to a side branch that has a peg in it.

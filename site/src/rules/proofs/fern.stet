@@ -46,6 +46,7 @@ spec fn first_to_close(fern: Fern, id: Int) -> Int {
 
   claim id <= result < fern.plant.coils[id].branch_end
   claim laws.could_close(fern, result) and chamber(fern, result) == chamber(fern, id)
+  claim if laws.is_lost_to_hole(fern, id) { laws.is_lost_to_hole(fern, result) }
 
   in_the_way = range_list(0, fern.air.size)
     .first_where(side => laws.is_next_to_roll(fern, side, id) and fern.air[side] > 0)

@@ -196,9 +196,32 @@ pub fn Fern.settle(edit self, peg: Int) -> Bool {
   require 0 <= peg < @air.size
   claim opens_weakest_first(old self, self) and keeps_sealed_air(old self, self)
   claim @air.sum() == old @air.sum()
+  claim result or (laws.is_settled(self, chamber(self, peg)) and identical(self, old self))
+  claim if result {
+    any giver in 0..@air.size {
+      any taker in 0..@air.size {
+        chamber(self, taker) == chamber(self, peg)
+          and laws.could_squeeze(old self, giver, taker)
+          and laws.moves_one_unit(old self, self, giver, taker)
+      }
+    }
+  }
 
-  taker = @weakest(it => @share_air(it, peg) and @can_open(it)) else return false
-  giver = @stiffest(it => @share_air(it, peg) and @can_close(it) and not @would_cover(it, taker))
+  first = @weakest(it => @share_air(it, peg) and @can_open(it)) else return false
+  if @squeeze_into(first) { return true }
+
+  // Its parent can't fill a coil that's next to the roll, but may fill another that's just as weak.
+  parent = @plant.coils[first].parent else return false
+  if not @would_cover(parent, first) { return false }
+  second = @weakest(it => @share_air(it, peg) and @can_open(it) and not @would_cover(parent, it))
+    else return false
+  @stiffness(second) == @stiffness(first) and @squeeze_into(second)
+}
+
+fn Fern.squeeze_into(edit self, taker: Int) -> Bool {
+  proved require 0 <= taker < @air.size and is_next_to_open(self, taker)
+
+  giver = @stiffest(it => @share_air(it, taker) and @can_close(it) and not @would_cover(it, taker))
     else return false
   if @stiffness(giver) <= @stiffness(taker) { return false }
   @air[giver] -= 1

@@ -1,4 +1,4 @@
-import ./plant { Sprout }
+import ./plant { Spring, Sprout }
 import ./samples { leaflet, small_plant, stem, stiff_frond, weak_frond }
 
 fn blow_in(edit fern: Fern, units: Int) {
@@ -134,4 +134,32 @@ test "a pinhole behind a peg drains the stiffer coils, and spares the weaker one
   fern.prick(weak_frond)
   while fern.leak(weak_frond) or fern.settle(stem) {}
   expect fern.air == [5, 0, 3, 0]
+}
+
+// A pinched blue stem, whose lower frond is green and has these units. Its upper one is empty, and
+// is right next to the roll.
+fn pinched_beside_a_bud(upper: Spring, units: Int) -> Fern {
+  sides: List<Sprout> = [
+    Sprout { opening: 0, length: 3, spring: :green },
+    Sprout { opening: 2, length: 3, spring: upper },
+  ]
+  var fern = Fern(Plant([Sprout { length: 6, spring: :blue, sides }]))
+  blow_in(edit fern, 1 + units)
+  fern.pinch(1)
+  blow_in(edit fern, 2)
+  fern.pinch(0)
+  fern.release(1)
+  expect fern.air == [3, units, 0]
+  fern
+}
+
+test "a stem rolls over an empty frond to fill another that's just as weak" {
+  var fern = pinched_beside_a_bud(:green, 1)
+  while fern.settle(0) {}
+  expect fern.air == [1, 3, 0]
+}
+
+test "a stem doesn't roll over an empty frond to fill a stiffer one" {
+  var fern = pinched_beside_a_bud(:yellow, 0)
+  expect not fern.settle(0)
 }

@@ -142,6 +142,23 @@ pub spec fn is_drained(fern: Fern, which: Int) -> Bool {
   every id in 0..fern.air.size { not (chamber(fern, id) == which and could_close(fern, id)) }
 }
 
+// A coil can't squeeze a unit into a side coil that it would cover by doing so.
+pub spec fn could_squeeze(fern: Fern, giver: Int, taker: Int) -> Bool {
+  chamber(fern, giver) == chamber(fern, taker)
+    and strength(fern, giver) > strength(fern, taker)
+    and could_close(fern, giver)
+    and is_next_to_open(fern, taker)
+    and not is_next_to_roll(fern, taker, giver)
+}
+
+pub spec fn is_settled(fern: Fern, which: Int) -> Bool {
+  every giver in 0..fern.air.size {
+    every taker in 0..fern.air.size {
+      not (chamber(fern, taker) == which and could_squeeze(fern, giver, taker))
+    }
+  }
+}
+
 pub spec fn could_leak(fern: Fern, hole: Int) -> Bool {
   is_past_hole(fern, hole) and not is_drained(fern, chamber(fern, hole))
 }
@@ -168,5 +185,11 @@ pub spec fn has_snapped_back(fern: Fern) -> Bool {
 pub spec fn changes_one_coil(before: Fern, after: Fern, id: Int, units: Int) -> Bool {
   0 <= id < before.air.size and every other in 0..before.air.size {
     after.air[other] == before.air[other] + (if other == id { units } else { 0 })
+  }
+}
+
+pub spec fn moves_one_unit(before: Fern, after: Fern, giver: Int, taker: Int) -> Bool {
+  every id in 0..before.air.size {
+    after.air[id] - before.air[id] == (if id == giver { -1 } else if id == taker { 1 } else { 0 })
   }
 }

@@ -27,6 +27,14 @@ pub type Fern {
       @air[parent] > coil.opening
     }
   }
+  // These hold a method that's added later to rules 2 and 3 as well.
+  claim every method {
+    identical(@plant, old @plant) and opens_weakest_first(old self, self)
+  }
+  claim every method except [leak] { keeps_sealed_air(old self, self) }
+  claim every method except [release] {
+    every peg in old @pegs { @pegs.has(peg) }
+  }
 
 fn has_no_repeats(ids: [Int]) -> Bool {
   every later in 0..ids.size {
@@ -161,9 +169,7 @@ pub fn Fern.blow(edit self) -> Int? {
     none => identical(self, old self)
   }
 
-  claim (result is none) == every id in 0..@air.size {
-    not (could_open(old self, id) and chamber(old self, id) == mouthpiece)
-  }
+  claim (result is none) == not laws.could_take_breath(old self)
 
   id = try @weakest(it => @can_open(it) and @reaches_mouth(it))
   @air[id] += 1
@@ -236,7 +242,7 @@ pub fn Fern.leak(edit self, hole: Int) -> Bool {
   claim every id in 0..@air.size { @air[id] <= old @air[id] }
   claim @air.sum() == old @air.sum() - (if result { 1 } else { 0 })
   claim result == laws.could_leak(old self, hole)
-  claim result or identical(self, old self)
+  claim result or (identical(self, old self) and laws.has_stopped_leaking(self, hole))
   claim every id in 0..@air.size {
     if @air[id] < old @air[id] { chamber(self, id) == chamber(self, hole) }
   }

@@ -97,6 +97,10 @@ pub spec fn is_next_to_open(fern: Fern, id: Int) -> Bool {
   }
 }
 
+pub spec fn could_take_breath(fern: Fern) -> Bool {
+  any id in 0..fern.air.size { chamber(fern, id) == mouthpiece and could_open(fern, id) }
+}
+
 // Rule 2: a coil gains air only in its turn.
 pub spec fn opens_weakest_first(before: Fern, after: Fern) -> Bool {
   every id in 0..before.air.size {
@@ -179,6 +183,22 @@ pub spec fn has_snapped_back(fern: Fern) -> Bool {
   every id in 0..fern.air.size {
     if chamber(fern, id) == mouthpiece { fern.air[id] == 0 or is_propped_open(fern, id) }
   }
+}
+
+// With nobody blowing, no unit could go out of the mouthpiece, or move behind a peg.
+pub spec fn has_still_springs(fern: Fern) -> Bool {
+  is_drained(fern, mouthpiece)
+    and has_snapped_back(fern)
+    and every peg in fern.pegs { is_settled(fern, chamber(fern, peg)) }
+}
+
+// No pinhole could leak, and no pricked coil is past halfway unless a peg props it open.
+pub spec fn has_still_holes(fern: Fern) -> Bool {
+  every hole in fern.holes { has_stopped_leaking(fern, hole) }
+}
+
+pub spec fn has_stopped_leaking(fern: Fern, hole: Int) -> Bool {
+  not could_leak(fern, hole) and (not is_past_hole(fern, hole) or is_propped_open(fern, hole))
 }
 
 // That coil has gained this many units, and no other's air has changed.

@@ -25,6 +25,12 @@ pub type Play {
   beats_due: F64 = 0.0,
 }
   claim @fern.pegs.size <= @kit.pegs and @fern.holes.size <= @kit.pins
+  claim @beats_played >= 0 and @quiet_beats >= 0
+  claim if @quiet_beats > 0 { laws.has_still_springs(@fern) }
+  // The pinholes are still too, once the quiet reaches back to their last turn.
+  claim if @quiet_beats > (@beats_played + beats_per_leak - 1) % beats_per_leak {
+    laws.has_still_holes(@fern)
+  }
 
 pub fn Play.new(take fern: Fern, kit: Kit, seconds_to_fill: F64) -> Play {
   require fern.pegs.size <= kit.pegs and fern.holes.size <= kit.pins
@@ -45,7 +51,13 @@ pub fn Play.advance(edit self, seconds: F64, is_blowing: Bool) {
 }
 
 // Whether the fern is holding its pose by itself, even after every pinhole has had its turn.
-pub fn Play.is_at_rest(self) -> Bool { @quiet_beats >= beats_per_leak }
+pub fn Play.is_at_rest(self) -> Bool {
+  claim if result {
+    laws.has_still_springs(@fern) and laws.has_still_holes(@fern)
+  }
+
+  @quiet_beats >= beats_per_leak
+}
 
 pub fn Play.spare(self, tool: Tool) -> Int {
   match tool {

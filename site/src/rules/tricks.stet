@@ -1,6 +1,7 @@
 // Tricks are small puzzles. Each asks for a pose that the fern has to hold with nobody blowing.
 import ./fern { Fern }
 import ./garden { plain_frond }
+import ./laws
 import ./plant { Form, Plant, Spring, Sprout }
 import ./play { Kit, Play }
 
@@ -104,5 +105,10 @@ pub fn Trick.goals(self, fern: Fern) -> List<Goal> {
 }
 
 pub fn Trick.is_done(self, play: Play) -> Bool {
+  // A pose that the fern is only passing through never counts.
+  claim if result {
+    laws.has_still_springs(play.fern) and laws.has_still_holes(play.fern)
+  }
+
   play.is_at_rest() and @goals(play.fern).all(goal => goal.is_met)
 }

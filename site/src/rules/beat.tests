@@ -1,28 +1,8 @@
 // These hold random plants to the brief. They follow parents, and use none of the fern's helpers.
-import ./plant { Plant, Spring, Sprout }
-import ./samples { small_plant, weak_frond }
+import ./model { air_after_beat }
+import ./samples { Bud, Small, fern_of, small_plant, weak_frond }
 
-type Small = Int where 0 <= it <= 11
-type Bud { depth: Small, opening: Small, length: Small, spring: Spring }
 type Step = blow(Small) | rest(Small) | pinch(Small) | release(Small) | prick(Small) | patch(Small)
-
-fn graft(edit stem: Sprout, bud: Bud, depth: Int) {
-  if depth > 0 and not stem.sides.is_empty() {
-    return graft(edit stem.sides[stem.sides.size - 1], bud, depth - 1)
-  }
-
-  stem.sides.push(Sprout {
-    opening: bud.opening % stem.length,
-    length: 3 + bud.length % 4,
-    spring: bud.spring,
-  })
-}
-
-fn fern_of(buds: [Bud]) -> Fern {
-  var stem = Sprout { length: 6, spring: :blue }
-  for bud in buds[..min(buds.size, 10)] { graft(edit stem, bud, bud.depth % 3) }
-  Fern(Plant([stem, Sprout { length: 4, spring: :violet }]))
-}
 
 // A coil, its parent, and so on down to the rock.
 fn lineage(fern: Fern, id: Int) -> List<Int> {
@@ -77,6 +57,7 @@ fn play_checked(edit fern: Fern, beats: Int, is_blowing: Bool) {
   for number in 0..beats {
     before = copy fern
     expect play_beat(edit fern, number, is_blowing) or fern.air == before.air
+    expect fern.air == air_after_beat(before, number, is_blowing)
     check_beat(before, fern)
   }
 }
@@ -110,6 +91,21 @@ test "any play keeps the rules, and never leaves a fern stuck" (
   expect fern.air.all(units => units == 0)
   play_checked(edit fern, fern.plant.capacity(), true)
   expect fern.air == fern.plant.coils.map(coil => Int(coil.length))
+}
+
+// Random play seldom gets several tools onto one open branch, so this starts with them there.
+test "a full fern that's pinched and pricked all over keeps the rules" (
+  buds: [Bud; 8],
+  pegs: [Small; 3],
+  holes: [Small; 2],
+  steps: [Step; 6],
+) {
+  var fern = fern_of(buds)
+  while fern.blow() is not none {}
+  for id in pegs { take_step(edit fern, :pinch(id)) }
+  for id in holes { take_step(edit fern, :prick(id)) }
+  play_checked(edit fern, 60, false)
+  for step in steps { take_step(edit fern, step) }
 }
 
 test "a pinhole takes only part of a breath, so stiffer coils still open" {

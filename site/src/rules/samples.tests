@@ -1,4 +1,5 @@
-import ./plant { Plant, Sprout }
+import ./fern { Fern }
+import ./plant { Plant, Spring, Sprout }
 
 pub const stem = 0
 pub const stiff_frond = 1
@@ -13,4 +14,26 @@ pub fn small_plant() -> Plant {
     Sprout { opening: 4, length: 6, spring: :green, sides: [tip] },
   ]
   Plant([Sprout { length: 8, spring: :blue, sides }])
+}
+
+pub type Small = Int where 0 <= it <= 11
+pub data Bud { depth: Small, opening: Small, length: Small, spring: Spring }
+
+fn graft(edit stock: Sprout, bud: Bud, depth: Int) {
+  if depth > 0 and not stock.sides.is_empty() {
+    return graft(edit stock.sides[stock.sides.size - 1], bud, depth - 1)
+  }
+
+  stock.sides.push(Sprout {
+    opening: bud.opening % stock.length,
+    length: 3 + bud.length % 4,
+    spring: bud.spring,
+  })
+}
+
+// Grows a random plant from a test's generated buds.
+pub fn fern_of(buds: [Bud]) -> Fern {
+  var stock = Sprout { length: 6, spring: :blue }
+  for bud in buds[..min(buds.size, 10)] { graft(edit stock, bud, bud.depth % 3) }
+  Fern(Plant([stock, Sprout { length: 4, spring: :violet }]))
 }

@@ -1,0 +1,137 @@
+// These read the canvas's pixels in the third trick, which has each kind of goal. The places were
+// read off a picture of the page.
+import test_tabs { BrowserTab, becomes_true, css, wait }
+import ../driving { open_page, press_all, readings, seals }
+
+with test_tabs
+
+data Pixel { x: Int, y: Int }
+
+const tip_star = Pixel { x: 183, y: 188 }
+const halfway_star = Pixel { x: 499, y: 189 }
+const sleeper = Pixel { x: 306, y: 124 }
+const pin_head = Pixel { x: 474, y: 237 }
+const blue_tag = Pixel { x: 322, y: 342 }
+const green_tag = Pixel { x: 414, y: 287 }
+const stem_tag = Pixel { x: 310, y: 374 }
+
+const gold = "#ffd84d"
+const pin_red = "#f5323f"
+const cream = "#fff3df"
+
+fn open_trick() -> BrowserTab {
+  tab = open_page()
+  tab.click("Tricks")
+  tab.click("Trick 3")
+  tab
+}
+
+// Leaves the child blowing.
+fn fill_fern(tab: BrowserTab) {
+  tab.press("k")
+  wait(6s)
+}
+
+fn color(tab: BrowserTab, pixel: Pixel) -> Text {
+  found = tab.color_at(css("#fern"), F64(pixel.x), F64(pixel.y))
+  if found.a < 255 { "clear" } else { "#{found.r.hex(2)}{found.g.hex(2)}{found.b.hex(2)}" }
+}
+
+fn filled_stars(tab: BrowserTab) -> List<Pixel> {
+  [tip_star, halfway_star].filter(star => color(tab, star) == gold)
+}
+
+fn row_through(tab: BrowserTab, tag: Pixel) -> List<Text> {
+  List.filled_by(48, i => color(tab, Pixel { ..tag, x: tag.x - 24 + i }))
+}
+
+// A digit's shape depends on the machine's fonts, but a tag is 12 pixels wide, and 8 more for each.
+fn digits_on(tab: BrowserTab, tag: Pixel) -> Int {
+  row = row_through(tab, tag)
+  left = row.find_where(it => it == cream) else return 0
+  right = row.find_last_where(it => it == cream) else return 0
+  (right - left - 6) / 8
+}
+
+fn units_in_fern(tab: BrowserTab) -> Int {
+  readings(tab).sum(reading => reading.cut(' ').0.to_int() else panic("a gauge has no number"))
+}
+
+// Starts over, and pinches the stem once the fern has just this much air.
+fn seal_in(tab: BrowserTab, units: Int) {
+  tab.click("Start over")
+  tab.press("k")
+  expect becomes_true(5s, () => units_in_fern(tab) == units)
+  press_all(tab, "up p k escape")
+  wait(100ms)
+  expect seals(tab) == ["{units} units", "main stem"]
+}
+
+test "a star is filled, and a sleeper is calm, just while its goal is met" {
+  (asleep, awake) = ("#4a4585", "#d92638")
+  tab = open_trick()
+  wait(1s)
+  expect filled_stars(tab).is_empty() and color(tab, sleeper) == asleep
+
+  fill_fern(tab)
+  expect filled_stars(tab) == [tip_star] and color(tab, sleeper) == awake
+
+  press_all(tab, "up up p up p h k escape")
+  wait(6s)
+  expect filled_stars(tab) == [tip_star, halfway_star] and color(tab, sleeper) == asleep
+
+  tab.click("Release blue frond 1")
+  wait(2s)
+  expect filled_stars(tab) == [halfway_star]
+}
+
+test "a pin is painted halfway along its coil, however far that's open, until it's patched" {
+  tab = open_trick()
+  fill_fern(tab)
+  expect color(tab, pin_head) != pin_red
+
+  press_all(tab, "up up up p h")
+  wait(250ms)
+  expect readings(tab)[1] is "48 / 50" | "49 / 50"
+  expect color(tab, pin_head) == pin_red
+  wait(6s)
+  expect readings(tab)[1] == "25 / 50" and color(tab, pin_head) == pin_red
+
+  tab.press("h")
+  wait(500ms)
+  expect color(tab, pin_head) != pin_red
+}
+
+test "each peg's tag counts its own branch, and follows a leak" {
+  tab = open_trick()
+  fill_fern(tab)
+  press_all(tab, "up up p up p")
+  wait(500ms)
+
+  // The whole fern has 170 units.
+  expect digits_on(tab, blue_tag) == 2 and digits_on(tab, green_tag) == 2
+  (blue_fifty, green_fifty) = (row_through(tab, blue_tag), row_through(tab, green_tag))
+
+  // Only 7 of these 25 are in the frond's own coil.
+  tab.press("h")
+  wait(6s)
+  expect seals(tab) == ["50 units", "blue frond 1", "25 units", "green frond 2"]
+  expect digits_on(tab, green_tag) == 2
+  expect row_through(tab, green_tag)[14..35] != green_fifty[14..35]
+  expect row_through(tab, blue_tag)[14..35] == blue_fifty[14..35]
+
+  tab.click("Release blue frond 1")
+  wait(500ms)
+  expect digits_on(tab, blue_tag) == 0
+}
+
+test "a peg's tag gains a digit just when its branch's count does" {
+  tab = open_trick()
+
+  // At this rate a frame adds no more than one unit.
+  tab.set_frame_rate(40)
+  for (units, digits) in [(9, 1), (10, 2), (99, 2), (100, 3)] {
+    seal_in(tab, units)
+    expect digits_on(tab, stem_tag) == digits
+  }
+}

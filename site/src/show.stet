@@ -3,6 +3,7 @@ import storage
 import ./breath
 import ./hand
 import ./rules/garden
+import ./rules/progress { Progress }
 import ./rules/tricks { Goal, Trick }
 import ./world
 
@@ -18,8 +19,8 @@ pub var trick = Trick.hold
 // Whether this try at the trick has worked. It stays true if someone goes on playing with the fern.
 pub var has_won = false
 
-live done_names = storage.slot("tricks-done", List<Text>())
-pub live done = Trick.all.filter(it => @done_names.value.has(it.name))
+live saved = storage.slot("tricks-done", Progress([]))
+pub live done = Trick.all.filter(it => @saved.value.has_done(it))
 
 pub live goals: List<Goal> = if @mode == :tricks { @trick.goals(world.current.fern) } else { [] }
 
@@ -55,6 +56,6 @@ pub fn advance(seconds: F64) {
 
 fn win() {
   @has_won = true
-  name: Text = @trick.name
-  @done_names.change(names => if not names.has(name) { names.push(name) })
+  won = @trick
+  @saved.change(it => it.record(won))
 }

@@ -7,6 +7,15 @@ fn heading(tab: BrowserTab) -> Text { tab.texts(css(".notes h2")).join("") }
 
 fn goals_met(tab: BrowserTab) -> List<Text> { tab.texts(css(".goals .met .wish")) }
 
+fn tricks_done(tab: BrowserTab) -> List<Text> { tab.texts(css(".picker .done")) }
+
+// This wins the fifth trick within two seconds.
+fn begin_the_handover(tab: BrowserTab) {
+  tab.click("Tricks")
+  tab.click("Trick 5")
+  press_all(tab, "up up up p up p")
+}
+
 fn pinch_the_starred_frond(tab: BrowserTab) {
   tab.click("Tricks")
   tab.press("k")
@@ -50,6 +59,45 @@ test "the last trick to be won leads back to the garden" {
   wait(3s)
   tab.click("Back to the garden")
   expect heading(tab) == "Lady fern"
+}
+
+test "progress that the first version saved still opens, and is added to" {
+  tab = open_page()
+  tab.store(:local, "tricks-done", `["finale","hold","unknown","weakest"]`)
+  tab.reload()
+  tab.click("Tricks")
+  expect tricks_done(tab) == ["1", "2", "7"] and heading(tab) == "All of a tremble"
+
+  begin_the_handover(tab)
+  wait(2s)
+  expect tab.stored(:local, "tricks-done") == `["finale","hold","unknown","weakest","handover"]`
+}
+
+test "saved text that can't be read is set aside, and doesn't stop a win being saved" {
+  tab = open_page()
+  tab.store(:local, "tricks-done", `["hold",`)
+  tab.reload()
+  begin_the_handover(tab)
+  wait(2s)
+  expect tab.stored(:local, "tricks-done") == `["handover"]`
+  expect tab.stored(:local, "tricks-done.unread") == `["hold",`
+}
+
+test "two tabs that play at once keep each other's wins" {
+  (first, second) = (open_page(), open_page())
+  pinch_the_starred_frond(first)
+  first.press("k")
+  begin_the_handover(second)
+  wait(3s)
+  expect tricks_done(first) == ["1", "5"] and tricks_done(second) == ["1", "5"]
+}
+
+test "a win keeps one from another tab that this one hasn't heard of yet" {
+  tab = open_page()
+  begin_the_handover(tab)
+  tab.store(:local, "tricks-done", `["drain"]`, is_heard: false)
+  wait(2s)
+  expect tricks_done(tab) == ["5", "6"]
 }
 
 test "nothing blows in the trick that has no breath, and its sealed count never changes" {

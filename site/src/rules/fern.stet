@@ -58,7 +58,11 @@ pub fn Fern.is_uncovered(self, id: Int) -> Bool {
 }
 
 // The units in a coil and in all that grows from it.
-pub fn Fern.branch_air(self, stem: Int) -> Int { @air[stem..@plant.coils[stem].branch_end].sum() }
+pub fn Fern.branch_air(self, stem: Int) -> Int {
+  claim result == units_behind(self, stem)
+
+  @air[stem..@plant.coils[stem].branch_end].sum()
+}
 
 pub fn Fern.is_pricked_within(self, stem: Int) -> Bool {
   @holes.any(hole => @plant.is_within(hole, stem))

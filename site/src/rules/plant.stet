@@ -85,7 +85,11 @@ fn add_branch(edit coils: List<Coil>, sprout: Sprout, parent: Size?) {
 }
 
 // Whether the coil is that stem, or grows from it at any depth.
-pub fn Plant.is_within(self, id: Int, stem: Int) -> Bool { is_in_branch(@coils, id, stem) }
+pub fn Plant.is_within(self, id: Int, stem: Int) -> Bool {
+  claim result == (stem <= id < @coils[stem].branch_end)
+
+  is_in_branch(@coils, id, stem)
+}
 
 // The coils that grow straight from this one.
 pub fn Plant.sides_of(self, stem: Int) -> List<Int> {

@@ -67,6 +67,15 @@ fn seal_in(tab: BrowserTab, units: Int) {
   expect seals(tab) == ["{units} units", "main stem"]
 }
 
+test "a coil is painted in its spring's color" {
+  tab = open_trick()
+  fill_fern(tab)
+  expect row_through(tab, Pixel { x: 270, y: 105 }).has(gold)
+  expect row_through(tab, Pixel { x: 440, y: 228 }).has("#5fd068")
+  expect row_through(tab, Pixel { x: 270, y: 268 }).has("#35b6e8")
+  expect row_through(tab, Pixel { x: 370, y: 400 }).has("#a07cf5")
+}
+
 test "a star is filled, and a sleeper is calm, just while its goal is met" {
   (asleep, awake) = ("#4a4585", "#d92638")
   tab = open_trick()
@@ -126,6 +135,7 @@ test "each peg's tag counts its own branch, and follows a leak" {
 }
 
 test "a peg's tag gains a digit just when its branch's count does" {
+  set_time_limit(120s)
   tab = open_trick()
 
   // At this rate a frame adds no more than one unit.

@@ -163,3 +163,10 @@ test "a stem doesn't roll over an empty frond to fill a stiffer one" {
   var fern = pinched_beside_a_bud(:yellow, 0)
   expect not fern.settle(0)
 }
+
+test "a branch counts as pricked only if the pinhole is in it" {
+  var fern = blown(21)
+  fern.prick(weak_frond)
+  expect [stem, stiff_frond, weak_frond, leaflet].filter(id => fern.is_pricked_within(id))
+    == [stem, weak_frond]
+}

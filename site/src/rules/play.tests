@@ -1,4 +1,4 @@
-import ./samples { leaflet, small_plant, stem, weak_frond }
+import ./samples { Bud, Small, fern_of, leaflet, small_plant, stem, weak_frond }
 
 test "a breath fills a fern at the same pace at any frame rate" {
   frames = each(1, 30, 144)
@@ -34,4 +34,25 @@ test "a tool leaves the other coils' pegs and pinholes where they are" {
 
   expect play.apply(:peg, weak_frond) == :released and play.apply(:pin, stem) == :patched
   expect play.fern.pegs == [leaflet, stem] and play.fern.holes == [leaflet, weak_frond]
+}
+
+test "a fern that's left alone comes to rest, and then stays just as it is" (
+  buds: [Bud; 8],
+  uses: [(Tool, Small); 6],
+) {
+  var play = Play(fern_of(buds), Kit { pegs: 3, pins: 2 }, 2.0)
+  for (tool, id) in uses {
+    play.advance(0.4, true)
+    expect not play.is_at_rest()
+    _ = play.apply(tool, id % play.fern.air.size)
+  }
+
+  for _ in 0..1000 {
+    if not play.is_at_rest() { play.advance(0.02, false) }
+  }
+
+  expect play.is_at_rest()
+  resting = copy play.fern.air
+  play.advance(1.0, false)
+  expect play.is_at_rest() and play.fern.air == resting
 }

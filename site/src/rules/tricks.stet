@@ -85,8 +85,21 @@ fn fill_stiff_fronds(edit fern: Fern) {
 
 pub data Goal { coil: Int, wish: Wish, is_met: Bool }
 
+// A frond that trembles at its pinhole is halfway on either side of it.
+spec fn grants(fern: Fern, id: Int, wish: Wish) -> Bool {
+  0 <= id < fern.air.size and match wish {
+    :open => fern.air[id] == fern.plant.coils[id].length
+    :halfway => laws.middle(fern, id) <= fern.air[id] <= laws.middle(fern, id) + 1
+    :asleep => fern.air[id] == 0
+    :free => true
+  }
+}
+
 // How each frond that matters is doing, in a fern that this trick started.
 pub fn Trick.goals(self, fern: Fern) -> List<Goal> {
+  claim every goal in result { goal.is_met == grants(fern, goal.coil, goal.wish) }
+  claim result.size == fronds_of(self).count(frond => frond.1 != :free)
+
   ids = fern.plant.sides_of(0)
   var goals = List<Goal>()
   for i, (_, wish) in fronds_of(self) {
@@ -108,6 +121,10 @@ pub fn Trick.is_done(self, play: Play) -> Bool {
   // A pose that the fern is only passing through never counts.
   claim if result {
     laws.has_still_springs(play.fern) and laws.has_still_holes(play.fern)
+  }
+
+  claim if result {
+    every goal in @goals(play.fern) { grants(play.fern, goal.coil, goal.wish) }
   }
 
   play.is_at_rest() and @goals(play.fern).all(goal => goal.is_met)

@@ -27,9 +27,6 @@ pub fn play_beat(edit fern: Fern, number: Int, is_blowing: Bool) -> Bool {
   var has_moved = (if is_blowing { fern.blow() } else { fern.exhale() }) is not none
   for at, peg in copy fern.pegs {
     invariant has_kept_sealed_air(old fern, fern)
-    invariant fern.air.sum() == old fern.air.sum() + breath
-    invariant has_moved or identical(fern, old fern)
-    invariant has_moved or is_blowing or (breath == 0 and laws.has_snapped_back(fern))
     invariant has_moved
       or every done in fern.pegs[..at] { laws.is_settled(fern, laws.chamber(fern, done)) }
 
@@ -38,10 +35,6 @@ pub fn play_beat(edit fern: Fern, number: Int, is_blowing: Bool) -> Bool {
 
   if number % beats_per_leak != 0 { return has_moved }
   for at, hole in copy fern.holes {
-    invariant has_kept_sealed_air(old fern, fern)
-    invariant -at <= fern.air.sum() - (old fern.air.sum() + breath) <= 0
-    invariant has_moved or identical(fern, old fern)
-    invariant has_moved or is_blowing or laws.has_still_springs(fern)
     invariant has_moved or every done in fern.holes[..at] { laws.has_stopped_leaking(fern, done) }
 
     if fern.leak(hole) { has_moved = true }

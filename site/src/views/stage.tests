@@ -111,6 +111,18 @@ test "a pin is painted halfway along its coil, however far that's open, until it
   expect color(tab, pin_head) != pin_red
 }
 
+test "a pin goes in with its coil, and comes out to halfway with the next breath" {
+  tab = open_trick()
+  fill_fern(tab)
+
+  // A peg on the top frond keeps the green one uncovered.
+  press_all(tab, "up up up up p down h k")
+  wait(4s)
+  expect readings(tab)[1] == "0 / 50" and color(tab, pin_head) != pin_red
+  fill_fern(tab)
+  expect color(tab, pin_head) == pin_red
+}
+
 test "each peg's tag counts its own branch, and follows a leak" {
   tab = open_trick()
   fill_fern(tab)

@@ -22,30 +22,41 @@ The brief left these to us:
 
 - Equal springs open side by side, and the stiffest closes first.
 - A roll can't pass a peg or an open side coil, so a pinched frond holds its stem open that far.
-- Behind a peg, stiff springs squeeze their air into weaker ones.
-- A pinhole is halfway along its coil, and leaks until the roll covers it. A coil that's open to its hole can open no further, so stiffer ones then get their turn. A pinched branch with a pinhole isn't sealed.
+- Behind a peg, stiff springs squeeze their air into weaker ones. Rule 2 comes first, so a stem won't roll over an empty frond to fill a stiffer one.
+- A pinhole is halfway along its coil, and leaks until the roll covers it. A coil that's open to its hole can open no further, and nor can the side coils beyond the hole, so stiffer ones then get their turn. A pinched branch with a pinhole isn't sealed.
 - Leaflets are too small to handle, so a click on one picks its frond.
 
 ## What's proved
 
-These are proved of the code in site/src/rules, for every call that returns.
+These are proved of the code in site/src/rules, for every call that returns. Their terms, such as "shares air" and "could open", are defined in laws.stet, apart from the code that they judge.
 
-- No coil has less than no air, or more than it holds. No side coil has air or a peg unless its parent is unrolled past it.
-- A unit never goes to a coil while a weaker one that shares its air could open. In a fern with no pinholes, that means any coil that's uncovered and not full. Which coils a pinhole stops from opening is only tested.
-- However long you blow or wait, a pinched branch with no pinhole keeps its exact count. Using a tool moves no air.
-- A breath adds exactly one unit whenever a coil that it reaches could open. Settling adds and loses none, and only an uncovered pinhole leaks.
-- No more pegs or pins are in use than the kit has.
+- **Rule 1.** No side coil has air or a peg unless its parent is unrolled past it. No coil has less than no air, or more than it holds.
+- **Rule 2.** A unit never goes to a coil while a weaker one that shares its air could open. That means any coil that's uncovered and not full, unless the air would have to pass a pinhole to reach its roll. A pinhole anywhere else keeps nothing shut.
+- **Rule 3.** However long you blow or wait, a pinched branch with no pinhole keeps its exact count. Its peg comes off only when that very peg is released.
+- **Tools.** A tool moves no air, and changes no other coil's peg or pinhole. It works whenever its coil is uncovered and one is spare, and can always be undone. No more are in use than the kit has.
+- **Blowing.** Each beat of a breath puts in exactly one unit, if a coil that it reaches could open.
+- **Snapping back.** Each beat without a breath lets one unit out, from the stiffest coil that's free to close and isn't pinched off. That stops only when every coil that isn't pinched off is curled up, or has rolled back to a side branch with a peg in it.
+- **Behind a peg.** Settling only passes a unit from a stiffer coil to a weaker one, and does so whenever rule 2 and the rolls allow.
+- **Pinholes.** Only an uncovered pinhole leaks, and it never lets its own coil down below halfway. It leaks until the coil is halfway, and takes only air that's beyond a pinhole. The exception is a coil that a peg props open, where it drains what it can of the air that the coil shares.
+- **Tricks.** A goal is met just when its frond is full, halfway or empty, as asked. A trick is done only if its goals are met and no unit could move by itself.
+- **Progress.** Recording a win keeps every earlier one, and marks no other trick as done.
+
+The proofs stop at the air. They don't cover how seconds become beats, the drawing, the browser's storage, or what the page passes to the rules.
 
 That a plant's coils form a tree is checked each time that one is built.
 
 ## What's only tested
 
-- The order of closing, where a pinhole leaves a coil, and that random play never leaves a fern stuck.
-- That each trick can be done, and counts only once the fern is at rest.
-- That the drawing follows the air, and never shows a side coil open inside its parent's roll.
-- The counts in the panel, a few of the canvas's pixels, the mouse, touch, the keys and saved progress.
+- Against a plain model, on random plants with pegs and pinholes: which of two equal springs moves, which coil gives up its air first in settling or a leak, and how often a pinhole leaks.
+- The pace of a breath, and that a fern that's left alone does come to rest.
+- That each trick can be done, with its goals on the right fronds, and doesn't count while a breath holds the pose.
+- That the drawing follows the air, and never shows a side coil open inside its parent's roll. That's tried on random plants and on each species, with pegs and pinholes.
+- By the canvas's pixels, in one trick: which stars are filled, which sleepers are awake, where a pin is, and four of the five colors.
+- That the number painted on a peg changes with its branch's count, and gains a digit just at 10 and at 100. The digits themselves aren't read, since fonts differ.
+- That progress from the first version still opens, each trick keeps its saved name, and two tabs keep each other's wins. `stet check` also compares its type and its key with the record in saved/.
+- The counts in the panel, the mouse, touch and the keys.
 
-The scenery, the tricks' stars and the numbers painted on pegs were only checked by eye. The frame rate hasn't been measured.
+The scenery and the child were only checked by eye. The frame rate hasn't been measured.
 
 ## Stet's parts
 

@@ -47,7 +47,7 @@ That a plant's coils form a tree is checked each time that one is built.
 
 ## What's only tested
 
-- Against a plain model, on random plants with pegs and pinholes: which of two equal springs moves, which coil gives up its air first in settling or a leak, and how often a pinhole leaks.
+- Against a plain model, on random plants with pegs and pinholes: which of two equal springs moves, which coil gives up its air first in settling or a leak, the order of a beat's steps, and how often a pinhole leaks.
 - The pace of a breath, and that a fern that's left alone does come to rest.
 - That each trick can be done, with its goals on the right fronds, and doesn't count while a breath holds the pose.
 - That the drawing follows the air, and never shows a side coil open inside its parent's roll. That's tried on random plants and on each species, with pegs and pinholes.

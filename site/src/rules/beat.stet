@@ -17,8 +17,8 @@ pub fn play_beat(edit fern: Fern, number: Int, is_blowing: Bool) -> Bool {
     if laws.is_drained(old fern, laws.mouthpiece) { 0 } else { -1 }
   }
 
-  claim fern.air.sum() <= old fern.air.sum() + breath
-  claim if fern.holes.is_empty() { fern.air.sum() == old fern.air.sum() + breath }
+  spec leaks = if number % beats_per_leak == 0 { old fern.holes.size } else { 0 }
+  claim breath - leaks <= fern.air.sum() - old fern.air.sum() <= breath
 
   // A beat is quiet only if there was nothing to do.
   claim result or is_blowing or laws.has_still_springs(fern)

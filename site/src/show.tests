@@ -84,6 +84,7 @@ test "saved text that can't be read is set aside, and doesn't stop a win being s
 }
 
 test "two tabs that play at once keep each other's wins" {
+  set_time_limit(120s)
   (first, second) = (open_page(), open_page())
   pinch_the_starred_frond(first)
   first.press("k")

@@ -1,4 +1,4 @@
-import test_tabs { role, wait }
+import test_tabs { css, role, wait }
 import ./driving { is_blowing, open_page, press_all, seals }
 
 with test_tabs
@@ -53,4 +53,20 @@ test "a breath ends if Space is let go while the help is open" {
   tab.key_up("space")
   tab.click("Back to the fern")
   expect not is_blowing(tab) and not tab.is_visible(role(:dialog))
+}
+
+test "a pinhole can be patched after its frond has been wound up again" {
+  tab = open_page()
+  tab.press("k")
+  wait(1s)
+  press_all(tab, "up up h k escape")
+  wait(2s)
+  expect tab.is_visible("Pin, 3 left")
+
+  press_all(tab, "up up")
+  expect tab.texts(css(".offer")) == ["Patch blue frond 1, middle stem"]
+  tab.press("p")
+  expect seals(tab).is_empty() and tab.is_visible("That coil is still wound up inside its stem.")
+  tab.press("h")
+  expect tab.is_visible("Pin, 4 left")
 }

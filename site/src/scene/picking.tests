@@ -1,5 +1,6 @@
 import ../rules/garden
-import ../rules/samples { small_plant, stem, stiff_frond, weak_frond }
+import ../rules/play { Kit, Play, Tool }
+import ../rules/samples { Bud, Small, fern_of, small_plant, stem, stiff_frond, weak_frond }
 import ./pose { open_pose }
 
 test "a spot on a leaflet picks its frond, and one in the sky picks nothing" {
@@ -32,4 +33,30 @@ test "the keys go round the coils that are uncovered" {
 
   while fern.blow() is not none {}
   expect next_coil(fern, stem, false) == weak_frond
+}
+
+type Turn { breath: Small, steps: Small, tool: Tool, rest: Small }
+
+test "once round with the keys takes back every peg and pin, whatever the fern has done since" (
+  buds: [Bud; 8],
+  turns: [Turn; 6],
+) {
+  var play = Play(fern_of(buds), Kit { pegs: 3, pins: 3 }, 11.0)
+  var chosen: Int? = none
+  for turn in turns {
+    play.advance(F64(turn.breath), true)
+    for _ in 0..=turn.steps { chosen = next_coil(play.fern, chosen, turn.steps % 2 == 0) }
+    _ = play.apply(turn.tool, chosen else panic("a stem can always be chosen"))
+    play.advance(F64(turn.rest), false)
+  }
+
+  for _ in 0..play.fern.air.size {
+    chosen = next_coil(play.fern, chosen, true)
+    id = chosen else panic("a stem can always be chosen")
+    for tool in Tool.all {
+      if play.is_applied(tool, id) { _ = play.apply(tool, id) }
+    }
+  }
+
+  expect play.fern.pegs.is_empty() and play.fern.holes.is_empty()
 }

@@ -2,7 +2,7 @@
 import widgets/toasts
 import ./rules/play { Tool }
 import ./scene/geometry { Spot }
-import ./scene/picking { coil_near, next_coil }
+import ./scene/picking { can_choose, coil_near, next_coil }
 import ./world
 
 // A pointer's aim is kept as a place and not as a coil, since the fern moves under it.
@@ -17,7 +17,7 @@ pub var report = ""
 pub live target: Int? = match @aim {
   :nowhere => none
   :pointer(spot, reach) => coil_near(world.current.fern, world.tubes, spot, reach)
-  :keys(coil) => if world.current.fern.is_uncovered(coil) { coil } else { none }
+  :keys(coil) => if can_choose(world.current.fern, coil) { coil } else { none }
 }
 
 // What the tool would do if it were used now.

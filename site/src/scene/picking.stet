@@ -34,10 +34,15 @@ fn gap_to(tube: Tube, spot: Spot) -> F64 {
   max(gap, 0.0)
 }
 
-// The uncovered stem or frond after this one, or before it, going round at the ends.
+// A pin stays in a frond that's wound up again, and has to be within reach to be taken out.
+pub fn can_choose(fern: Fern, id: Int) -> Bool {
+  fern.holes.has(id) or (fern.is_uncovered(id) and not fern.plant.is_leaflet(id))
+}
+
+// The coil to choose after this one, or before it, going round at the ends.
 pub fn next_coil(fern: Fern, from: Int?, is_forward: Bool) -> Int? {
   var choices = List.filled_by(fern.air.size, id => Int(id))
-  choices.retain(id => fern.is_uncovered(id) and not fern.plant.is_leaflet(id))
+  choices.retain(id => can_choose(fern, id))
   start = from else return choices.first()
   if is_forward {
     choices.first_where(id => id > start) else choices.first()

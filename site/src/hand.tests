@@ -1,5 +1,5 @@
-import test_tabs { BrowserTab, css, wait }
-import ./driving { click_at, is_painted, open_page, readings, seals }
+import test_tabs { BrowserTab, css, role, wait }
+import ./driving { click_at, is_painted, open_page, press_all, readings, seals }
 
 with test_tabs
 
@@ -54,4 +54,21 @@ test "one finger pinches while another blows, and a scroll or a tap on the sky d
   tab.finger_down(css("#fern"), 420.0, 390.0, finger: 2)
   tab.cancel_touch()
   expect seals(tab) == ["66 units", "blue frond 1, middle stem"]
+}
+
+test "a click on a pin's head takes that pin out, though it lies over another frond" {
+  tab = open_full_fern()
+  press_all(tab, "up h")
+  wait(250ms)
+  expect tab.color_at(css("#fern"), 358.0, 265.0).r == 0xf5
+  click_at(tab, 358.0, 265.0)
+  expect tab.texts(role(:status)).has("Patched middle stem.") and tab.is_visible("Pin, 4 left")
+}
+
+test "a click on a peg's count releases that peg, though it lies over another frond" {
+  tab = open_page()
+  tab.reload()
+  wait(1s)
+  click_at(tab, 335.0, 322.0)
+  expect seals(tab) == ["66 units", "blue frond 2, middle stem"]
 }

@@ -1,8 +1,7 @@
 // Paints pegs and pinholes, and the glow round the branch that a tool is aimed at.
 import browser
-import math { pi }
 import ../rules/fern { Fern }
-import ../scene/geometry { Spot }
+import ../scene/marks { Tag, head_offset, head_radius, pin_point, tag_height, tag_of }
 import ../scene/pose { Tube }
 import ./brush { Pen, add_polygon, at_spot, dot, fill, fill_shape, stroke, stroke_shape, write }
 
@@ -15,17 +14,11 @@ pub fn paint_aim(pen: Pen, branch: [Tube]) {
   stroke(pen, "#fff3df60", branch[0].width + 1.3)
 }
 
-// `pixel` is the size of a screen pixel in the scene, which keeps the counts readable at any zoom.
+// `pixel` is the size of a screen pixel in the scene.
 pub fn paint_tools(pen: Pen, fern: Fern, tubes: [Tube], seconds: F64, pixel: F64) {
-  for id in fern.holes {
-    paint_pinhole(pen, tubes[id], F64(fern.plant.coils[id].halfway()), seconds)
-  }
-
+  for id in fern.holes { paint_pin(pen, fern, tubes, id, seconds) }
   for id in fern.pegs { paint_peg(pen, tubes[id]) }
-  for id in fern.pegs {
-    end = tubes[id].peg_end().ahead(11.0 * pixel)
-    paint_count(pen, Spot { ..end, heading: 0.0 }, fern.branch_air(id), pixel)
-  }
+  for id in fern.pegs { paint_tag(pen, tag_of(fern, tubes, id, pixel), pixel) }
 }
 
 fn paint_peg(pen: Pen, tube: Tube) {
@@ -38,32 +31,24 @@ fn paint_peg(pen: Pen, tube: Tube) {
   })
 }
 
-fn paint_count(pen: Pen, spot: Spot, units: Int, pixel: F64) {
-  text = "{units}"
-  width = 12.0 + 8.0 * F64(text.size)
-  at_spot(pen, spot, pixel, () => {
+fn paint_tag(pen: Pen, tag: Tag, pixel: F64) {
+  at_spot(pen, tag.center, pixel, () => {
     pen.begin_path()
-    pen.round_rect(-width / 2.0, -10, width, 20, 10)
+    pen.round_rect(-tag.width() / 2.0, -tag_height / 2.0, tag.width(), tag_height, tag_height / 2.0)
     stroke(pen, "#5c3515", 2.0)
     fill(pen, "#fff3df")
-    write(pen, text, "#241604")
+    write(pen, tag.text, "#241604")
   })
 }
 
-// The pin stays by its hole as a marker, and rides on the roll while that covers the hole.
-fn paint_pinhole(pen: Pen, tube: Tube, halfway: F64, seconds: F64) {
-  at_spot(
-    pen,
-    tube.at(min(tube.unrolled, halfway) - 0.4).turned(-tube.curl * pi / 2.0),
-    tube.tool_size(),
-    () => {
-      if tube.unrolled >= halfway { paint_wisps(pen, seconds) }
-      dot(pen, 0.0, 0.0, 0.24, "#120a18")
-      stroke_shape(pen, "M0 0 L1.5 -2.2", "#eef1f8", 0.16)
-      dot(pen, 1.6, -2.35, 0.66, "#fff3df")
-      dot(pen, 1.6, -2.35, 0.55, "#f5323f")
-    },
-  )
+fn paint_pin(pen: Pen, fern: Fern, tubes: [Tube], id: Int, seconds: F64) {
+  at_spot(pen, pin_point(fern, tubes, id), tubes[id].tool_size(), () => {
+    if tubes[id].unrolled >= F64(fern.plant.coils[id].halfway()) { paint_wisps(pen, seconds) }
+    dot(pen, 0.0, 0.0, 0.24, "#120a18")
+    stroke_shape(pen, "M0 0 L{head_offset.x} {head_offset.y}", "#eef1f8", 0.16)
+    dot(pen, head_offset.x, head_offset.y, head_radius, "#fff3df")
+    dot(pen, head_offset.x, head_offset.y, 0.55, "#f5323f")
+  })
 }
 
 fn paint_wisps(pen: Pen, seconds: F64) {

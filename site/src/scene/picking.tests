@@ -1,6 +1,9 @@
+import math { pi }
 import ../rules/garden
 import ../rules/play { Kit, Play, Tool }
 import ../rules/samples { Bud, Small, fern_of, small_plant, stem, stiff_frond, weak_frond }
+import ./marks { pin_head, tag_of }
+import ./motion { Motion }
 import ./pose { open_pose }
 
 test "a spot on a leaflet picks its frond, and one in the sky picks nothing" {
@@ -59,4 +62,63 @@ test "once round with the keys takes back every peg and pin, whatever the fern h
   }
 
   expect play.fern.pegs.is_empty() and play.fern.holes.is_empty()
+}
+
+// A garden fern that was filled, and has since let out this much of its air.
+fn sinking_fern(species: Size, percent: Int) -> Fern {
+  var fern = Fern(garden.grow(species))
+  while fern.blow() is not none {}
+  for _ in 0..fern.plant.capacity() * percent / 100 { _ = fern.exhale() }
+  fern
+}
+
+fn tubes_of(fern: Fern) -> List<Tube> { pose.pose(fern.plant, Motion(fern).stances(fern, true)) }
+
+fn stems_and_fronds(fern: Fern) -> List<Int> {
+  List.filled_by(fern.air.size, id => Int(id)).filter(id => not fern.plant.is_leaflet(id))
+}
+
+// The size of a pixel on a phone, a laptop and a large screen.
+const pixels = [0.35, 0.15, 0.07]
+
+fn clicked(fern: Fern, tubes: [Tube], spot: Spot, pixel: F64) -> Int? {
+  coil_near(fern, tubes, spot, 16.0 * pixel)
+}
+
+test "a pin's head picks its own coil, whatever is behind it" {
+  species = each(0..3)
+  tubes = tubes_of(sinking_fern(species, each(0, 50, 90, 100)))
+  full = sinking_fern(species, 0)
+  for id in stems_and_fronds(full) {
+    var fern = copy full
+    fern.prick(id)
+    for pixel in pixels {
+      expect clicked(fern, tubes, pin_head(fern, tubes, id), pixel) == id
+    }
+  }
+}
+
+test "a peg and its tag pick their own coil, and take no click that's on another" {
+  unpinched = sinking_fern(each(0..3), each(0, 50, 90))
+  pixel = each(pixels)
+  tubes = tubes_of(unpinched)
+  coils = stems_and_fronds(unpinched).filter(id => unpinched.is_uncovered(id))
+  on_coils = coils.flat_map(id => tubes[id].seam(0.0) + [tubes[id].roll_center()])
+  for id in coils {
+    var fern = copy unpinched
+    fern.pinch(id)
+    size = tubes[id].tool_size()
+    peg = List.filled_by(9, i => tubes[id].grip().ahead((F64(i) / 2.0 - 1.0) * size))
+    tag = tag_of(fern, tubes, id, pixel)
+    edges = List.filled_by(8, i => tag.center.turned(F64(i) * pi / 4.0).ahead(9.0 * pixel))
+    ends = [-1.0, 1.0].map(side => tag.center.to_right(side * (tag.width() / 2.0 - 1.0) * pixel))
+    for spot in peg + edges + ends { expect clicked(fern, tubes, spot, pixel) == id }
+
+    for spot in on_coils {
+      is_hidden = peg.any(part => part.distance_to(spot) < size)
+        or tag.center.distance_to(spot) <= tag.width() / 2.0 * pixel
+      if is_hidden or tag.center.distance_to(spot) > 8.0 { continue }
+      expect clicked(fern, tubes, spot, pixel) == clicked(unpinched, tubes, spot, pixel)
+    }
+  }
 }

@@ -6,7 +6,7 @@ import ./scene/picking { can_choose, coil_near, next_coil }
 import ./world
 
 // A pointer's aim is kept as a place and not as a coil, since the fern moves under it.
-pub type Aim = nowhere | pointer(spot: Spot, reach: F64) | keys(coil: Int)
+pub type Aim = nowhere | pointer(spot: Spot, reach: F64, pixel: F64) | keys(coil: Int)
 
 pub var tool = Tool.peg
 var aim = Aim.nowhere
@@ -16,7 +16,7 @@ pub var report = ""
 
 pub live target: Int? = match @aim {
   :nowhere => none
-  :pointer(spot, reach) => coil_near(world.current.fern, world.tubes, spot, reach)
+  :pointer(spot, reach, pixel) => coil_near(world.current.fern, world.tubes, spot, reach, pixel)
   :keys(coil) => if can_choose(world.current.fern, coil) { coil } else { none }
 }
 

@@ -42,6 +42,9 @@ pub fn Camera.new(bounds: Bounds, width: F64, height: F64) -> Camera {
   Camera { width, height, root_x, root_y: height - zoom * bounds.bottom, zoom }
 }
 
+// The size of a screen pixel in the scene.
+pub fn Camera.pixel(self) -> F64 { 1.0 / @zoom }
+
 pub fn Camera.spot_at(self, x: F64, y: F64) -> Spot {
   Spot { x: (x - @root_x) / @zoom, y: (y - @root_y) / @zoom }
 }

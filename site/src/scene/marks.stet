@@ -1,4 +1,4 @@
-// Where the pins and the pegs' tags lie. The painter and the picker both ask here, so that what
+// Where the pins, the pegs and their tags lie. The painter and the picker both ask here, so that what
 // someone sees is what they click.
 import math { pi }
 import ../rules/fern { Fern }
@@ -32,4 +32,38 @@ pub fn Tag.width(self) -> F64 { 12.0 + 8.0 * F64(@text.size) }
 pub fn tag_of(fern: Fern, tubes: [Tube], id: Int, pixel: F64) -> Tag {
   end = tubes[id].peg_end().ahead(11.0 * pixel)
   Tag { center: Spot { ..end, heading: 0.0 }, text: "{fern.branch_air(id)}" }
+}
+
+// The part of the scene that a tool covers: all that's within `radius` of a short line, which runs
+// `half_length` each way from its center, along that spot's heading.
+pub data Mark { coil: Int, center: Spot, half_length: F64 = 0.0, radius: F64 }
+
+// This is 0 anywhere on the mark.
+pub fn Mark.gap_to(self, spot: Spot) -> F64 {
+  along = (spot.x - @center.x) * @center.heading.sin() - (spot.y - @center.y) * @center.heading.cos()
+  max(@center.ahead(along.clamp(-@half_length, @half_length)).distance_to(spot) - @radius, 0.0)
+}
+
+// On a phone a pin's head is only a speck, so it counts as having this radius in pixels.
+const least_head_radius = 6.0
+
+// Every pin's head, peg and tag, in the order that they're painted.
+pub fn marks_on(fern: Fern, tubes: [Tube], pixel: F64) -> List<Mark> {
+  heads = fern.holes.map(coil => {
+    radius = max(head_radius * tubes[coil].tool_size(), least_head_radius * pixel)
+    Mark { coil, center: pin_head(fern, tubes, coil), radius }
+  })
+
+  pegs = fern.pegs.map(coil => {
+    size = tubes[coil].tool_size()
+    Mark { coil, center: tubes[coil].grip().ahead(size), half_length: 1.5 * size, radius: 0.9 * size }
+  })
+
+  tags = fern.pegs.map(coil => {
+    tag = tag_of(fern, tubes, coil, pixel)
+    half_length = (tag.width() - tag_height) / 2.0 * pixel
+    Mark { coil, center: tag.center.turned(pi / 2.0), half_length, radius: tag_height / 2.0 * pixel }
+  })
+
+  heads + pegs + tags
 }

@@ -1,14 +1,20 @@
 // Finds the coil that someone means. Leaflets are too small to handle, so one stands for its frond.
 import ../rules/fern { Fern }
 import ./geometry { Spot }
+import ./marks { marks_on }
 import ./pose { Tube }
 
-// The uncovered stem or frond that's nearest to the spot, if any is within reach.
-pub fn coil_near(fern: Fern, tubes: [Tube], spot: Spot, reach: F64) -> Int? {
-  // A peg lies on top of everything else.
-  if fern.pegs.last_where(id => is_on_peg(tubes[id], spot)) is some(peg) { return peg }
-
+// The coil of the tool, or the uncovered stem or frond, that's nearest to the spot, if any is
+// within reach. `pixel` is the size of a screen pixel in the scene.
+pub fn coil_near(fern: Fern, tubes: [Tube], spot: Spot, reach: F64, pixel: F64) -> Int? {
   var nearest: Int? = none, least_gap = reach
+
+  // A tie goes to the first, and the tools are painted on top of everything else.
+  for _, mark in reverse marks_on(fern, tubes, pixel) {
+    gap = mark.gap_to(spot)
+    if gap < least_gap { (nearest, least_gap) = (some(mark.coil), gap) }
+  }
+
   for id, tube in tubes {
     if not fern.is_uncovered(id) or tube.foot.distance_to(spot) > extent(tube) + reach { continue }
     gap = gap_to(tube, spot)
@@ -17,11 +23,6 @@ pub fn coil_near(fern: Fern, tubes: [Tube], spot: Spot, reach: F64) -> Int? {
 
   found = try nearest
   if fern.plant.is_leaflet(found) { try fern.plant.coils[found].parent } else { found }
-}
-
-fn is_on_peg(tube: Tube, spot: Spot) -> Bool {
-  tube.grip().distance_to(spot) < 1.3 * tube.tool_size()
-    or tube.peg_end().distance_to(spot) < 2.2 * tube.tool_size()
 }
 
 // No part of a tube is farther than this from its foot.

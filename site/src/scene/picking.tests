@@ -11,9 +11,9 @@ test "a spot on a leaflet picks its frond, and one in the sky picks nothing" {
   while fern.blow() is not none {}
   tubes = open_pose(fern.plant)
   expect fern.plant.coils[8].parent == 1
-  expect coil_near(fern, tubes, tubes[8].at(1.0), 1.0) == 1
-  expect coil_near(fern, tubes, tubes[0].at(6.0), 1.0) == 0
-  expect coil_near(fern, tubes, Spot { x: -40.0, y: -60.0 }, 2.0) is none
+  expect coil_near(fern, tubes, tubes[8].at(1.0), 1.0, 0.15) == 1
+  expect coil_near(fern, tubes, tubes[0].at(6.0), 1.0, 0.15) == 0
+  expect coil_near(fern, tubes, Spot { x: -40.0, y: -60.0 }, 2.0, 0.15) is none
 }
 
 test "a peg is picked before the stem beside it" {
@@ -22,9 +22,9 @@ test "a peg is picked before the stem beside it" {
   tubes = open_pose(fern.plant)
   handles = tubes[1].peg_end()
   between = Spot { ..handles, x: handles.x + 1.5 }
-  expect coil_near(fern, tubes, between, 2.5) == 0
+  expect coil_near(fern, tubes, between, 2.5, 0.15) == 0
   fern.pinch(1)
-  expect coil_near(fern, tubes, between, 2.5) == 1
+  expect coil_near(fern, tubes, between, 2.5, 0.15) == 1
 }
 
 test "the keys go round the coils that are uncovered" {
@@ -82,7 +82,7 @@ fn stems_and_fronds(fern: Fern) -> List<Int> {
 const pixels = [0.35, 0.15, 0.07]
 
 fn clicked(fern: Fern, tubes: [Tube], spot: Spot, pixel: F64) -> Int? {
-  coil_near(fern, tubes, spot, 16.0 * pixel)
+  coil_near(fern, tubes, spot, 16.0 * pixel, pixel)
 }
 
 test "a pin's head picks its own coil, whatever is behind it" {
@@ -121,4 +121,18 @@ test "a peg and its tag pick their own coil, and take no click that's on another
       expect clicked(fern, tubes, spot, pixel) == clicked(unpinched, tubes, spot, pixel)
     }
   }
+}
+
+test "where two tags overlap, the one on top is picked" {
+  var fern = sinking_fern(0, 0)
+  tubes = tubes_of(fern)
+  fronds = fern.plant.sides_of(0)
+  (under, over) = each((fronds[10], fronds[12]), (fronds[12], fronds[10]))
+  fern.pinch(under)
+  fern.pinch(over)
+
+  pixel = 0.35
+  (a, b) = (tag_of(fern, tubes, under, pixel).center, tag_of(fern, tubes, over, pixel).center)
+  expect a.distance_to(b) < 20.0 * pixel
+  expect clicked(fern, tubes, Spot { x: (a.x + b.x) / 2.0, y: (a.y + b.y) / 2.0 }, pixel) == over
 }

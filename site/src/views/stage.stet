@@ -49,8 +49,8 @@ pub view Stage() {
 }
 
 fn aim(event: PointerEvent) {
-  pixels = if event.touch { 22.0 } else { 16.0 }
-  hand.aim_at(:pointer(@camera.spot_at(event.x, event.y), pixels / @camera.zoom))
+  reach = (if event.touch { 22.0 } else { 16.0 }) * @camera.pixel()
+  hand.aim_at(:pointer(@camera.spot_at(event.x, event.y), reach, @camera.pixel()))
 }
 
 // This doesn't wait for a click, since a finger makes none while another is holding the breath.
@@ -96,5 +96,5 @@ fn paint_frame(pen: Pen) {
   paint_child(pen, world.paper.puff)
   paint_stones(pen)
   paint_goals(pen, fern.plant, show.goals, world.open_tubes, seconds)
-  paint_tools(pen, fern, world.tubes, seconds, 1.0 / @camera.zoom)
+  paint_tools(pen, fern, world.tubes, seconds, @camera.pixel())
 }

@@ -23,6 +23,11 @@ pub fn click_at(tab: BrowserTab, x: F64, y: F64) {
   tab.pointer_up()
 }
 
+pub fn tap_with(tab: BrowserTab, finger: Int, target: Str, x: F64, y: F64) {
+  tab.finger_down(target, x, y, finger: finger)
+  tab.finger_up(finger: finger)
+}
+
 // The fern's canvas is clear wherever the scenery shows through.
 pub fn is_painted(tab: BrowserTab, x: F64, y: F64) -> Bool {
   tab.color_at(css("#fern"), x, y).a == 255

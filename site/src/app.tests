@@ -1,5 +1,5 @@
-import test_tabs { css, wait }
-import ./driving { is_blowing, open_page, readings }
+import test_tabs { BrowserTab, css, wait }
+import ./driving { is_blowing, open_page, readings, tap_with }
 
 with test_tabs
 
@@ -54,4 +54,32 @@ test "the page fits a phone" {
   expect not tab.overflows_horizontally(css("html"))
   dock = tab.bounding_box(css(".dock"))
   expect dock.y + dock.height <= 640.0
+}
+
+// What the page shows after a tap on the button at this position, during a breath.
+fn screen_after_tap(tab: BrowserTab, mode: Str, position: Int, is_held_by_finger: Bool) -> Text {
+  tab.reload()
+  tab.click(mode)
+  button = tab.bounding_boxes(css("button:not(.blow)"))[position]
+  if is_held_by_finger {
+    tab.finger_down("Hold to blow", 20.0, 20.0)
+  } else {
+    tab.key_down("space")
+  }
+
+  tap_with(tab, 2, css("main"), button.x + button.width / 2.0, button.y + button.height / 2.0)
+  if is_held_by_finger { tab.finger_up() } else { tab.key_up("space") }
+  tab.screen()
+}
+
+test "each button does the same for a tap, whether a key or another finger holds the breath" {
+  set_time_limit(120s)
+  mode = each("Garden", "Tricks")
+  tab = open_page()
+  tab.reload()
+  tab.click(mode)
+  for position in 0..tab.count(css("button:not(.blow)")) {
+    expect screen_after_tap(tab, mode, position, true)
+      == screen_after_tap(tab, mode, position, false)
+  }
 }

@@ -1,6 +1,7 @@
 import icons { Icon }
 import widgets/toasts
 import ./keys
+import ./touch
 import ./views/dock { Dock }
 import ./views/gauges { Gauges }
 import ./views/help { Help }
@@ -9,7 +10,12 @@ import ./views/seals { Seals }
 import ./views/stage { Stage }
 
 view Page() {
-  <main class="dark" on.keydown={keys.press(event)} on.keyup={keys.lift(event)}>
+  <main
+    class="dark"
+    on.keydown={keys.press(event)}
+    on.keyup={keys.lift(event)}
+    on.pointerdown={touch.press_button(event)}
+  >
     <Stage/>
     <Dock/>
     <aside>

@@ -56,30 +56,30 @@ test "the page fits a phone" {
   expect dock.y + dock.height <= 640.0
 }
 
-// What the page shows after a tap on the button at this position, during a breath.
-fn screen_after_tap(tab: BrowserTab, mode: Str, position: Int, is_held_by_finger: Bool) -> Text {
-  tab.reload()
-  tab.click(mode)
-  button = tab.bounding_boxes(css("button:not(.blow)"))[position]
-  if is_held_by_finger {
-    tab.finger_down("Hold to blow", 20.0, 20.0)
-  } else {
+test "each button does for a second finger what it does for the mouse, during a breath" {
+  set_time_limit(180s)
+  (mode, buttons) = each(("Garden", "button:not(.blow)"), ("Tricks", ".notes button"))
+  tab = open_page()
+  reopen(tab, mode)
+  for box in tab.bounding_boxes(css(buttons)) {
+    (x, y) = (box.x + box.width / 2.0, box.y + box.height / 2.0)
     tab.key_down("space")
-  }
+    tab.point_at(css("main"), x, y)
+    tab.pointer_down()
+    tab.pointer_up()
+    tab.key_up("space")
+    after_click = tab.screen()
 
-  tap_with(tab, 2, css("main"), button.x + button.width / 2.0, button.y + button.height / 2.0)
-  if is_held_by_finger { tab.finger_up() } else { tab.key_up("space") }
-  tab.screen()
+    reopen(tab, mode)
+    tab.finger_down("Hold to blow", 20.0, 20.0)
+    tap_with(tab, 2, css("main"), x, y)
+    tab.finger_up()
+    expect tab.screen() == after_click
+    reopen(tab, mode)
+  }
 }
 
-test "each button does the same for a tap, whether a key or another finger holds the breath" {
-  set_time_limit(120s)
-  mode = each("Garden", "Tricks")
-  tab = open_page()
+fn reopen(tab: BrowserTab, mode: Str) {
   tab.reload()
   tab.click(mode)
-  for position in 0..tab.count(css("button:not(.blow)")) {
-    expect screen_after_tap(tab, mode, position, true)
-      == screen_after_tap(tab, mode, position, false)
-  }
 }

@@ -1,7 +1,7 @@
 // Whether the child is blowing. Several things can hold the breath at once, and it lasts until all
 // of them have let go.
 
-pub type Hold = key(Text) | pointer(Int) | latch
+pub type Hold = key(Text) | pointer(Int) | finger(Int) | latch
 
 var holds = Set<Hold>()
 
@@ -10,6 +10,10 @@ pub var is_allowed = true
 
 pub live is_blowing = @is_allowed and not @holds.is_empty()
 pub live is_latched = @holds.has(:latch)
+
+pub fn is_held_by_another_finger(id: Int) -> Bool {
+  @holds.any(by => by is :finger(other) and other != id)
+}
 
 pub fn hold(by: Hold) { _ = @holds.add(by) }
 

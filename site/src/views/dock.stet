@@ -1,6 +1,6 @@
 // The controls that lie on the rock, under the fern.
 import icons { Icon }
-import ../breath
+import ../breath { Hold }
 import ../hand
 import ../rules/play { Tool }
 import ../world
@@ -36,6 +36,10 @@ view ToolButton(tool: Tool, label: Str, children: view()) {
   </button>
 }
 
+fn hold_of(event: PointerEvent) -> Hold {
+  if event.touch { :finger(event.id) } else { :pointer(event.id) }
+}
+
 // Having on.pointermove makes the button follow a pointer that slides off it, until it's lifted.
 view BlowButton() {
   <button
@@ -44,10 +48,10 @@ view BlowButton() {
     class.held={breath.is_blowing}
     aria-label="Hold to blow"
     aria-keyshortcuts="Space"
-    on.pointerdown={if event.button == 0 { breath.hold(:pointer(event.id)) }}
+    on.pointerdown={if event.button == 0 { breath.hold(hold_of(event)) }}
     on.pointermove={}
-    on.pointerup={breath.let_go(:pointer(event.id))}
-    on.pointercancel={breath.let_go(:pointer(event.id))}
+    on.pointerup={breath.let_go(hold_of(event))}
+    on.pointercancel={breath.let_go(hold_of(event))}
     on.contextmenu.prevent={}
     on.keydown.enter={breath.hold(:key(event.key))}
   >

@@ -70,3 +70,14 @@ test "a pinhole can be patched after its frond has been wound up again" {
   tab.press("h")
   expect tab.is_visible("Pin, 4 left")
 }
+
+test "the help stays open when a Space that was blowing is let go, and the next one closes it" {
+  tab = open_page()
+  tab.key_down("space")
+  tab.click("How it works")
+  tab.key_repeat("space")
+  tab.key_up("space")
+  expect tab.is_visible(role(:dialog))
+  tab.press_in("Back to the fern", "space")
+  expect not tab.is_visible(role(:dialog))
+}

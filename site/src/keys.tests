@@ -81,3 +81,23 @@ test "the help stays open when a Space that was blowing is let go, and the next 
   tab.press_in("Back to the fern", "space")
   expect not tab.is_visible(role(:dialog))
 }
+
+test "a key that holds the breath presses no button, wherever a click moves the focus" {
+  set_time_limit(120s)
+  key = each("space", "enter")
+  tab = open_page()
+  for box in tab.bounding_boxes(css("button:not(.blow)")) {
+    tab.click("Garden")
+    tab.focus("Hold to blow")
+    tab.key_down(key)
+    tab.point_at(css("main"), box.x + box.width / 2.0, box.y + box.height / 2.0)
+    tab.pointer_down()
+    tab.pointer_up()
+    after_click = tab.screen()
+
+    tab.key_repeat(key)
+    tab.key_up(key)
+    expect tab.screen() == after_click
+    tab.press("escape")
+  }
+}

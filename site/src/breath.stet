@@ -11,6 +11,8 @@ pub var is_allowed = true
 pub live is_blowing = @is_allowed and not @holds.is_empty()
 pub live is_latched = @holds.has(:latch)
 
+pub fn is_held_by(by: Hold) -> Bool { @holds.has(by) }
+
 pub fn is_held_by_another_finger(id: Int) -> Bool {
   @holds.any(by => by is :finger(other) and other != id)
 }

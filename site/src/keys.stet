@@ -33,6 +33,12 @@ pub fn press(event: KeyEvent) {
   }
 }
 
+// A dialog keeps its keydowns, so one that opens in mid-breath has to stop that key's repeats
+// itself.
+pub fn press_in_dialog(event: KeyEvent) {
+  if breath.is_held_by(:key(event.key)) { event.prevent_default() }
+}
+
 pub fn lift(event: KeyEvent) {
   if event.key == " " and not @is_help_open { event.prevent_default() }
   breath.let_go(:key(event.key))

@@ -157,3 +157,11 @@ test "a peg's tag gains a digit just when its branch's count does" {
     expect digits_on(tab, stem_tag) == digits
   }
 }
+
+test "the buttons don't hide the fern's foot in a low window" {
+  tab = open_page()
+  tab.resize(932, 430)
+  wait(500ms)
+  edge = min(tab.bounding_box(css(".dock")).y, tab.bounding_box(css("#fern")).height - 1.0)
+  expect not row_through(tab, Pixel { x: 290, y: edge.to_int_clamped(0, 430) }).has("#a07cf5")
+}

@@ -2,6 +2,7 @@
 // read off a picture of the page.
 import test_tabs { BrowserTab, becomes_true, css, wait }
 import ../driving { open_page, press_all, readings, seals }
+import ../rules/garden
 
 with test_tabs
 
@@ -164,4 +165,23 @@ test "the buttons don't hide the fern's foot in a low window" {
   wait(500ms)
   edge = min(tab.bounding_box(css(".dock")).y, tab.bounding_box(css("#fern")).height - 1.0)
   expect not row_through(tab, Pixel { x: 290, y: edge.to_int_clamped(0, 430) }).has("#a07cf5")
+}
+
+test "the buttons are on the screen, and below the fern's foot, in any window" {
+  set_time_limit(120s)
+  tab = open_page()
+  rooms = [0, 1, 2]
+    .map(number => garden.grow(number))
+    .map(plant => pose.room_for(pose.open_pose(plant), ground))
+  for width in [360, 600, 896, 897, 932, 992, 993, 1024, 1200, 1920] {
+    for height in [340, 430, 512, 513, 600, 1080] {
+      tab.resize(width, height)
+      (stage, dock) = (tab.bounding_box(css("#fern")), tab.bounding_box(css(".dock")))
+      expect dock.y + dock.height <= F64(height) + 0.5
+      for room in rooms {
+        fitted = Camera(room, stage.width, stage.height)
+        expect fitted.spot_at(0.0, dock.y - stage.y).y > 0.0
+      }
+    }
+  }
 }

@@ -23,6 +23,7 @@ main {
 }
 
 aside {
+  grid-area: 1 / 2 / 3;
   display: flex;
   flex-direction: column;
   gap: 1.25rem;

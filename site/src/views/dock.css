@@ -39,8 +39,12 @@ button { min-height: 2.75rem }
   kbd { display: none }
 }
 
+/* In a small window the rock is too shallow for the buttons, so they go under the stage. */
+@media (max-width: 62rem), (max-height: 32rem) {
+  .dock { grid-area: 2 / 1; padding-block: 0.75rem; background: #0c0a11 }
+}
+
 @media (max-width: 56rem) {
-  .dock { grid-area: auto; padding-block: 0.75rem; background: #0c0a11 }
   .blow { flex-basis: 100% }
   button { padding-inline: 0.65rem }
 }

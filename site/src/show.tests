@@ -146,3 +146,10 @@ test "a hint isn't left open for the next trick" {
 }
 
 test "random clicks don't break the page" { open_page().run_random_steps(40) }
+
+test "a slip onto the Left key doesn't lose a trick that's half done" {
+  tab = open_page()
+  pinch_the_starred_frond(tab)
+  press_all(tab, "left right")
+  expect seals(tab) == ["50 units", "green frond 2"]
+}

@@ -153,3 +153,34 @@ test "a slip onto the Left key doesn't lose a trick that's half done" {
   press_all(tab, "left right")
   expect seals(tab) == ["50 units", "green frond 2"]
 }
+
+// Everything that the panel says about the fern.
+fn pose_of(tab: BrowserTab) -> List<Text> { [heading(tab)] + readings(tab) + seals(tab) }
+
+test "each tab keeps its pose through anything that doesn't ask for a new fern" (steps: [u8; 12]) {
+  set_time_limit(120s)
+  tab = open_page()
+  tab.reload()
+  wait(1s)
+  garden_pose = pose_of(tab)
+  tab.click("Tricks")
+  tab.click("Trick 5")
+  press_all(tab, "up up up p")
+  trick_pose = pose_of(tab)
+
+  for step in steps {
+    match step % 6 {
+      0 => tab.click("Tricks")
+      1 => tab.click("Garden")
+      2 => tab.press_in("Tricks", "left")
+      3 => press_all(tab, "? escape")
+      4 => {
+        tab.hide()
+        tab.show()
+      }
+      else => wait(1s)
+    }
+
+    expect pose_of(tab) == (if tab.is_visible(css(".picker")) { trick_pose } else { garden_pose })
+  }
+}

@@ -3,6 +3,7 @@ import storage
 import ./breath
 import ./hand
 import ./rules/garden
+import ./rules/play { Play }
 import ./rules/progress { Progress }
 import ./rules/tricks { Goal, Trick }
 import ./world
@@ -19,6 +20,9 @@ pub var trick = Trick.hold
 // Whether this try at the trick has worked. It stays true if someone goes on playing with the fern.
 pub var has_won = false
 
+// The fern of the tab that isn't showing, once both have been opened.
+var set_aside: Play? = none
+
 live saved = storage.slot("tricks-done", Progress([]))
 pub live done = Trick.all.filter(it => @saved.value.has_done(it))
 
@@ -27,8 +31,12 @@ pub live goals: List<Goal> = if @mode == :tricks { @trick.goals(world.current.fe
 pub fn switch_to(chosen: Mode) {
   if chosen == @mode { return }
   @mode = chosen
-  @trick = Trick.all.first_where(it => not @done.has(it)) else @trick
-  start_over()
+  if replace(edit @set_aside, world.current) is some(play) {
+    put_on_show(play)
+  } else {
+    @trick = Trick.all.first_where(it => not @done.has(it)) else @trick
+    start_over()
+  }
 }
 
 pub fn grow_another() {
@@ -42,11 +50,15 @@ pub fn choose(chosen: Trick) {
 }
 
 pub fn start_over() {
+  put_on_show(if @mode == :garden { garden.start(@fern_number) } else { @trick.start() })
+}
+
+fn put_on_show(take play: Play) {
   @has_won = false
   hand.aim_at(:nowhere)
   hand.pick_up(:peg)
   breath.start_over(@mode == :garden or @trick.has_breath())
-  world.begin(if @mode == :garden { garden.start(@fern_number) } else { @trick.start() })
+  world.begin(play)
 }
 
 pub fn advance(seconds: F64) {

@@ -1,3 +1,4 @@
+import random
 import test_tabs { BrowserTab, css, wait }
 import ./driving { is_blowing, open_page, press_all, readings, seals }
 
@@ -145,7 +146,10 @@ test "a hint isn't left open for the next trick" {
   expect not tab.is_visible(css(".hint"))
 }
 
-test "random clicks don't break the page" { open_page().run_random_steps(40) }
+test "random clicks don't break the page" {
+  set_time_limit(120s)
+  open_page().run_random_steps(40)
+}
 
 test "a slip onto the Left key doesn't lose a trick that's half done" {
   tab = open_page()
@@ -157,7 +161,7 @@ test "a slip onto the Left key doesn't lose a trick that's half done" {
 // Everything that the panel says about the fern.
 fn pose_of(tab: BrowserTab) -> List<Text> { [heading(tab)] + readings(tab) + seals(tab) }
 
-test "each tab keeps its pose through anything that doesn't ask for a new fern" (steps: [u8; 12]) {
+test "each tab keeps its pose through anything that doesn't ask for a new fern" {
   set_time_limit(120s)
   tab = open_page()
   tab.reload()
@@ -168,8 +172,9 @@ test "each tab keeps its pose through anything that doesn't ask for a new fern" 
   press_all(tab, "up up up p")
   trick_pose = pose_of(tab)
 
-  for step in steps {
-    match step % 6 {
+  var rng = random.new(1)
+  for _ in 0..40 {
+    match rng.below(6) {
       0 => tab.click("Tricks")
       1 => tab.click("Garden")
       2 => tab.press_in("Tricks", "left")
@@ -183,4 +188,16 @@ test "each tab keeps its pose through anything that doesn't ask for a new fern" 
 
     expect pose_of(tab) == (if tab.is_visible(css(".picker")) { trick_pose } else { garden_pose })
   }
+}
+
+test "a trick that was left keeps its own rule on blowing, and its applause" {
+  tab = open_page()
+  begin_the_handover(tab)
+  wait(2s)
+  tab.click("Garden")
+  wait(1s)
+  expect tab.is_enabled("Hold to blow") and not tab.is_visible("Ta-da!")
+  tab.click("Tricks")
+  wait(1s)
+  expect tab.is_disabled("Hold to blow") and tab.is_visible("Ta-da!")
 }

@@ -1,5 +1,5 @@
-// Where the pins, the pegs and their tags lie. The painter and the picker both ask here, so that what
-// someone sees is what they click.
+// Where the pins, the pegs and their tags lie. The painter and the picker both ask here, so that
+// what someone sees is what they click.
 import math { pi }
 import ../rules/fern { Fern }
 import ./geometry { Spot }
@@ -40,7 +40,8 @@ pub data Mark { coil: Int, center: Spot, half_length: F64 = 0.0, radius: F64 }
 
 // This is 0 anywhere on the mark.
 pub fn Mark.gap_to(self, spot: Spot) -> F64 {
-  along = (spot.x - @center.x) * @center.heading.sin() - (spot.y - @center.y) * @center.heading.cos()
+  along =
+    (spot.x - @center.x) * @center.heading.sin() - (spot.y - @center.y) * @center.heading.cos()
   max(@center.ahead(along.clamp(-@half_length, @half_length)).distance_to(spot) - @radius, 0.0)
 }
 
@@ -56,13 +57,23 @@ pub fn marks_on(fern: Fern, tubes: [Tube], pixel: F64) -> List<Mark> {
 
   pegs = fern.pegs.map(coil => {
     size = tubes[coil].tool_size()
-    Mark { coil, center: tubes[coil].grip().ahead(size), half_length: 1.5 * size, radius: 0.9 * size }
+    Mark {
+      coil,
+      center: tubes[coil].grip().ahead(size),
+      half_length: 1.5 * size,
+      radius: 0.9 * size,
+    }
   })
 
   tags = fern.pegs.map(coil => {
     tag = tag_of(fern, tubes, coil, pixel)
     half_length = (tag.width() - tag_height) / 2.0 * pixel
-    Mark { coil, center: tag.center.turned(pi / 2.0), half_length, radius: tag_height / 2.0 * pixel }
+    Mark {
+      coil,
+      center: tag.center.turned(pi / 2.0),
+      half_length,
+      radius: tag_height / 2.0 * pixel,
+    }
   })
 
   heads + pegs + tags

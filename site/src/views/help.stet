@@ -3,7 +3,11 @@ import widgets/shortcuts
 import ../keys
 
 pub view Help() {
-  <dialog.Dialog aria-label="How it works" on.close={keys.show_help(false)} on.keydown={keys.press_in_dialog(event)}>
+  <dialog.Dialog
+    aria-label="How it works"
+    on.close={keys.show_help(false)}
+    on.keydown={keys.press_in_dialog(event)}
+  >
     <div class="stack">
       <h2>"How it works"</h2>
       <ol>

@@ -11,7 +11,10 @@ pub fn Progress.has_done(self, trick: Trick) -> Bool { @value.has(trick.name) }
 
 pub fn Progress.record(edit self, trick: Trick) {
   // Winning a trick loses nothing that was saved, and marks no other as done.
-  claim every name in old @value { @value.has(name) }
+  claim every name: Text {
+    @value.has(name) == (name == trick.name or old @value.has(name))
+  }
+
   claim every other: Trick { @has_done(other) == (other == trick or old @has_done(other)) }
 
   if not @has_done(trick) { @value.push(trick.name) }

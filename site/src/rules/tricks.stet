@@ -100,6 +100,13 @@ pub fn Trick.goals(self, fern: Fern) -> List<Goal> {
   claim every goal in result { goal.is_met == grants(fern, goal.coil, goal.wish) }
   claim result.size == fronds_of(self).count(frond => frond.1 != :free)
 
+  // Each wish that the trick makes is judged, and on its own frond.
+  claim every i, frond in fronds_of(self) {
+    frond.1 == :free or any goal in result {
+      goal.coil == fern.plant.sides_of(0)[i] and goal.wish == frond.1
+    }
+  }
+
   ids = fern.plant.sides_of(0)
   var goals = List<Goal>()
   for i, (_, wish) in fronds_of(self) {
@@ -123,9 +130,9 @@ pub fn Trick.is_done(self, play: Play) -> Bool {
     laws.has_still_springs(play.fern) and laws.has_still_holes(play.fern)
   }
 
-  claim if result {
-    every goal in @goals(play.fern) { grants(play.fern, goal.coil, goal.wish) }
-  }
+  claim result
+    == (play.is_at_rest()
+      and every goal in @goals(play.fern) { grants(play.fern, goal.coil, goal.wish) })
 
   play.is_at_rest() and @goals(play.fern).all(goal => goal.is_met)
 }

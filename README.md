@@ -3,7 +3,7 @@
 A child sits on black rock and blows into a fern made of party blowers. Coils unroll from coils, and snap back in turn when she stops. The **garden** has three species to play with, and the seven **tricks** are puzzles that ask for a pose.
 
 - Hold Space, or the yellow button, to blow. "Keep blowing" frees your hands.
-- Click a stem or a frond to pinch it with a peg, or to prick it with a pin. Click again to undo that.
+- Click a stem or a frond to pinch it with a peg, or to prick it with a pin. Click it again, or click the peg or the pin, to undo that.
 - With keys alone, Up and Down choose a coil, P pinches it and H makes a hole. ? shows the rest.
 
 It's written in Stet, whose pages are experimental. It has been tried only in Chromium.
@@ -25,6 +25,15 @@ The brief left these to us:
 - Behind a peg, stiff springs squeeze their air into weaker ones. Rule 2 comes first, so a stem won't roll over an empty frond to fill a stiffer one.
 - A pinhole is halfway along its coil, and leaks until the roll covers it. A coil that's open to its hole can open no further, and nor can the side coils beyond the hole, so stiffer ones then get their turn. A pinched branch with a pinhole isn't sealed.
 - Leaflets are too small to handle, so a click on one picks its frond.
+- A pin stays in a frond that's wound up again, and can be taken out there.
+- Each tab keeps its fern while the other is showing. Only the tricks that are done outlast a reload.
+
+## Questions for the owner
+
+- **Should a pose outlast a reload?** Today it's lost, with no warning. Keeping it needs a saved format for ferns.
+- **Should a stem roll over an empty frond that's weaker than all the rest?** Today it stays out, though a stiffer frond has room. It happens only if the peg goes on in the one beat when the roll is next to that frond. The alternative makes an exception to rule 2.
+- **Should a pinhole that a peg props open drain the coils below it?** Today it does, even another pricked frond, which then isn't left halfway. The alternative is to spare all that's short of the hole.
+- **Is it enough that a win is saved in the browser's ordinary storage?** A browser that's killed can lose its last minute. Stet's `:unsent` area would keep it, but today's progress would have to be moved there.
 
 ## What's proved
 
@@ -33,13 +42,15 @@ These are proved of the code in site/src/rules, for every call that returns. The
 - **Rule 1.** No side coil has air or a peg unless its parent is unrolled past it. No coil has less than no air, or more than it holds.
 - **Rule 2.** A unit never goes to a coil while a weaker one that shares its air could open. That means any coil that's uncovered and not full, unless the air would have to pass a pinhole to reach its roll. A pinhole anywhere else keeps nothing shut.
 - **Rule 3.** However long you blow or wait, a pinched branch with no pinhole keeps its exact count. Its peg comes off only when that very peg is released.
-- **Tools.** A tool moves no air, and changes no other coil's peg or pinhole. It works whenever its coil is uncovered and one is spare, and can always be undone. No more are in use than the kit has.
+- **Tools.** A tool moves no air, and changes no other coil's peg or pinhole. It works whenever its coil is uncovered and one is spare, and using it again always undoes it. That the page lets you choose that coil is only tested. No more are in use than the kit has.
 - **Blowing.** Each beat of a breath puts in exactly one unit, if a coil that it reaches could open.
 - **Snapping back.** Each beat without a breath lets one unit out, from the stiffest coil that's free to close and isn't pinched off. That stops only when every coil that isn't pinched off is curled up, or has rolled back to a side branch with a peg in it.
 - **Behind a peg.** Settling only passes a unit from a stiffer coil to a weaker one, and does so whenever rule 2 and the rolls allow.
 - **Pinholes.** Only an uncovered pinhole leaks, and it never lets its own coil down below halfway. It leaks until the coil is halfway, and takes only air that's beyond a pinhole. The exception is a coil that a peg props open, where it drains what it can of the air that the coil shares.
-- **Tricks.** A goal is met just when its frond is full, halfway or empty, as asked. A trick is done only if its goals are met and no unit could move by itself.
-- **Progress.** Recording a win keeps every earlier one, and marks no other trick as done.
+- **Tricks.** Each of a trick's wishes has a goal, which is met just when its frond is full, halfway or empty, as asked. A trick is done only if its goals are met and no unit could move by itself.
+- **Progress.** Recording a win adds its name, keeps every earlier one, and marks no other trick as done.
+
+The order of opening and closing is proved of each step that moves a unit. Of a whole beat, what's proved is the sealed counts, how far the total can change, and that it's quiet only if there's nothing to do.
 
 The proofs stop at the air. They don't cover how seconds become beats, the drawing, the browser's storage, or what the page passes to the rules.
 
@@ -47,16 +58,18 @@ That a plant's coils form a tree is checked each time that one is built.
 
 ## What's only tested
 
-- Against a plain model, on random plants with pegs and pinholes: which of two equal springs moves, which coil gives up its air first in settling or a leak, the order of a beat's steps, and how often a pinhole leaks.
+- Against a plain model, on random plants with pegs and pinholes: which of two equal springs moves, which coil gives up its air first in settling or a leak, that a beat takes each step once and in order, and how often a pinhole leaks.
 - The pace of a breath, and that a fern that's left alone does come to rest.
 - That each trick can be done, with its goals on the right fronds, and doesn't count while a breath holds the pose.
 - That the drawing follows the air, and never shows a side coil open inside its parent's roll. That's tried on random plants and on each species, with pegs and pinholes.
 - By the canvas's pixels, in one trick: which stars are filled, which sleepers are awake, where a pin is, and four of the five colors.
-- That the number painted on a peg changes with its branch's count, and gains a digit just at 10 and at 100. The digits themselves aren't read, since fonts differ.
+- That a peg's tag has its branch's count as its text, that the painted number changes with it, and that it gains a digit just at 10 and at 100. The painted digits aren't read, since fonts differ.
+- That a click on a peg, its tag or a pin's head picks that coil, on each species, and that the keys can take back every tool, on random plants.
 - That progress from the first version still opens, each trick keeps its saved name, and two tabs keep each other's wins. `stet check` also compares its type and its key with the record in saved/.
-- The counts in the panel, the mouse, touch and the keys.
+- That each tab keeps its pose, and that the buttons leave the fern clear at 60 sizes of window.
+- The counts in the panel, the mouse, touch and the keys. Each button answers a second finger while the first is blowing, and none is pressed by a key that's blowing.
 
-The scenery and the child were only checked by eye. The frame rate hasn't been measured.
+The scenery and the child were only checked by eye. By `stet profile`, with no GPU, a garden fern that fills and stays full runs at 55 to 58 frames a second, with or without pegs and pins. It hasn't been timed on a phone.
 
 ## Stet's parts
 

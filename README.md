@@ -26,14 +26,36 @@ The brief left these to us:
 - A pinhole is halfway along its coil, and leaks until the roll covers it. A coil that's open to its hole can open no further, and nor can the side coils beyond the hole, so stiffer ones then get their turn. A pinched branch with a pinhole isn't sealed.
 - Leaflets are too small to handle, so a click on one picks its frond.
 - A pin stays in a frond that's wound up again, and can be taken out there.
-- Each tab keeps its fern while the other is showing. Only the tricks that are done outlast a reload.
+- A stem doesn't roll over an empty frond that's weaker than all the rest, even if a stiffer frond has room.
+- A pinhole that a peg props open drains the coils below it, even another pricked frond.
+- Each tab keeps its fern while another is showing. Only her own ferns' poses outlast a reload, along with the tricks that are done and the mute button.
+- All of that is kept in the browser's ordinary storage, so a browser that's killed can lose its last minute.
+- A frond toots as it becomes full, with its leaflets. A weaker spring has a higher note.
+- Trick 5 says so once too much air has gone for it to be won.
+- No peg's tag hides another.
 
-## Questions for the owner
+### My ferns
 
-- **Should a pose outlast a reload?** Today it's lost, with no warning. Keeping it needs a saved format for ferns.
-- **Should a stem roll over an empty frond that's weaker than all the rest?** Today it stays out, though a stiffer frond has room. It happens only if the peg goes on in the one beat when the roll is next to that frond. The alternative makes an exception to rule 2.
-- **Should a pinhole that a peg props open drain the coils below it?** Today it does, even another pricked frond, which then isn't left halfway. The alternative is to spare all that's short of the hole.
-- **Is it enough that a win is saved in the browser's ordinary storage?** A browser that's killed can lose its last minute. Stet's `:unsent` area would keep it, but today's progress would have to be moved there.
+These must always hold:
+
+- The three rules of air hold for every fern that she can build or reopen.
+- No growing, painting, snipping or reload changes a sealed branch's count.
+- Nothing that she does to one fern changes another, or loses a finished trick.
+
+Building:
+
+- A new fern is one bare green stem. A fern has one to three stems, each with 40 units and twelve buds, six a side. A frond holds 18, 34 or 50 units with its leaflets.
+- What's grown starts empty. Painting a frond paints its leaflets, and painting a stem leaves its fronds alone.
+- What's snipped takes its air with it, and its pins come back. Snipping a stem with fronds asks first. It's refused for a branch with a peg in it, a frond that holds air behind a peg, and the last stem.
+- All three work at any time, and leave every other coil's air, peg and pin as they were.
+- She has eight pegs and four pins, and a breath fills any fern in about eight seconds. "Start over" clears the air, pegs and pins, and keeps what she built.
+
+Keeping:
+
+- The shelf shows up to eight ferns. Throwing one away asks first. The tab opens on the fern that she last used.
+- Each fern keeps its shape, name, pegs, pins and pinched-off air, with no Save button.
+- Two browser tabs keep each other's ferns. If both change the same one, the later change wins, whole.
+- If a fern can't be saved, or a saved one is damaged or breaks the rules, the page says so and carries on with the rest.
 
 ## What's proved
 

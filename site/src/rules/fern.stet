@@ -2,10 +2,11 @@
 import ./laws {
   chamber, could_open, is_beyond_hole, is_next_to_open, mouthpiece, opens_weakest_first, strength,
 }
-import ./plant { Plant }
+import ./plant { Plant, Spring, renumbered }
 import ./ranking { lowest }
 
 part proofs/fern
+part reshaping
 
 pub type Fern {
   pub readonly plant: Plant,

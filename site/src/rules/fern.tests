@@ -170,3 +170,39 @@ test "a branch counts as pricked only if the pinhole is in it" {
   expect [stem, stiff_frond, weak_frond, leaflet].filter(id => fern.is_pricked_within(id))
     == [stem, weak_frond]
 }
+
+// Every coil of the small plant is full, the green frond has a peg, and its leaflet has a pinhole.
+fn pinched_and_pricked() -> Fern {
+  var fern = blown(21)
+  fern.pinch(weak_frond)
+  fern.prick(leaflet)
+  fern
+}
+
+test "a graft starts empty, and the tools stay on their own coils" {
+  frond = Plant([Sprout { opening: 2, length: 5, spring: :violet }])
+  fern = pinched_and_pricked().grafted(stem, 2, frond)
+  expect fern.air == [8, 4, 0, 6, 3] and fern.pegs == [3] and fern.holes == [4]
+  expect fern.plant.coils.map(coil => coil.parent else -1) == [-1, 0, 0, 0, 3]
+}
+
+test "a graft at the end of a branch joins the coil that was asked for" {
+  twig = Plant([Sprout { length: 3, spring: :violet }])
+  ends = [none, some(stem), some(weak_frond)].map(
+    parent => blown(0).grafted(parent, 4, twig).plant.coils.map(coil => Int(coil.branch_end))
+  )
+  expect ends == [[4, 2, 4, 4, 5], [5, 2, 4, 4, 5], [5, 2, 5, 4, 5]]
+}
+
+test "a branch that's pruned takes its air and its pinholes, and leaves the rest" {
+  var fern = pinched_and_pricked()
+  fern.prick(stiff_frond)
+  pruned = fern.pruned(stiff_frond)
+  expect pruned.air == [8, 6, 3] and pruned.pegs == [1] and pruned.holes == [2]
+  expect pruned.plant.coils.map(coil => coil.parent else -1) == [-1, 0, 1]
+}
+
+test "paint covers a frond's leaflets, but not a stem's fronds" {
+  fern = blown(21).painted(stem, :yellow).painted(weak_frond, :violet)
+  expect fern.plant.coils.map(coil => coil.spring) == [:yellow, :pink, :violet, :violet]
+}

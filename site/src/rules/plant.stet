@@ -1,4 +1,5 @@
-// The shape of a plant: which coil grows from which, and how stiff each one is. It never changes.
+// The shape of a plant: which coil grows from which, and how stiff each one is. The air never
+// changes it. Building makes a new one.
 
 // A spring is known by the color of the paper round it.
 pub table Spring | stiffness: Int {
@@ -72,6 +73,10 @@ fn is_in_branch(coils: [Coil], id: Int, stem: Int) -> Bool { stem <= id < coils[
 pub fn Plant.new(stems: [Sprout]) -> Plant {
   var coils = List<Coil>()
   for stem in stems { add_branch(edit coils, stem, none) }
+  checked(coils)
+}
+
+fn checked(take coils: List<Coil>) -> Plant {
   if not is_tree(coils) { panic("the coils don't make a tree") }
   Plant { coils }
 }
@@ -82,6 +87,55 @@ fn add_branch(edit coils: List<Coil>, sprout: Sprout, parent: Size?) {
   coils.push(Coil { parent, opening, length, spring, form, branch_end: id })
   for side in sides { add_branch(edit coils, side, id) }
   coils[id].branch_end = coils.size
+}
+
+// What a coil's number becomes when `change` coils are put in at `at`. If `change` is negative,
+// they're taken out, and end there.
+pub fn renumbered(id: Int, at: Int, change: Int) -> Int {
+  if id < at { id } else { id + change }
+}
+
+fn Coil.renumbered(self, at: Int, change: Int, is_longer: Bool) -> Coil {
+  Coil {
+    ..self,
+    parent: @parent.map(id => renumbered(id, at, change)),
+    branch_end: if is_longer { @branch_end + change } else { @branch_end },
+  }
+}
+
+// The same plant with a new branch, whose first coil gets the number `at`.
+pub fn Plant.grafted(self, parent: Size?, at: Size, branch: Plant) -> Plant {
+  require at <= @coils.size
+
+  added = branch.coils.size
+  kept = List.filled_by(@coils.size, id => {
+    end = @coils[id].branch_end
+    is_longer = end > at or (end == at and @is_within(parent else -1, id))
+    @coils[id].renumbered(at, added, is_longer)
+  })
+
+  grown = branch.coils.map(coil => Coil {
+    ..coil,
+    parent: if coil.parent is some(id) { some(id + at) } else { parent },
+    branch_end: coil.branch_end + at,
+  })
+
+  checked(kept[..at] + grown + kept[at..])
+}
+
+// The same plant without that coil, or anything that grows from it.
+pub fn Plant.pruned(self, id: Int) -> Plant {
+  end = @coils[id].branch_end
+  kept = @coils[..id] + @coils[end..]
+  checked(kept.map(coil => coil.renumbered(end, id - end, coil.branch_end >= end)))
+}
+
+// A frond is painted with its leaflets, but a stem is painted alone.
+pub fn Plant.painted(self, id: Int, spring: Spring) -> Plant {
+  end = if @coils[id].parent is none { id + 1 } else { @coils[id].branch_end }
+  checked(List.filled_by(@coils.size, it => {
+    if id <= it < end { Coil { ..@coils[it], spring } } else { @coils[it] }
+  }))
 }
 
 // Whether the coil is that stem, or grows from it at any depth.

@@ -67,3 +67,42 @@ proof fn drained_ferns_have_snapped_back(fern: Fern) {
     prove laws.could_close(fern, first_to_close(fern, id))
   }
 }
+
+proof fn zeros_add_nothing(air: [Int], at: Int, added: Int, from: Int, to: Int, new_to: Int) {
+  require 0 <= at <= air.size and added >= 0 and 0 <= from < to <= air.size
+  require (to <= at and new_to == to) or (to >= at and new_to == to + added)
+
+  spec grown = air[..at] + List.filled(added, 0) + air[at..]
+  claim grown[(if from < at { from } else { from + added })..new_to].sum() == air[from..to].sum()
+
+  if from >= at {
+    prove grown[from + added..new_to] == air[from..to]
+  } else if new_to == to {
+    prove grown[from..to] == air[from..to]
+  } else {
+    prove grown[from..new_to] == air[from..at] + List.filled(added, 0) + air[at..to]
+  }
+}
+
+proof fn cuts_take_their_own_air(air: [Int], start: Int, end: Int, from: Int, to: Int) {
+  require 0 <= start < end <= air.size and 0 <= from < to <= air.size
+  require to <= start or end <= from or (from < start and end <= to)
+
+  spec rest = air[..start] + air[end..]
+  spec cut = end - start
+  claim if to <= start {
+    rest[from..to].sum() == air[from..to].sum()
+  } else if end <= from {
+    rest[from - cut..to - cut].sum() == air[from..to].sum()
+  } else {
+    rest[from..to - cut].sum() == air[from..to].sum() - air[start..end].sum()
+  }
+
+  if to <= start {
+    prove rest[from..to] == air[from..to]
+  } else if end <= from {
+    prove rest[from - cut..to - cut] == air[from..to]
+  } else {
+    prove rest[from..to - cut] == air[from..start] + air[end..to]
+  }
+}

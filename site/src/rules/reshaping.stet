@@ -1,0 +1,103 @@
+// Carries a fern's air, pegs and pinholes over to a plant of another shape. Each result is a Fern,
+// so it's held to all of that type's claims.
+part of fern
+
+// The coil that was `was` and is now `now` has the air, the peg and the pinhole that it had. If
+// it's pinched, its branch has the same count.
+pub spec fn is_undisturbed(before: Fern, was: Int, after: Fern, now: Int) -> Bool {
+  0 <= now < after.air.size
+    and after.air[now] == before.air[was]
+    and after.plant.coils[now].length == before.plant.coils[was].length
+    and after.pegs.has(now) == before.pegs.has(was)
+    and after.holes.has(now) == before.holes.has(was)
+    and if before.pegs.has(was) { units_behind(after, now) == units_behind(before, was) }
+}
+
+// It has gained empty coils from `at` on, with no tool in them, and nothing else has changed.
+pub spec fn has_only_grown(before: Fern, after: Fern, at: Int) -> Bool {
+  added = after.air.size - before.air.size
+  0 <= at <= before.air.size
+    and added >= 0
+    and after.pegs.size == before.pegs.size
+    and after.holes.size == before.holes.size
+    and (every id in at..at + added { after.air[id] == 0 })
+    and every id, coil in before.plant.coils {
+      now = if id < at { id } else { id + added }
+      is_undisturbed(before, id, after, now) and after.plant.coils[now].spring == coil.spring
+    }
+}
+
+// It has lost that branch, with its air and its pins, and nothing else has changed.
+pub spec fn has_only_lost(before: Fern, after: Fern, branch: Int) -> Bool {
+  end = before.plant.coils[branch].branch_end
+  after.air.size == before.air.size - (end - branch)
+    and after.pegs.size == before.pegs.size
+    and after.holes.size == before.holes.count(hole => hole < branch or end <= hole)
+    and every id, coil in before.plant.coils {
+      now = if id < branch { id } else { id - (end - branch) }
+      branch <= id < end
+        or (is_undisturbed(before, id, after, now) and after.plant.coils[now].spring == coil.spring)
+    }
+}
+
+pub fn Fern.grafted(self, parent: Size?, at: Size, branch: Plant) -> Fern {
+  require at <= @air.size
+  claim has_only_grown(self, result, at)
+
+  added = branch.coils.size
+  grown = Fern {
+    plant: @plant.grafted(parent, at, branch),
+    air: @air[..at] + List.filled(added, 0) + @air[at..],
+    pegs: @pegs.map(id => renumbered(id, at, added)),
+    holes: @holes.map(id => renumbered(id, at, added)),
+  }
+
+  prove every peg in @pegs {
+    units_behind(grown, renumbered(peg, at, added)) == units_behind(self, peg)
+  } by {
+    spec end = grown.plant.coils[renumbered(peg, at, added)].branch_end
+    zeros_add_nothing(@air, at, added, peg, @plant.coils[peg].branch_end, end)
+  }
+
+  grown
+}
+
+pub fn Fern.is_pinched_within(self, stem: Int) -> Bool {
+  @pegs.any(peg => @plant.is_within(peg, stem))
+}
+
+// A branch can't go if it has a peg in it, or has air that a peg is keeping.
+pub fn Fern.pruned(self, id: Int) -> Fern {
+  require 0 <= id < @air.size
+  require not @is_pinched_within(id) and (@reaches_mouth(id) or @branch_air(id) == 0)
+  claim has_only_lost(self, result, id)
+
+  end = @plant.coils[id].branch_end
+  rest = Fern {
+    plant: @plant.pruned(id),
+    air: @air[..id] + @air[end..],
+    pegs: @pegs.map(it => renumbered(it, end, id - end)),
+    holes: @holes.filter(it => it < id or end <= it).map(it => renumbered(it, end, id - end)),
+  }
+
+  prove every peg in @pegs {
+    units_behind(rest, renumbered(peg, end, id - end)) == units_behind(self, peg)
+  } by {
+    if @plant.is_within(id, peg) { branches_nest(@plant, peg, id, end - 1) }
+    cuts_take_their_own_air(@air, id, end, peg, @plant.coils[peg].branch_end)
+  }
+
+  rest
+}
+
+pub fn Fern.painted(self, id: Int, spring: Spring) -> Fern {
+  require 0 <= id < @air.size
+  claim result.air == @air and result.pegs == @pegs and result.holes == @holes
+  claim every it in 0..@air.size { is_undisturbed(self, it, result, it) }
+  claim every it, coil in @plant.coils {
+    is_painted = it == id or (@plant.coils[id].parent is not none and @plant.is_within(it, id))
+    result.plant.coils[it].spring == if is_painted { spring } else { coil.spring }
+  }
+
+  Fern { ..self, plant: @plant.painted(id, spring) }
+}

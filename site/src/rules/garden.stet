@@ -7,6 +7,8 @@ import ./play { Kit, Play }
 
 const seconds_to_fill = 10.0
 
+pub const kit = Kit { pegs: 8, pins: 4 }
+
 pub table Species | label: Str       | habit: Str {
   lady            | "Lady fern"      | "Its leaflets are weakest, so each frond opens before the stem moves on."
   firework        | "Firework fern"  | "Its stems are weakest, so they shoot up bare and then burst into leaf."
@@ -17,7 +19,7 @@ pub table Species | label: Str       | habit: Str {
 pub fn species_of(number: Size) -> Species { Species.all[number % Species.all.size] }
 
 pub fn start(number: Size) -> Play {
-  Play(Fern(grow(number)), Kit { pegs: 8, pins: 4 }, seconds_to_fill)
+  Play(Fern(grow(number)), kit, seconds_to_fill)
 }
 
 // The page opens with two fronds already pinched, to show what's wound up in the rest.
@@ -74,9 +76,9 @@ fn grow_stem(
   Sprout { length: opening + 1, spring: stem_spring(species, is_tallest), form, sides }
 }
 
-// A frond of 50 units that's all of one color.
-pub fn plain_frond(spring: Spring, side: F64, height: F64) -> Sprout {
-  grow_frond(:harlequin, spring, 14, side, height)
+// A frond that's all of one color. At the usual length it holds 50 units, with its leaflets.
+pub fn plain_frond(spring: Spring, side: F64, height: F64, length: Int = 14) -> Sprout {
+  grow_frond(:harlequin, spring, length, side, height)
 }
 
 // A frond's side is -1 or 1, and its height goes from 0 at the foot of its stem to 1 at the tip.

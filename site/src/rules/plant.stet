@@ -39,7 +39,7 @@ pub data Sprout {
 pub data Coil {
   // This is none for a stem that's rooted in the rock.
   parent: Size?,
-  // How far along its parent it's joined.
+  // How far along its parent it's joined. For a stem that a child grew, it's the place in the rock.
   opening: Size,
   length: Length,
   spring: Spring,
@@ -150,6 +150,8 @@ pub fn Plant.sides_of(self, stem: Int) -> List<Int> {
   List.filled_by(@coils.size, id => Int(id)).filter(id => @coils[id].parent == stem)
 }
 
+pub fn Plant.stem_count(self) -> Int { @coils.count(coil => coil.parent is none) }
+
 pub fn Plant.capacity(self) -> Int { @coils.sum(coil => coil.length) }
 
 // A stem grows from the rock, a frond from a stem, and a leaflet from a frond.
@@ -166,7 +168,7 @@ pub fn Plant.name_of(self, id: Int) -> Text {
   if @has_one_stem() { frond } else { "{frond}, {@stem_name(parent)}" }
 }
 
-fn Plant.has_one_stem(self) -> Bool { @coils.count(coil => coil.parent is none) == 1 }
+fn Plant.has_one_stem(self) -> Bool { @stem_count() == 1 }
 
 fn Plant.stem_name(self, id: Int) -> Text {
   if @has_one_stem() { return "main stem" }

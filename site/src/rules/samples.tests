@@ -1,5 +1,6 @@
 import ./fern { Fern }
 import ./plant { Plant, Spring, Sprout }
+import ./shape { Frond, Place, Stem }
 
 pub const stem = 0
 pub const stiff_frond = 1
@@ -36,4 +37,15 @@ pub fn fern_of(buds: [Bud]) -> Fern {
   var stock = Sprout { length: 6, spring: :blue }
   for bud in buds[..min(buds.size, 10)] { graft(edit stock, bud, bud.depth % 3) }
   Fern(Plant([stock, Sprout { length: 4, spring: :violet }]))
+}
+
+// Three stems with 36 large fronds, in every color.
+pub fn largest_shape() -> List<Stem> {
+  Place.all.map(place => {
+    fronds = List.filled_by(12, bud => {
+      Frond { bud, size: :large, spring: Spring.all[(bud + Int(place)) % 5] }
+    })
+
+    Stem { place, spring: :green, fronds }
+  })
 }

@@ -1,5 +1,10 @@
 // Helpers that the page's tests share.
-import test_tabs { BrowserTab, css, open_tab }
+import test_tabs { BrowserTab, css, open_tab, role, wait }
+import ./rules/shape { BudNumber, Place, Site, Stem, plant_of }
+import ./scene/geometry { Camera }
+import ./scene/outline { Outline }
+import ./scene/pose
+import ./views/stage
 
 // The fern doesn't sway here, so a test can count on where each coil is.
 pub fn open_page() -> BrowserTab {
@@ -36,4 +41,37 @@ pub fn is_painted(tab: BrowserTab, x: F64, y: F64) -> Bool {
 // Presses each of the keys, which are written with spaces between them.
 pub fn press_all(tab: BrowserTab, names: Str) {
   for name in names.split(' ') { tab.press(name) }
+}
+
+pub fn open_workshop() -> BrowserTab {
+  tab = open_page()
+  tab.click("My ferns")
+  wait(250ms)
+  tab
+}
+
+// Where a bud's mark is on the canvas, in a fern that has just these stems.
+pub fn bud_place(tab: BrowserTab, site: Site, stems: [Place] = [Place.middle]) -> (F64, F64) {
+  outline = Outline(plant_of(stems.map(place => Stem { place, spring: :green })))
+  mark = outline.buds.first_where(it => it.site == site) else panic("there's no such bud")
+  box = tab.bounding_box(css("#fern"))
+  camera = Camera(pose.room_for(outline.fullest, stage.ground), box.width, box.height)
+  (camera.root_x + camera.zoom * mark.center().x, camera.root_y + camera.zoom * mark.center().y)
+}
+
+// This is for a fern that has only its first stem.
+pub fn click_bud(tab: BrowserTab, bud: BudNumber) {
+  (x, y) = bud_place(tab, Site { place: :middle, bud })
+  click_at(tab, x, y)
+}
+
+pub fn grow(tab: BrowserTab, size: Str, color: Str, bud: BudNumber) {
+  for choice in [size, color] { tab.click(role(:button, choice)) }
+  click_bud(tab, bud)
+}
+
+// Each gauge, as in "green 0 / 40".
+pub fn gauges(tab: BrowserTab) -> Text {
+  (names, amounts) = (tab.texts(css(".gauges .name")), readings(tab))
+  List.filled_by(names.size, i => "{names[i].lower_ascii()} {amounts[i]}").join(", ")
 }

@@ -1,6 +1,7 @@
 // The tool that someone holds, and the coil that they're aiming it at.
 import widgets/toasts
 import ./rules/play { Tool }
+import ./rules/shape { Site, coil_at }
 import ./scene/geometry { Spot }
 import ./scene/picking { can_choose, coil_near, next_coil }
 import ./world
@@ -8,31 +9,61 @@ import ./world
 // A pointer's aim is kept as a place and not as a coil, since the fern moves under it.
 pub type Aim = nowhere | pointer(spot: Spot, reach: F64, pixel: F64) | keys(coil: Int)
 
-pub var tool = Tool.peg
+// These change a fern's shape, so they're only for a child's own.
+pub table Craft | label: Str {
+  grow | "Grow"
+}
+
+pub type Held = tool(Tool) | craft(Craft)
+
+pub var held = Held.tool(:peg)
 var aim = Aim.nowhere
 
 // What the last use of a tool did, for screen readers.
 pub var report = ""
 
-pub live target: Int? = match @aim {
-  :nowhere => none
-  :pointer(spot, reach, pixel) => coil_near(world.current.fern, world.tubes, spot, reach, pixel)
-  :keys(coil) => if can_choose(world.current.fern, coil) { coil } else { none }
-}
+// The stem or the bud that's aimed at in her own fern, which may still be wound up.
+pub live site: Site? = aimed_site()
+pub live target: Int? = aimed_coil()
 
 // What the tool would do if it were used now.
-pub live offer: Text? = @target.map(id => {
-  "{verb(@tool, world.current.is_applied(@tool, id))} {world.current.fern.plant.name_of(id)}"
-})
+pub live offer: Text? = tool_offer()
 
-table verb(held: Tool, is_applied: Bool) -> Str {
+fn aimed_site() -> Site? {
+  outline = try world.outline
+  match (@aim, @held) {
+    (:pointer(spot, reach, _), :craft(:grow)) => outline.bud_near(spot, reach)
+    else => none
+  }
+}
+
+fn aimed_coil() -> Int? {
+  fern = world.current.fern
+  if @site is some(site) { return coil_at(fern.plant, site) }
+  if @held is :craft(_) { return none }
+  match @aim {
+    :nowhere => none
+    :pointer(spot, reach, pixel) => coil_near(fern, world.tubes, spot, reach, pixel)
+    :keys(coil) => if can_choose(fern, coil) { coil } else { none }
+  }
+}
+
+fn tool_offer() -> Text? {
+  :tool(tool) = @held else return none
+  id = try @target
+  "{verb(tool, world.current.is_applied(tool, id))} {world.current.fern.plant.name_of(id)}"
+}
+
+table verb(tool: Tool, is_applied: Bool) -> Str {
   :peg | false => "Pinch"
   :peg | true  => "Release"
   :pin | false => "Prick"
   :pin | true  => "Patch"
 }
 
-pub fn pick_up(chosen: Tool) { @tool = chosen }
+pub fn pick_up(chosen: Held) { @held = chosen }
+
+pub fn announce(news: Str) { @report = news }
 
 pub fn aim_at(next: Aim) { @aim = next }
 
@@ -41,7 +72,7 @@ pub fn step_aim(is_forward: Bool) {
 }
 
 pub fn use_on_target(chosen: Tool) {
-  @tool = chosen
+  @held = :tool(chosen)
   if @target is some(id) { use_on(chosen, id) }
 }
 

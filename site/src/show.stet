@@ -1,7 +1,9 @@
-// Which fern is on show: one from the garden, or a trick.
+// Which fern is on show: one from the garden, a trick, or one of the child's own.
 import storage
 import ./breath
 import ./hand
+import ./rules/building { play_with, seedling }
+import ./rules/fern { Fern }
 import ./rules/garden
 import ./rules/play { Play }
 import ./rules/progress { Progress }
@@ -11,6 +13,7 @@ import ./world
 pub table Mode | label: Str {
   garden       | "Garden"
   tricks       | "Tricks"
+  own          | "My ferns"
 }
 
 pub var mode = Mode.garden
@@ -20,8 +23,8 @@ pub var trick = Trick.hold
 // Whether this try at the trick has worked. It stays true if someone goes on playing with the fern.
 pub var has_won = false
 
-// The fern of the tab that isn't showing, once both have been opened.
-var set_aside: Play? = none
+// The ferns of the tabs that have been opened, and aren't showing.
+var set_aside = Map<Mode, Play>()
 
 live saved = storage.slot("tricks-done", Progress([]))
 pub live done = Trick.all.filter(it => @saved.value.has_done(it))
@@ -30,9 +33,12 @@ pub live goals: List<Goal> = if @mode == :tricks { @trick.goals(world.current.fe
 
 pub fn switch_to(chosen: Mode) {
   if chosen == @mode { return }
+  @set_aside[@mode] = world.current
   @mode = chosen
-  if replace(edit @set_aside, world.current) is some(play) {
+  if @set_aside.swap_remove(chosen) is some(play) {
     put_on_show(play)
+  } else if chosen == :own {
+    put_on_show(play_with(seedling()))
   } else {
     @trick = Trick.all.first_where(it => not @done.has(it)) else @trick
     start_over()
@@ -50,15 +56,19 @@ pub fn choose(chosen: Trick) {
 }
 
 pub fn start_over() {
-  put_on_show(if @mode == :garden { garden.start(@fern_number) } else { @trick.start() })
+  put_on_show(match @mode {
+    :garden => garden.start(@fern_number)
+    :tricks => @trick.start()
+    :own => play_with(Fern(world.current.fern.plant))
+  })
 }
 
 fn put_on_show(take play: Play) {
   @has_won = false
   hand.aim_at(:nowhere)
-  hand.pick_up(:peg)
-  breath.start_over(@mode == :garden or @trick.has_breath())
-  world.begin(play)
+  hand.pick_up(if @mode == :own { :craft(:grow) } else { :tool(:peg) })
+  breath.start_over(@mode != :tricks or @trick.has_breath())
+  world.begin(play, @mode == :own)
 }
 
 pub fn advance(seconds: F64) {

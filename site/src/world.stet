@@ -1,8 +1,10 @@
 // The fern that's on the stage now.
 import ./breath
+import ./rules/building { Rebuilt, play_with }
 import ./rules/garden
 import ./rules/play { Outcome, Play, Tool }
 import ./scene/motion { Motion }
+import ./scene/outline { Outline }
 import ./scene/pose
 
 pub var current = garden.welcome()
@@ -11,14 +13,27 @@ pub var paper = Motion(@current.fern)
 // Where the tubes would lie if the fern were full.
 pub var open_tubes = pose.open_pose(@current.fern.plant)
 
+// Only a child's own fern has one.
+pub var outline: Outline? = none
+
 // Whether the person has asked their device for less motion.
 pub var is_calm = false
 
 pub live tubes = pose.pose(@current.fern.plant, @paper.stances(@current.fern, @is_calm))
 
-pub fn begin(take next: Play) {
+pub fn begin(take next: Play, is_her_own: Bool) {
   @paper = Motion(next.fern)
+  lay_out(next, is_her_own)
+}
+
+pub fn rebuild(rebuilt: Rebuilt) {
+  @paper.refit(rebuilt.fern, rebuilt.at)
+  lay_out(play_with(rebuilt.fern), true)
+}
+
+fn lay_out(take next: Play, is_her_own: Bool) {
   @open_tubes = pose.open_pose(next.fern.plant)
+  @outline = if is_her_own { Outline(next.fern.plant) } else { none }
   @current = next
 }
 

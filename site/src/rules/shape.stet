@@ -8,8 +8,8 @@ pub const buds_on_a_stem = 12
 // Where a stem grows from the rock. A new one takes the first place that's free.
 pub table Place | form: Form {
   middle | Form { lean: -0.06, bend: 0.18, stalk: 24.0, width: 2.4 }
-  left | Form { lean: -0.82, bend: -0.3, stalk: 22.0, width: 2.0 }
-  right | Form { lean: 0.82, bend: 0.3, stalk: 22.0, width: 2.0 }
+  left | Form { lean: -0.72, bend: -0.26, stalk: 22.0, width: 2.0 }
+  right | Form { lean: 0.72, bend: 0.26, stalk: 22.0, width: 2.0 }
 }
 
 // Buds are numbered up from the foot of their stem, and the even ones are on its left.

@@ -16,6 +16,14 @@ pub fn Motion.new(fern: Fern) -> Motion {
   Motion { papers: fern.air.map(units => Paper { unrolled: F64(units) }) }
 }
 
+// Makes room for coils that were grown at `at`, or drops those that were snipped there, so that
+// the rest of the paper goes on moving as it was.
+pub fn Motion.refit(edit self, fern: Fern, at: Size) {
+  change = fern.air.size - @papers.size
+  grown = List.filled(max(change, 0), Paper { unrolled: 0.0 })
+  @papers = @papers[..at] + grown + @papers[at + max(-change, 0)..]
+}
+
 // How far a parent is drawn unrolled before this side coil may stir.
 fn clearance(coil: Coil) -> F64 { F64(coil.opening) + 0.5 }
 

@@ -1,5 +1,6 @@
 import ../rules/beat { play_beat }
 import ../rules/garden
+import ../rules/plant { Plant, Sprout }
 import ../rules/samples { Bud, Small, fern_of, small_plant, stiff_frond, weak_frond }
 
 type Frame { is_blowing: Bool, beats: u8, milliseconds: u8 }
@@ -96,4 +97,17 @@ test "only a pricked coil trembles, and not if the fern is calm" {
   expect 3.0 < motion.stances(fern, false)[weak_frond].unrolled <= 3.3
   expect motion.stances(fern, false)[stiff_frond].unrolled == 4.0
   expect motion.stances(fern, true)[weak_frond] == Stance { unrolled: 3.0 }
+}
+
+test "the paper stays with its own coils when a branch is snipped, or grown" {
+  var fern = Fern(small_plant())
+  while fern.blow() is not none {}
+  var motion = Motion(fern)
+  fern = fern.pruned(stiff_frond)
+  motion.refit(fern, stiff_frond)
+  expect motion.stances(fern, true).map(it => it.unrolled) == [8.0, 6.0, 3.0]
+
+  fern = fern.grafted(0, 1, Plant([Sprout { length: 4, spring: :pink }]))
+  motion.refit(fern, 1)
+  expect motion.stances(fern, true).map(it => it.unrolled) == [8.0, 0.0, 6.0, 3.0]
 }

@@ -27,8 +27,8 @@ view ToolButton(tool: Tool, label: Str, children: view()) {
 
   <button
     aria-label="{label}, {spare} left"
-    aria-pressed={hand.tool == tool}
-    on.click={hand.pick_up(tool)}
+    aria-pressed={hand.held == :tool(tool)}
+    on.click={hand.pick_up(:tool(tool))}
   >
     children()
     {label}

@@ -5,6 +5,7 @@ import ../rules/garden { species_of }
 import ../rules/tricks { Trick, hint_of, riddle_of }
 import ../show { Mode }
 import ../world
+import ./bench { Bench }
 
 pub view Program() {
   <section>
@@ -21,6 +22,7 @@ pub view Program() {
       match show.mode {
         :garden => <GardenNotes/>
         :tricks => <TrickNotes/>
+        :own => <OwnNotes/>
       }
     </tabs.Panel>
   </section>
@@ -59,6 +61,14 @@ view TrickNotes() {
       }
     </ul>
     <Hint key={show.trick}/>
+  </div>
+}
+
+view OwnNotes() {
+  <div class="notes">
+    <Bench/>
+    <p>"Pick a color and a size, and then a bud to grow a frond on."</p>
+    <div class="row"><StartOver/></div>
   </div>
 }
 

@@ -5,11 +5,14 @@ import ../paint/blowers { paint_fern }
 import ../paint/brush { Pen, prepare }
 import ../paint/child { paint_child }
 import ../paint/goals { paint_goals, paint_guides }
+import ../paint/outline { paint_bud_aim, paint_empty_buds, paint_outline }
 import ../paint/scenery { paint_scenery, paint_stones }
 import ../paint/tools { paint_aim, paint_tools }
+import ../rules/shape { Stem }
 import ../scene/geometry { Bounds, Camera }
 import ../scene/pose
 import ../show
+import ../workshop
 import ../world
 import ./program { Applause }
 
@@ -17,13 +20,17 @@ import ./program { Applause }
 const longest_frame = 0.25
 
 // The rock and the child are always in view.
-const ground = Bounds { left: -32.0, top: -40.0, right: 32.0, bottom: 19.0 }
+pub const ground = Bounds { left: -32.0, top: -40.0, right: 32.0, bottom: 19.0 }
 
-live bounds = pose.room_for(world.open_tubes, ground)
+live bounds = pose.room_for(world.outline?.fullest else world.open_tubes, ground)
 
 var camera = Camera(ground, 1.0, 1.0)
 
-// The scenery has a canvas of its own, so that it's painted only when the camera moves.
+// The shape whose outline is painted on the scenery.
+var outlined: List<Stem>? = none
+
+// The scenery has a canvas of its own, so that it's painted only when the camera moves or the
+// outline changes.
 pub view Stage() {
   <div class="stage">
     <canvas id="scenery" aria-hidden="true"></canvas>
@@ -31,7 +38,7 @@ pub view Stage() {
       id="fern"
       role="img"
       aria-label="A fern made of party blowers"
-      class.aiming={hand.target is not none}
+      class.aiming={hand.target is not none or hand.site is not none}
       on.mount={await animate(element)}
       on.pointerdown={if not event.touch { use_tool(event) }}
       on.pointerup={if event.touch { use_tool(event) }}
@@ -39,7 +46,7 @@ pub view Stage() {
       on.pointerleave={hand.aim_at(:nowhere)}
     ></canvas>
     <p class="offer" aria-live="polite">
-      if hand.offer is some(offer) { <span>{offer}</span> }
+      if (hand.offer else workshop.offer) is some(offer) { <span>{offer}</span> }
     </p>
     <div class="verdict" aria-live="polite">
       if show.has_won { <Applause/> }
@@ -58,7 +65,11 @@ fn aim(event: PointerEvent) {
 fn use_tool(event: PointerEvent) {
   if event.button != 0 { return }
   aim(event)
-  hand.use_on_target(hand.tool)
+  match hand.held {
+    :tool(tool) => hand.use_on_target(tool)
+    :craft(craft) => workshop.use_on_site(craft)
+  }
+
   if event.touch { hand.aim_at(:nowhere) }
 }
 
@@ -76,11 +87,15 @@ fn animate(canvas: HTMLCanvasElement) {
 
 fn aim_camera(canvas: HTMLCanvasElement) {
   fitted = Camera(@bounds, F64(max(canvas.client_width, 1)), F64(max(canvas.client_height, 1)))
-  if fitted == @camera { return }
+  if fitted == @camera and world.outline?.stems == @outlined { return }
   @camera = fitted
+  @outlined = world.outline?.stems
   pen = document.element("canvas#scenery").get_context("2d") else return
   prepare(pen, fitted)
   paint_scenery(pen, fitted.in_view())
+  if world.outline is some(outline) {
+    paint_outline(pen, world.current.fern.plant, world.open_tubes, outline)
+  }
 }
 
 fn paint_frame(pen: Pen) {
@@ -96,5 +111,15 @@ fn paint_frame(pen: Pen) {
   paint_child(pen, world.paper.puff)
   paint_stones(pen)
   paint_goals(pen, fern.plant, show.goals, world.open_tubes, seconds)
+  paint_buds(pen)
   paint_tools(pen, fern, world.tubes, seconds, @camera.pixel())
+}
+
+fn paint_buds(pen: Pen) {
+  outline = world.outline else return
+  if outline.buds.first_where(mark => mark.is_empty and mark.site == hand.site) is some(mark) {
+    paint_bud_aim(pen, mark)
+  }
+
+  if hand.held == :craft(:grow) { paint_empty_buds(pen, outline.buds, workshop.spring) }
 }

@@ -1,0 +1,49 @@
+// The outline of a child's own fern, as it would lie fully open. She builds by it, so the fern
+// itself may be curled up.
+import ../rules/plant { Plant }
+import ../rules/shape { Frond, Site, Stem, buds_on_a_stem, plant_of, stems_of }
+import ./geometry { Spot }
+import ./pose { Tube, open_pose }
+
+// A bud is marked a little way out from its stem, which keeps the two sides apart for a finger.
+const bud_stalk = 4.5
+
+pub data BudMark { site: Site, foot: Spot, is_empty: Bool }
+
+pub fn BudMark.center(self) -> Spot { @foot.ahead(bud_stalk) }
+
+pub data Outline {
+  stems: List<Stem>,
+  buds: List<BudMark>,
+  // The tubes with a large frond on every bud. The camera fits these, so a new frond can't move it.
+  fullest: List<Tube>,
+}
+
+pub fn Outline.new(plant: Plant) -> Outline {
+  stems = stems_of(plant)
+  fronds = List.filled_by(buds_on_a_stem, bud => Frond { bud, size: :large, spring: :green })
+  var buds = List<BudMark>(), fullest = List<Tube>()
+  for stem in stems {
+    bushy = plant_of([Stem { ..stem, fronds: copy fronds }])
+    tubes = open_pose(bushy)
+    for bud, id in bushy.sides_of(0) {
+      is_empty = stem.fronds.all(frond => frond.bud != bud)
+      buds.push(BudMark { site: Site { place: stem.place, bud }, foot: tubes[id].foot, is_empty })
+    }
+
+    fullest.extend(tubes)
+  }
+
+  Outline { stems, buds, fullest }
+}
+
+// The bud that's nearest to the spot, if any is within reach.
+pub fn Outline.bud_near(self, spot: Spot, reach: F64) -> Site? {
+  var nearest: Site? = none, least_gap = bud_stalk / 2.0 + reach
+  for mark in @buds {
+    gap = mark.center().distance_to(spot)
+    if gap < least_gap { (nearest, least_gap) = (some(mark.site), gap) }
+  }
+
+  nearest
+}

@@ -1,0 +1,21 @@
+import ../rules/samples { largest_shape }
+import ../rules/shape { coil_at }
+
+test "each stem has six buds a side, and only those with no frond are empty" {
+  fronds: List<Frond> = [Frond { bud: 7, size: :small, spring: :pink }]
+  buds = Outline(plant_of([Stem { place: :middle, spring: :blue, fronds }])).buds
+  expect buds.size == 12 and buds.count(mark => mark.center().x < mark.foot.x) == 6
+  expect buds.filter(mark => not mark.is_empty).map(mark => mark.site.bud else -1) == [7]
+}
+
+test "a bud is marked where its frond grows, and a click there picks it" {
+  plant = plant_of(largest_shape())
+  (outline, tubes) = (Outline(plant), open_pose(plant))
+  for mark in outline.buds {
+    id = coil_at(plant, mark.site) else panic("every bud has a frond")
+    expect tubes[id].foot == mark.foot
+    expect outline.bud_near(mark.center(), 7.0) == mark.site
+  }
+
+  expect outline.bud_near(Spot { x: 0.0, y: 0.0 }, 7.0) is none
+}

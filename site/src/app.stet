@@ -1,4 +1,5 @@
 import icons { Icon }
+import widgets/dialog
 import widgets/toasts
 import ./keys
 import ./touch
@@ -30,6 +31,7 @@ view Page() {
       </footer>
     </aside>
     if keys.is_help_open { <Help/> }
+    <dialog.ConfirmDialog/>
     <toasts.ToastList/>
   </main>
 }

@@ -1,7 +1,7 @@
 // Helpers that the page's tests share.
 import test_tabs { BrowserTab, css, open_tab, role, wait }
 import ./rules/shape { BudNumber, Place, Site, Stem, plant_of }
-import ./scene/geometry { Camera }
+import ./scene/geometry { Camera, Spot }
 import ./scene/outline { Outline }
 import ./scene/pose
 import ./views/stage
@@ -52,11 +52,19 @@ pub fn open_workshop() -> BrowserTab {
 
 // Where a bud's mark is on the canvas, in a fern that has just these stems.
 pub fn bud_place(tab: BrowserTab, site: Site, stems: [Place] = [Place.middle]) -> (F64, F64) {
-  outline = Outline(plant_of(stems.map(place => Stem { place, spring: :green })))
+  outline = outline_of(stems)
   mark = outline.buds.first_where(it => it.site == site) else panic("there's no such bud")
+  on_canvas(tab, outline, mark.center())
+}
+
+fn outline_of(stems: [Place]) -> Outline {
+  Outline(plant_of(stems.map(place => Stem { place, spring: :green })))
+}
+
+fn on_canvas(tab: BrowserTab, outline: Outline, spot: Spot) -> (F64, F64) {
   box = tab.bounding_box(css("#fern"))
   camera = Camera(pose.room_for(outline.fullest, stage.ground), box.width, box.height)
-  (camera.root_x + camera.zoom * mark.center().x, camera.root_y + camera.zoom * mark.center().y)
+  (camera.root_x + camera.zoom * spot.x, camera.root_y + camera.zoom * spot.y)
 }
 
 // This is for a fern that has only its first stem.
@@ -74,4 +82,27 @@ pub fn grow(tab: BrowserTab, size: Str, color: Str, bud: BudNumber) {
 pub fn gauges(tab: BrowserTab) -> Text {
   (names, amounts) = (tab.texts(css(".gauges .name")), readings(tab))
   List.filled_by(names.size, i => "{names[i].lower_ascii()} {amounts[i]}").join(", ")
+}
+
+// Where the foot of the first stem is on the canvas, in a fern that has just these stems.
+pub fn stem_place(tab: BrowserTab, stems: [Place] = [Place.middle]) -> (F64, F64) {
+  outline = outline_of(stems)
+  on_canvas(tab, outline, outline.fullest[0].at(-14.0))
+}
+
+pub fn click_stem(tab: BrowserTab, stems: [Place] = [Place.middle]) {
+  (x, y) = stem_place(tab, stems)
+  click_at(tab, x, y)
+}
+
+// Leaves the fern at the end of the ticket's case 2, but before it has come to rest.
+pub fn build_and_seal(tab: BrowserTab) {
+  grow(tab, "large", "yellow", 6)
+  grow(tab, "small", "pink", 3)
+  tab.press("k")
+  wait(8250ms)
+  tab.click("Peg, 8 left")
+  click_stem(tab)
+  tab.press("k")
+  grow(tab, "medium", "blue", 9)
 }

@@ -1,9 +1,9 @@
 // The tool that someone holds, and the coil that they're aiming it at.
 import widgets/toasts
 import ./rules/play { Tool }
-import ./rules/shape { Site, coil_at }
+import ./rules/shape { Site, coil_at, site_of }
 import ./scene/geometry { Spot }
-import ./scene/picking { can_choose, coil_near, next_coil }
+import ./scene/picking { can_choose, coil_near, next_coil, part_near }
 import ./world
 
 // A pointer's aim is kept as a place and not as a coil, since the fern moves under it.
@@ -12,6 +12,8 @@ pub type Aim = nowhere | pointer(spot: Spot, reach: F64, pixel: F64) | keys(coil
 // These change a fern's shape, so they're only for a child's own.
 pub table Craft | label: Str {
   grow | "Grow"
+  paint | "Paint"
+  snip | "Snip"
 }
 
 pub type Held = tool(Tool) | craft(Craft)
@@ -33,6 +35,10 @@ fn aimed_site() -> Site? {
   outline = try world.outline
   match (@aim, @held) {
     (:pointer(spot, reach, _), :craft(:grow)) => outline.bud_near(spot, reach)
+    (:pointer(spot, reach, pixel), :craft(_)) => {
+      fern = world.current.fern
+      site_of(fern.plant, try part_near(fern, world.tubes, world.open_tubes, spot, reach, pixel))
+    }
     else => none
   }
 }

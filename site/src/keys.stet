@@ -40,7 +40,7 @@ pub fn press_in_dialog(event: KeyEvent) {
 }
 
 pub fn lift(event: KeyEvent) {
-  if event.key == " " and not @is_help_open { event.prevent_default() }
+  if event.key == " " and breath.is_held_by(:key(event.key)) { event.prevent_default() }
   breath.let_go(:key(event.key))
 }
 

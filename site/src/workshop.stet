@@ -1,4 +1,5 @@
 // Building a fern: the color and the size that are picked, and what each craft does.
+import widgets/dialog
 import widgets/toasts
 import ./hand { Craft }
 import ./rules/building { Rebuilt }
@@ -14,12 +15,20 @@ pub live offer: Text? = offer_now()
 
 fn offer_now() -> Text? {
   site = try hand.site
-  if hand.target is some(id) { return world.current.fern.plant.name_of(id) }
-  bud = try site.bud
-  "Grow a {@size.name} {@spring.name} frond on bud {bud + 1}"
+  :craft(craft) = hand.held else return none
+  name = hand.target.map(id => world.current.fern.plant.name_of(id))
+  match (craft, name) {
+    (:grow, none) => "Grow a {@size.name} {@spring.name} frond on bud {try site.bud + 1}"
+    (:grow, some(grown)) => grown
+    (:paint, _) => "Paint {try name} {@spring.name}"
+    (:snip, _) => "Snip {try name}"
+  }
 }
 
-pub fn pick_spring(chosen: Spring) { @spring = chosen }
+pub fn pick_spring(chosen: Spring) {
+  @spring = chosen
+  if hand.held != :craft(:grow) { hand.pick_up(:craft(:paint)) }
+}
 
 pub fn pick_size(chosen: FrondSize) {
   @size = chosen
@@ -39,6 +48,8 @@ pub fn use_on_site(craft: Craft) {
   site = hand.site else return
   match craft {
     :grow => grow_frond(site)
+    :paint => paint(site)
+    :snip => snip(site)
   }
 }
 
@@ -55,6 +66,36 @@ fn grow_frond(site: Site) {
   }
 
   finish(grown, "Grew {grown.fern.plant.name_of(grown.at)}.")
+}
+
+fn paint(site: Site) {
+  fern = world.current.fern
+  id = coil_at(fern.plant, site) else return
+  finish(building.paint(fern, id, @spring), "Painted {fern.plant.name_of(id)} {@spring.name}.")
+}
+
+action snip(site: Site) {
+  skip if running
+
+  plant = copy world.current.fern.plant
+  id = coil_at(plant, site) else return
+  _ = building.snip(world.current.fern, id) catch refusal { return toasts.show(refusal.reason) }
+  fronds = if site.bud is none { plant.sides_of(id).size } else { 0 }
+  if fronds > 0 {
+    is_sure = await dialog.confirm(
+      "Snip off the {plant.name_of(id)}?",
+      detail: "It has {fronds.with_noun("frond", "fronds")}, which will go too.",
+      accept: "Snip it",
+      decline: "Keep it",
+      is_destructive: true,
+    )
+
+    if not is_sure { return }
+  }
+
+  // The air has gone on moving while she thought about it.
+  rest = building.snip(world.current.fern, id) catch refusal { return toasts.show(refusal.reason) }
+  finish(rest, "Snipped off {plant.name_of(id)}.")
 }
 
 fn finish(rebuilt: Rebuilt, report: Str) {

@@ -1,5 +1,9 @@
-import test_tabs { css, wait }
-import ./driving { bud_place, gauges, grow, is_blowing, open_workshop, readings, tap_with }
+import test_tabs { BrowserTab, css, role, wait }
+import ./driving {
+  bud_place, build_and_seal, click_bud, click_stem, seals, stem_place, gauges, grow, is_blowing,
+  open_workshop, readings, tap_with,
+}
+import ./rules/shape { Place }
 
 with test_tabs
 
@@ -50,4 +54,116 @@ test "the outline shows a frond in its color while the fern is curled up" {
   wait(250ms)
   faint = tab.color_at(css("#scenery"), x, y)
   expect faint.r > faint.g + 30 and faint.r < 128
+}
+
+fn rest_with_108_sealed(tab: BrowserTab) {
+  for _ in 0..8 {
+    expect seals(tab) == ["108 units", "main stem"]
+    wait(250ms)
+  }
+}
+
+test "cases 2, 3 and 5: growing, painting and snipping behind a peg keep its count" {
+  tab = open_workshop()
+  build_and_seal(tab)
+  rest_with_108_sealed(tab)
+  expect gauges(tab) == "yellow 50 / 50, green 40 / 40, blue 18 / 34, pink 0 / 18"
+
+  for choice in ["Paint", "violet"] { tab.click(choice) }
+  click_bud(tab, 6)
+  rest_with_108_sealed(tab)
+  expect gauges(tab) == "green 40 / 40, blue 34 / 34, violet 34 / 50, pink 0 / 18"
+
+  tab.click("Snip")
+  click_bud(tab, 6)
+  expect tab.is_visible("That frond is holding air behind a peg. Release the peg first.")
+  expect gauges(tab) == "green 40 / 40, blue 34 / 34, violet 34 / 50, pink 0 / 18"
+  click_bud(tab, 3)
+  rest_with_108_sealed(tab)
+  expect gauges(tab) == "green 40 / 40, blue 34 / 34, violet 34 / 50"
+
+  tab.click("Pin, 4 left")
+  click_bud(tab, 6)
+  expect tab.is_visible("Pin, 3 left")
+  tab.click("Release main stem")
+  tab.click("Snip")
+  click_bud(tab, 6)
+  expect gauges(tab) == "green 40 / 40, blue 34 / 34"
+  expect tab.is_visible("Peg, 8 left") and tab.is_visible("Pin, 4 left")
+}
+
+test "Start over clears the air, the pegs and the pins, and keeps what she built" {
+  tab = open_workshop()
+  build_and_seal(tab)
+  tab.click("Pin, 4 left")
+  click_bud(tab, 6)
+  tab.click("Start over")
+  expect gauges(tab) == "yellow 0 / 50, green 0 / 40, blue 0 / 34, pink 0 / 18"
+  expect tab.is_visible("Peg, 8 left") and tab.is_visible("Pin, 4 left")
+}
+
+const two_stems = [Place.middle, :left]
+
+// The green middle stem has a frond, and the yellow left one is bare. She holds the scissors.
+fn open_with_two_stems() -> BrowserTab {
+  tab = open_workshop()
+  grow(tab, "small", "yellow", 5)
+  for choice in ["Grow a stem", "Snip"] { tab.click(choice) }
+  wait(250ms)
+  tab
+}
+
+test "snipping a stem with fronds asks first, and the last stem stays" {
+  tab = open_with_two_stems()
+  click_stem(tab, two_stems)
+  tab.click("Keep it")
+  expect gauges(tab) == "yellow 0 / 58, green 0 / 40"
+  click_stem(tab, two_stems)
+  tab.click("Snip it")
+  expect gauges(tab) == "yellow 0 / 40"
+
+  wait(250ms)
+  click_stem(tab, [Place.left])
+  expect tab.is_visible("A fern needs at least one stem.") and gauges(tab) == "yellow 0 / 40"
+}
+
+test "a stem with a peg is refused without being asked about" {
+  tab = open_with_two_stems()
+  for choice in ["Peg, 8 left", "Snip"] {
+    tab.click(choice)
+    click_stem(tab, two_stems)
+  }
+
+  expect tab.is_visible("That has a peg in it. Release the peg first.")
+  expect not tab.is_visible("Snip it")
+}
+
+test "a second finger can answer the question, while the first is blowing" {
+  tab = open_with_two_stems()
+  tab.finger_down("Hold to blow", 20.0, 20.0)
+  (x, y) = stem_place(tab, two_stems)
+  tap_with(tab, 2, css("#fern"), x, y)
+  tap_with(tab, 2, "Snip it", 10.0, 10.0)
+  expect gauges(tab) == "yellow 0 / 40" and is_blowing(tab)
+}
+
+test "a Space that's blowing doesn't answer the question, and the next one does" {
+  tab = open_with_two_stems()
+  tab.key_down("space")
+  click_stem(tab, two_stems)
+  tab.key_repeat("space")
+  tab.key_up("space")
+  expect tab.is_visible("Snip it") and not is_blowing(tab)
+  tab.press_in("Snip it", "space")
+  expect gauges(tab) == "yellow 0 / 40"
+}
+
+test "the tap that snips a stem doesn't go on to the question that appears under it" {
+  tab = open_with_two_stems()
+  tab.resize(390, 664)
+  tab.click("Snip")
+  wait(250ms)
+  (x, y) = stem_place(tab, two_stems)
+  tap_with(tab, 1, css("#fern"), x, y)
+  expect tab.is_focused("Keep it") and gauges(tab) == "yellow 0 / 58, green 0 / 40"
 }

@@ -15,14 +15,45 @@ pub fn coil_near(fern: Fern, tubes: [Tube], spot: Spot, reach: F64, pixel: F64) 
     if gap < least_gap { (nearest, least_gap) = (some(mark.coil), gap) }
   }
 
+  on_tube = nearest_tube(tubes, spot, least_gap, id => fern.is_uncovered(id))
+  handle_of(fern, try (on_tube?.0 else nearest))
+}
+
+// Like `coil_near`, but for building, where a frond that's wound up can be picked too, either on
+// its stem's roll or by its outline. `open_tubes` is the plant as it is when it's fully open.
+pub fn part_near(
+  fern: Fern,
+  tubes: [Tube],
+  open_tubes: [Tube],
+  spot: Spot,
+  reach: F64,
+  pixel: F64,
+) -> Int? {
+  if coil_near(fern, tubes, spot, pixel, pixel) is some(id) { return id }
+  drawn = nearest_tube(tubes, spot, reach, id => not fern.plant.is_leaflet(id) or fern.air[id] > 0)
+  outlined = nearest_tube(open_tubes, spot, drawn?.1 else reach, _ => true)
+  handle_of(fern, try (outlined else drawn)?.0)
+}
+
+// Gives its number, and how far it is from the spot.
+fn nearest_tube(
+  tubes: [Tube],
+  spot: Spot,
+  reach: F64,
+  is_candidate: fn(Int) -> Bool,
+) -> (Int, F64)? {
+  var nearest: (Int, F64)? = none
   for id, tube in tubes {
-    if not fern.is_uncovered(id) or tube.foot.distance_to(spot) > extent(tube) + reach { continue }
+    if not is_candidate(id) or tube.foot.distance_to(spot) > extent(tube) + reach { continue }
     gap = gap_to(tube, spot)
-    if gap < least_gap { (nearest, least_gap) = (some(id), gap) }
+    if gap < (nearest?.1 else reach) { nearest = (id, gap) }
   }
 
-  found = try nearest
-  if fern.plant.is_leaflet(found) { try fern.plant.coils[found].parent } else { found }
+  nearest
+}
+
+fn handle_of(fern: Fern, id: Int) -> Int? {
+  if fern.plant.is_leaflet(id) { try fern.plant.coils[id].parent } else { id }
 }
 
 // No part of a tube is farther than this from its foot.

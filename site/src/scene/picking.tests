@@ -1,7 +1,10 @@
 import math { pi }
 import ../rules/garden
 import ../rules/play { Kit, Play, Tool }
-import ../rules/samples { Bud, Small, fern_of, small_plant, stem, stiff_frond, weak_frond }
+import ../rules/samples {
+  Bud, Small, fern_of, largest_shape, small_plant, stem, stiff_frond, weak_frond,
+}
+import ../rules/shape { plant_of }
 import ./marks { pin_head, tag_of }
 import ./motion { Motion }
 import ./pose { open_pose }
@@ -135,4 +138,14 @@ test "where two tags overlap, the one on top is picked" {
   (a, b) = (tag_of(fern, tubes, under, pixel).center, tag_of(fern, tubes, over, pixel).center)
   expect a.distance_to(b) < 20.0 * pixel
   expect clicked(fern, tubes, Spot { x: (a.x + b.x) / 2.0, y: (a.y + b.y) / 2.0 }, pixel) == over
+}
+
+test "in a fern that's curled up, each frond is picked by its outline, and each stem by its roll" {
+  fern = Fern(plant_of(largest_shape()))
+  (tubes, open_tubes, pixel) = (tubes_of(fern), open_pose(fern.plant), each(pixels))
+  for id in stems_and_fronds(fern) {
+    is_stem = fern.plant.coils[id].parent is none
+    spot = if is_stem { tubes[id].roll_center() } else { open_tubes[id].at(10.0) }
+    expect part_near(fern, tubes, open_tubes, spot, 16.0 * pixel, pixel) == id
+  }
 }

@@ -10,6 +10,8 @@ pub view Bench() {
   <div class="bench">
     <div class="crafts" role="group" aria-label="Build">
       <CraftButton craft={:grow}><Icon name={icons.leaf}/></CraftButton>
+      <CraftButton craft={:paint}><Icon name={icons.paintbrush}/></CraftButton>
+      <CraftButton craft={:snip}><Icon name={icons.scissors}/></CraftButton>
       <button aria-label="Grow a stem" on.click={workshop.grow_stem()}>
         <Icon name={icons.plus}/>"Stem"
       </button>

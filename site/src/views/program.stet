@@ -1,6 +1,7 @@
 // The words beside the stage, and the buttons that change what's on it.
 import icons { Icon }
 import widgets/tabs
+import ../hand { Held }
 import ../rules/garden { species_of }
 import ../rules/tricks { Trick, hint_of, riddle_of }
 import ../show { Mode }
@@ -64,10 +65,17 @@ view TrickNotes() {
   </div>
 }
 
+table advice_for(held: Held) -> Str {
+  :craft(:grow) => "Pick a color and a size, and then a bud to grow a frond on."
+  :craft(:paint) => "Pick a color, and then a stem or a frond. Its spring changes with its color."
+  :craft(:snip) => "Pick a frond or a stem to snip it off. Its air goes with it, and its pins come back."
+  :tool(_) => "Blow to unroll your fern. Then pick a frond to pinch it or prick it."
+}
+
 view OwnNotes() {
   <div class="notes">
     <Bench/>
-    <p>"Pick a color and a size, and then a bud to grow a frond on."</p>
+    <p>{advice_for(hand.held)}</p>
     <div class="row"><StartOver/></div>
   </div>
 }

@@ -29,6 +29,10 @@ var camera = Camera(ground, 1.0, 1.0)
 // The shape whose outline is painted on the scenery.
 var outlined: List<Stem>? = none
 
+// A snip may put a question under the pointer, and the rest of that click mustn't answer it, or
+// take the focus from it.
+live may_ask = hand.held == :craft(:snip)
+
 // The scenery has a canvas of its own, so that it's painted only when the camera moves or the
 // outline changes.
 pub view Stage() {
@@ -42,6 +46,8 @@ pub view Stage() {
       on.mount={await animate(element)}
       on.pointerdown={if not event.touch { use_tool(event) }}
       on.pointerup={if event.touch { use_tool(event) }}
+      on.mousedown={if @may_ask { event.prevent_default() }}
+      on.touchend={if @may_ask { event.prevent_default() }}
       on.pointermove={if not event.touch { aim(event) }}
       on.pointerleave={hand.aim_at(:nowhere)}
     ></canvas>
@@ -104,7 +110,8 @@ fn paint_frame(pen: Pen) {
   prepare(pen, @camera)
   if show.mode == :tricks { paint_guides(pen, fern.plant, show.goals, world.open_tubes) }
   if hand.target is some(id) {
-    paint_aim(pen, world.tubes[id..fern.plant.coils[id].branch_end])
+    end = fern.plant.coils[id].branch_end
+    paint_aim(pen, (if hand.site is none { world.tubes } else { world.open_tubes })[id..end])
   }
 
   paint_fern(pen, fern.plant, world.tubes)

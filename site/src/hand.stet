@@ -6,8 +6,9 @@ import ./scene/geometry { Spot }
 import ./scene/picking { can_choose, coil_near, next_coil, part_near }
 import ./world
 
-// A pointer's aim is kept as a place and not as a coil, since the fern moves under it.
-pub type Aim = nowhere | pointer(spot: Spot, reach: F64, pixel: F64) | keys(coil: Int)
+// A pointer's aim is kept as a place and not as a coil, since the fern moves under it. In her own
+// fern the keys choose a site, since building changes the coils' numbers.
+pub type Aim = nowhere | pointer(spot: Spot, reach: F64, pixel: F64) | keys(coil: Int) | keys_on_outline(Site)
 
 // These change a fern's shape, so they're only for a child's own.
 pub table Craft | label: Str {
@@ -34,6 +35,7 @@ pub live offer: Text? = tool_offer()
 fn aimed_site() -> Site? {
   outline = try world.outline
   match (@aim, @held) {
+    (:keys_on_outline(site), _) => outline.sites().first_where(it => it == site)
     (:pointer(spot, reach, _), :craft(:grow)) => outline.bud_near(spot, reach)
     (:pointer(spot, reach, pixel), :craft(_)) => {
       fern = world.current.fern
@@ -48,7 +50,7 @@ fn aimed_coil() -> Int? {
   if @site is some(site) { return coil_at(fern.plant, site) }
   if @held is :craft(_) { return none }
   match @aim {
-    :nowhere => none
+    :nowhere | :keys_on_outline(_) => none
     :pointer(spot, reach, pixel) => coil_near(fern, world.tubes, spot, reach, pixel)
     :keys(coil) => if can_choose(fern, coil) { coil } else { none }
   }
@@ -74,7 +76,12 @@ pub fn announce(news: Str) { @report = news }
 pub fn aim_at(next: Aim) { @aim = next }
 
 pub fn step_aim(is_forward: Bool) {
-  if next_coil(world.current.fern, @target, is_forward) is some(id) { @aim = :keys(id) }
+  if world.outline is some(outline) {
+    from = @site else @target.map(id => site_of(world.current.fern.plant, id))
+    @aim = :keys_on_outline(outline.next_site(from, is_forward))
+  } else if next_coil(world.current.fern, @target, is_forward) is some(id) {
+    @aim = :keys(id)
+  }
 }
 
 pub fn use_on_target(chosen: Tool) {

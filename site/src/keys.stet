@@ -1,9 +1,12 @@
 // The keyboard.
 import widgets/shortcuts { Command }
 import ./breath
-import ./hand
+import ./hand { Craft }
+import ./rules/plant { Spring }
+import ./workshop
+import ./world
 
-pub type Shortcut = next_coil | previous_coil | peg | pin | drop_aim | keep_blowing | help
+pub type Shortcut = next_coil | previous_coil | peg | pin | drop_aim | keep_blowing | help | craft(Craft) | grow_stem | spring(Spring) | next_size
 
 // Left and Right belong to the tabs.
 pub const commands: List<Command<Shortcut>> = [
@@ -16,6 +19,22 @@ pub const commands: List<Command<Shortcut>> = [
   Command { id: :help, label: "Show this help", keys: "?" },
 ]
 
+// These work only in her own ferns.
+pub const building_commands: List<Command<Shortcut>> = [
+  Command { id: :craft(:grow), label: "Grow a frond on the chosen bud", keys: "g" },
+  Command { id: :craft(:paint), label: "Color the chosen stem or frond", keys: "c" },
+  Command { id: :craft(:snip), label: "Snip it off", keys: "x" },
+  Command { id: :grow_stem, label: "Grow a new stem", keys: "n" },
+  Command { id: :next_size, label: "Pick the next size of frond", keys: "s" },
+  Command { id: :spring(:yellow), label: "Pick yellow", keys: "1" },
+  Command { id: :spring(:green), label: "Pick green", keys: "2" },
+  Command { id: :spring(:blue), label: "Pick blue", keys: "3" },
+  Command { id: :spring(:violet), label: "Pick violet", keys: "4" },
+  Command { id: :spring(:pink), label: "Pick pink", keys: "5" },
+]
+
+live working = if world.outline is none { commands } else { commands + building_commands }
+
 var listener = shortcuts.Listener()
 
 pub var is_help_open = false
@@ -27,7 +46,7 @@ pub fn press(event: KeyEvent) {
   if event.key == " " {
     event.prevent_default()
     breath.hold(:key(event.key))
-  } else if @listener.press(event, commands) is some(shortcut) {
+  } else if @listener.press(event, @working) is some(shortcut) {
     // The other keys undo themselves, so holding one down would make it flicker.
     if not event.repeat or shortcut is :next_coil | :previous_coil { run(shortcut) }
   }
@@ -53,5 +72,9 @@ fn run(shortcut: Shortcut) {
     :drop_aim => hand.aim_at(:nowhere)
     :keep_blowing => breath.toggle_latch()
     :help => show_help(true)
+    :craft(craft) => workshop.use_on_site(craft)
+    :grow_stem => workshop.grow_stem()
+    :spring(spring) => workshop.pick_spring(spring)
+    :next_size => workshop.pick_next_size()
   }
 }

@@ -4,8 +4,10 @@ import widgets/toasts
 import ./hand { Craft }
 import ./rules/building { Rebuilt }
 import ./rules/plant { Spring }
-import ./rules/shape { Frond, FrondSize, Site, coil_at }
+import ./rules/shape { Frond, FrondSize, Site, coil_at, name_at }
 import ./world
+
+const nothing_there = "Nothing grows on that bud yet."
 
 pub var spring = Spring.yellow
 pub var size = FrondSize.medium
@@ -15,13 +17,12 @@ pub live offer: Text? = offer_now()
 
 fn offer_now() -> Text? {
   site = try hand.site
-  :craft(craft) = hand.held else return none
-  name = hand.target.map(id => world.current.fern.plant.name_of(id))
-  match (craft, name) {
-    (:grow, none) => "Grow a {@size.name} {@spring.name} frond on bud {try site.bud + 1}"
-    (:grow, some(grown)) => grown
-    (:paint, _) => "Paint {try name} {@spring.name}"
-    (:snip, _) => "Snip {try name}"
+  name = name_at(world.current.fern.plant, site)
+  match (hand.held, hand.target is not none) {
+    (:craft(:grow), false) => "Grow a {@size.name} {@spring.name} frond on {name}"
+    (:craft(:paint), true) => "Paint {name} {@spring.name}"
+    (:craft(:snip), true) => "Snip {name}"
+    else => "Chosen: {name}"
   }
 }
 
@@ -33,6 +34,10 @@ pub fn pick_spring(chosen: Spring) {
 pub fn pick_size(chosen: FrondSize) {
   @size = chosen
   hand.pick_up(:craft(:grow))
+}
+
+pub fn pick_next_size() {
+  pick_size(FrondSize.all[(Int(@size) + 1) % FrondSize.all.size])
 }
 
 pub fn grow_stem() {
@@ -70,7 +75,7 @@ fn grow_frond(site: Site) {
 
 fn paint(site: Site) {
   fern = world.current.fern
-  id = coil_at(fern.plant, site) else return
+  id = coil_at(fern.plant, site) else return toasts.show(nothing_there)
   finish(building.paint(fern, id, @spring), "Painted {fern.plant.name_of(id)} {@spring.name}.")
 }
 
@@ -78,7 +83,7 @@ action snip(site: Site) {
   skip if running
 
   plant = copy world.current.fern.plant
-  id = coil_at(plant, site) else return
+  id = coil_at(plant, site) else return toasts.show(nothing_there)
   _ = building.snip(world.current.fern, id) catch refusal { return toasts.show(refusal.reason) }
   fronds = if site.bud is none { plant.sides_of(id).size } else { 0 }
   if fronds > 0 {

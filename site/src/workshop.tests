@@ -1,7 +1,7 @@
 import test_tabs { BrowserTab, css, role, wait }
 import ./driving {
   bud_place, build_and_seal, click_bud, click_stem, seals, stem_place, gauges, grow, is_blowing,
-  open_workshop, readings, tap_with,
+  open_page, open_workshop, press_all, readings, tap_with,
 }
 import ./rules/shape { Place }
 
@@ -166,4 +166,45 @@ test "the tap that snips a stem doesn't go on to the question that appears under
   (x, y) = stem_place(tab, two_stems)
   tap_with(tab, 1, css("#fern"), x, y)
   expect tab.is_focused("Keep it") and gauges(tab) == "yellow 0 / 58, green 0 / 40"
+}
+
+test "case 6: with keys alone, a yellow frond on a top bud waits for its pink stem" {
+  tab = open_page()
+  tab.press_in("Garden", "end")
+  press_all(tab, "up 5 c down 1 s")
+  expect tab.texts(css(".offer")) == ["Grow a large yellow frond on bud 12"]
+  tab.press("g")
+  expect gauges(tab) == "yellow 0 / 50, pink 0 / 40"
+
+  // The top bud is uncovered by the stem's 36th unit.
+  tab.press("k")
+  for _ in 0..33 {
+    wait(250ms)
+    now = readings(tab)
+    expect now[0] is "0 / 50" | "50 / 50" or now[1] == "36 / 40"
+  }
+
+  expect gauges(tab) == "yellow 50 / 50, pink 40 / 40"
+}
+
+test "the keys grow a stem, pinch, prick and snip, and stay on their bud as others are grown" {
+  tab = open_workshop()
+  press_all(tab, "3 n up up up x")
+  expect tab.is_visible("Nothing grows on that bud yet.")
+  press_all(tab, "g down g k")
+  wait(8250ms)
+  press_all(tab, "p up h")
+  expect seals(tab) == ["34 units", "blue frond 1, middle stem"]
+  expect tab.texts(css(".offer")) == ["Patch blue frond 2, middle stem"]
+
+  press_all(tab, "x down p down x")
+  tab.press_in("Snip it", "enter")
+  expect gauges(tab) == "blue 40 / 40" and tab.is_visible("Pin, 4 left")
+}
+
+test "the building keys do nothing in the garden" {
+  tab = open_page()
+  before = gauges(tab)
+  press_all(tab, "up n g 1 c x")
+  expect gauges(tab) == before and tab.texts(css(".offer")) == ["Pinch middle stem"]
 }

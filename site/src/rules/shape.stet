@@ -74,3 +74,11 @@ pub fn coil_at(plant: Plant, site: Site) -> Int? {
   bud = site.bud else return stem
   try plant.coils.find_where(coil => coil.parent == stem and coil.opening == opening_of(bud))
 }
+
+// What the page calls the part that grows there, or the bud if it's empty.
+pub fn name_at(plant: Plant, site: Site) -> Text {
+  if coil_at(plant, site) is some(id) { return plant.name_of(id) }
+  bud = site.bud else return "{site.place.name} stem"
+  name = "bud {bud + 1}"
+  if plant.stem_count() == 1 { name } else { "{name}, {site.place.name} stem" }
+}

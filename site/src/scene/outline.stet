@@ -47,3 +47,17 @@ pub fn Outline.bud_near(self, spot: Spot, reach: F64) -> Site? {
 
   nearest
 }
+
+// Each stem and then its buds, in the order that the keys go through them.
+pub fn Outline.sites(self) -> List<Site> {
+  @stems.flat_map(stem => {
+    [Site { place: stem.place }] + @buds.map(mark => mark.site).filter(it => it.place == stem.place)
+  })
+}
+
+// The site to choose after this one, or before it, going round at the ends.
+pub fn Outline.next_site(self, from: Site?, is_forward: Bool) -> Site {
+  sites = @sites()
+  at = sites.find_where(site => site == from) else (if is_forward { -1 } else { 0 })
+  sites[(at + (if is_forward { 1 } else { -1 })).floor_mod(sites.size)]
+}

@@ -20,6 +20,8 @@ pub view Help() {
       </ol>
       <p>"Hold Space to blow, and click a coil to use the peg or the pin. Or use these keys:"</p>
       <shortcuts.Sheet commands={keys.commands}/>
+      <p>"In My ferns, Up and Down choose a stem or a bud, and these build on it:"</p>
+      <shortcuts.Sheet commands={keys.building_commands}/>
       <button on.click={keys.show_help(false)}>"Back to the fern"</button>
     </div>
   </dialog.Dialog>

@@ -101,3 +101,28 @@ pub fn Fern.painted(self, id: Int, spring: Spring) -> Fern {
 
   Fern { ..self, plant: @plant.painted(id, spring) }
 }
+
+// Puts a saved fern together again. It's none unless the pieces keep every claim that a Fern has.
+pub fn Fern.restored(take plant: Plant, air: [Int], pegs: [Int], holes: [Int]) -> Fern? {
+  claim if result is some(fern) {
+    identical(fern.plant, plant) and fern.air == air and fern.pegs == pegs and fern.holes == holes
+  }
+
+  if air.size != plant.coils.size { return none }
+  if not are_coils(pegs, air.size) or not are_coils(holes, air.size) { return none }
+  is_sound = every id, coil in plant.coils {
+    is_covered = coil.parent is some(parent) and air[parent] <= coil.opening
+    0 <= air[id] <= coil.length and not (is_covered and (air[id] > 0 or pegs.has(id)))
+  }
+
+  if is_sound { Fern { plant, air, pegs, holes } } else { none }
+}
+
+fn are_coils(ids: [Int], count: Int) -> Bool {
+  ids.all(id => 0 <= id < count) and has_no_repeats(ids)
+}
+
+// So no fern that the rules could make is turned away.
+pub proof fn every_fern_can_be_restored(fern: Fern) {
+  claim Fern.restored(fern.plant, fern.air, fern.pegs, fern.holes) is not none
+}

@@ -43,6 +43,17 @@ pub fn Stem.sprout(self) -> Sprout {
 
 pub fn plant_of(stems: [Stem]) -> Plant { Plant(stems.map(stem => stem.sprout())) }
 
+// Whether the stems and their fronds are in order, with no two in one place.
+pub fn is_buildable(stems: [Stem]) -> Bool {
+  not stems.is_empty()
+    and is_rising(stems.map(stem => Int(stem.place)))
+    and stems.all(stem => is_rising(stem.fronds.map(frond => Int(frond.bud))))
+}
+
+fn is_rising(numbers: [Int]) -> Bool {
+  every i in 1..numbers.size { numbers[i - 1] < numbers[i] }
+}
+
 // The rest of these are for a plant that a child built.
 pub fn stems_of(plant: Plant) -> List<Stem> {
   var stems = List<Stem>()

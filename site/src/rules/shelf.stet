@@ -1,0 +1,83 @@
+// A child's ferns, as one browser tab knows them. Each is stored by itself, under its own id, so
+// that another tab can change the others at the same time.
+import json { Json }
+import ./keepsake { Keepsake }
+
+pub const room = 8
+
+pub data Entry {
+  keepsake: Keepsake,
+  // The text that this tab last read or wrote for it, by which it knows another tab's change.
+  stored: Text? = none,
+  is_saved: Bool = false,
+}
+
+pub type Shelf {
+  pub readonly ferns: Map<Text, Entry> = Map(),
+  // The text of each fern that couldn't be opened. It stays in storage until she throws it away.
+  pub readonly damaged: Map<Text, Text> = Map(),
+}
+
+pub fn Shelf.new() -> Shelf { Shelf {} }
+
+spec fn differs_only_in(before: Shelf, after: Shelf, id: Str) -> Bool {
+  every other: Text {
+    other == id or identical(after.ferns.get(other), before.ferns.get(other))
+  }
+}
+
+pub fn Shelf.put(edit self, id: Str, take keepsake: Keepsake) {
+  claim differs_only_in(old self, self, id)
+  claim @ferns.get(id) is some(entry) and identical(entry.keepsake, keepsake) and not entry.is_saved
+
+  @ferns[id] = Entry { keepsake, stored: @ferns.get(id)?.stored }
+}
+
+pub fn Shelf.mark_saved(edit self, id: Str, text: Str) {
+  claim differs_only_in(old self, self, id)
+
+  if edit @ferns.get(id) is some(entry) { (entry.stored, entry.is_saved) = (some(text), true) }
+}
+
+pub fn Shelf.remove(edit self, id: Str) {
+  claim differs_only_in(old self, self, id) and not @ferns.has(id)
+
+  _ = @ferns.swap_remove(id)
+  _ = @damaged.swap_remove(id)
+}
+
+// Catches up with the texts that are in storage now. A fern that another tab has changed is taken
+// whole, and one that it hasn't keeps any change that this tab has yet to save.
+pub fn Shelf.take_in(edit self, texts: Map<Text, Text>) {
+  @ferns.retain((id, entry) => entry.stored == texts.get(id))
+  @damaged.retain((id, text) => text == texts.get(id))
+  for id, text in texts {
+    if @ferns.has(id) or @damaged.has(id) { continue }
+    if json.try_decode<Keepsake>(text) is some(keepsake) and keepsake.fern() is not none {
+      @ferns[id] = Entry { keepsake, stored: text, is_saved: true }
+    } else {
+      @damaged[id] = text
+    }
+  }
+}
+
+// The ids of the oldest ferns, in order. If two tabs fill the last place at once, the newer fern
+// waits out of sight until there's room.
+pub fn Shelf.shown(self) -> List<Text> {
+  claim result.size == min(@ferns.size, 8)
+
+  ids = @ferns.keys().sorted()
+  ids[..min(ids.size, room)]
+}
+
+pub fn Shelf.unused_name(self) -> Text {
+  var number = 1
+  while @ferns.any((_, entry) => entry.keepsake.name == "Fern {number}") { number += 1 }
+  "Fern {number}"
+}
+
+data Named { name: Text }
+Named is Json
+
+// What a damaged fern was called, if that much can be read.
+pub fn name_in(text: Str) -> Text? { json.try_decode<Named>(text)?.name }

@@ -1,0 +1,43 @@
+import ./building { seedling }
+
+fn named(name: Str) -> Keepsake { Keepsake(name, seedling()) }
+
+fn storage_of(ferns: [(Str, Str)]) -> Map<Text, Text> {
+  Map.of(ferns, ((id, name)) => (Text(id), json.encode(named(name))))
+}
+
+fn Shelf.names(self) -> List<Text> { @shown().map(id => @ferns[id].keepsake.name) }
+
+test "a shelf takes in what another tab has added, changed and thrown away" {
+  var shelf = Shelf()
+  shelf.take_in(storage_of([("c", "Cy"), ("b", "Bo"), ("d", "Di")]))
+  expect shelf.names() == ["Bo", "Cy", "Di"]
+  shelf.take_in(storage_of([("a", "Al"), ("b", "Bo"), ("d", "Dot")]))
+  expect shelf.names() == ["Al", "Bo", "Dot"]
+}
+
+test "a change that isn't saved yet is kept, unless another tab changes that very fern" {
+  var shelf = Shelf()
+  shelf.take_in(storage_of([("a", "Al"), ("b", "Bo")]))
+  for (id, name) in [("a", "Alf"), ("b", "Bob"), ("c", "Cy")] { shelf.put(id, named(name)) }
+  shelf.take_in(storage_of([("a", "Al"), ("b", "Bea")]))
+  expect shelf.names() == ["Alf", "Bea", "Cy"]
+  expect shelf.shown().filter(id => shelf.ferns[id].is_saved) == ["b"]
+}
+
+test "a damaged fern takes no place on the shelf, and comes back if it's mended" {
+  var shelf = Shelf(), texts = storage_of([("a", "Al"), ("b", "Bo")])
+  texts["a"] = texts["a"].replace("[0]", "[41]")
+  shelf.take_in(texts)
+  expect shelf.names() == ["Bo"] and name_in(shelf.damaged["a"]) == "Al"
+  shelf.take_in(storage_of([("a", "Al"), ("b", "Bo")]))
+  expect shelf.names() == ["Al", "Bo"] and shelf.damaged.is_empty()
+}
+
+test "a ninth fern waits until there's room, and a new name is one that's free" {
+  var shelf = Shelf()
+  for id in 1..=9 { shelf.put("{id}", named(shelf.unused_name())) }
+  expect shelf.names().last() == "Fern 8"
+  shelf.remove("2")
+  expect shelf.names().last() == "Fern 9" and shelf.unused_name() == "Fern 2"
+}

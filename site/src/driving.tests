@@ -106,3 +106,13 @@ pub fn build_and_seal(tab: BrowserTab) {
   tab.press("k")
   grow(tab, "medium", "blue", 9)
 }
+
+pub fn reopen_workshop(tab: BrowserTab) {
+  tab.reload()
+  tab.click("My ferns")
+}
+
+// The keys that her ferns are stored under, oldest first.
+pub fn fern_keys(tab: BrowserTab) -> List<Text> {
+  tab.stored_keys(:local).filter(key => key.starts_with("fern/")).sorted()
+}

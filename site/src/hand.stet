@@ -1,5 +1,6 @@
 // The tool that someone holds, and the coil that they're aiming it at.
 import widgets/toasts
+import ./keeping
 import ./rules/play { Tool }
 import ./rules/shape { Site, coil_at, site_of }
 import ./scene/geometry { Spot }
@@ -91,6 +92,7 @@ pub fn use_on_target(chosen: Tool) {
 
 pub fn use_on(chosen: Tool, id: Int) {
   outcome = world.apply(chosen, id)
+  if outcome is not :still_covered | :none_left { keeping.keep() }
   name = world.current.fern.plant.name_of(id)
   units = world.current.fern.branch_air(id).with_noun("unit", "units")
   match outcome {

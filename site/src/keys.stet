@@ -41,9 +41,12 @@ pub var is_help_open = false
 
 pub fn show_help(is_open: Bool) { @is_help_open = is_open }
 
-// Space blows wherever the focus is, so it mustn't also press a button or scroll the page.
+// Space blows wherever the focus is, except in a fern's name. So it mustn't also press a button or
+// scroll the page.
 pub fn press(event: KeyEvent) {
-  if event.key == " " {
+  if event.in_text_field {
+    press_elsewhere(event)
+  } else if event.key == " " {
     event.prevent_default()
     breath.hold(:key(event.key))
   } else if @listener.press(event, @working) is some(shortcut) {
@@ -52,9 +55,9 @@ pub fn press(event: KeyEvent) {
   }
 }
 
-// A dialog keeps its keydowns, so one that opens in mid-breath has to stop that key's repeats
-// itself.
-pub fn press_in_dialog(event: KeyEvent) {
+// A dialog or a field keeps its keys, so one that's entered in mid-breath has to stop that key's
+// repeats.
+pub fn press_elsewhere(event: KeyEvent) {
   if breath.is_held_by(:key(event.key)) { event.prevent_default() }
 }
 

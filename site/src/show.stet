@@ -2,7 +2,8 @@
 import storage
 import ./breath
 import ./hand
-import ./rules/building { play_with, seedling }
+import ./keeping
+import ./rules/building { play_with }
 import ./rules/fern { Fern }
 import ./rules/garden
 import ./rules/play { Play }
@@ -23,7 +24,7 @@ pub var trick = Trick.hold
 // Whether this try at the trick has worked. It stays true if someone goes on playing with the fern.
 pub var has_won = false
 
-// The ferns of the tabs that have been opened, and aren't showing.
+// The ferns of the tabs that have been opened, and aren't showing. Her own are on the shelf.
 var set_aside = Map<Mode, Play>()
 
 live saved = storage.slot("tricks-done", Progress([]))
@@ -33,12 +34,13 @@ pub live goals: List<Goal> = if @mode == :tricks { @trick.goals(world.current.fe
 
 pub fn switch_to(chosen: Mode) {
   if chosen == @mode { return }
-  @set_aside[@mode] = world.current
+  if @mode == :own { keeping.catch_up() } else { @set_aside[@mode] = world.current }
   @mode = chosen
   if @set_aside.swap_remove(chosen) is some(play) {
     put_on_show(play)
   } else if chosen == :own {
-    put_on_show(play_with(seedling()))
+    keeping.open_last()
+    begin_afresh()
   } else {
     @trick = Trick.all.first_where(it => not @done.has(it)) else @trick
     start_over()
@@ -61,14 +63,20 @@ pub fn start_over() {
     :tricks => @trick.start()
     :own => play_with(Fern(world.current.fern.plant))
   })
+
+  keeping.keep()
 }
 
 fn put_on_show(take play: Play) {
+  world.begin(play, @mode == :own)
+  begin_afresh()
+}
+
+fn begin_afresh() {
   @has_won = false
   hand.aim_at(:nowhere)
   hand.pick_up(if @mode == :own { :craft(:grow) } else { :tool(:peg) })
   breath.start_over(@mode != :tricks or @trick.has_breath())
-  world.begin(play, @mode == :own)
 }
 
 pub fn advance(seconds: F64) {

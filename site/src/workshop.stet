@@ -2,6 +2,7 @@
 import widgets/dialog
 import widgets/toasts
 import ./hand { Craft }
+import ./keeping
 import ./rules/building { Rebuilt }
 import ./rules/plant { Spring }
 import ./rules/shape { Frond, FrondSize, Site, coil_at, name_at }
@@ -82,7 +83,7 @@ fn paint(site: Site) {
 action snip(site: Site) {
   skip if running
 
-  plant = copy world.current.fern.plant
+  (fern_id, plant) = (copy keeping.open_id, copy world.current.fern.plant)
   id = coil_at(plant, site) else return toasts.show(nothing_there)
   _ = building.snip(world.current.fern, id) catch refusal { return toasts.show(refusal.reason) }
   fronds = if site.bud is none { plant.sides_of(id).size } else { 0 }
@@ -96,6 +97,9 @@ action snip(site: Site) {
     )
 
     if not is_sure { return }
+    if keeping.open_id != fern_id or world.current.fern.plant != plant {
+      return toasts.show("Another tab has changed this fern, so nothing was snipped.")
+    }
   }
 
   // The air has gone on moving while she thought about it.
@@ -105,5 +109,6 @@ action snip(site: Site) {
 
 fn finish(rebuilt: Rebuilt, report: Str) {
   world.rebuild(rebuilt)
+  keeping.keep()
   hand.announce(report)
 }

@@ -6,7 +6,7 @@ pub view Help() {
   <dialog.Dialog
     aria-label="How it works"
     on.close={keys.show_help(false)}
-    on.keydown={keys.press_in_dialog(event)}
+    on.keydown={keys.press_elsewhere(event)}
   >
     <div class="stack">
       <h2>"How it works"</h2>

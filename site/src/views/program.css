@@ -33,3 +33,5 @@ p { margin: 0; color: var(--soft) }
 }
 
 .applause strong { font: italic 1.4rem var(--font-heading) }
+
+.naming { display: grid; grid-template-columns: minmax(0, 1fr) auto; gap: 0.5rem }

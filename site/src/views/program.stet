@@ -7,6 +7,7 @@ import ../rules/tricks { Trick, hint_of, riddle_of }
 import ../show { Mode }
 import ../world
 import ./bench { Bench }
+import ./shelf { Nameplate }
 
 pub view Program() {
   <section>
@@ -76,7 +77,7 @@ view OwnNotes() {
   <div class="notes">
     <Bench/>
     <p>{advice_for(hand.held)}</p>
-    <div class="row"><StartOver/></div>
+    <div class="naming"><Nameplate/><StartOver/></div>
   </div>
 }
 

@@ -1,0 +1,154 @@
+// Keeps a child's ferns in her browser, and puts the one that she opens on the stage.
+//
+// These are stored as plain texts, and not as `storage.records`, since a text is written at once
+// and so outlasts a reload that comes straight after a change.
+import json
+import page { Storage }
+import storage
+import widgets/toasts
+import ./rules/building { play_with, seedling }
+import ./rules/keepsake { Keepsake, snapped_back }
+import ./rules/shelf { Shelf, name_in }
+import ./world
+
+const prefix = "fern/"
+const last_used_key = "last-fern"
+
+pub var shelf = Shelf()
+
+// The fern that's on the stage, or was when she left My ferns.
+pub var open_id = ""
+
+// Whether another tab was the last to change it. That tab then saves its air as it settles.
+var is_following = false
+
+pub live name: Text = @shelf.ferns.get(@open_id)?.keepsake.name else ""
+pub live has_unsaved = @shelf.ferns.any((_, entry) => not entry.is_saved)
+
+live is_showing = world.outline is not none
+live other_tabs = storage.watch(prefix, on.outside_change: read_storage())
+
+pub const unsaved_notice = "This browser couldn't save your fern. You can go on playing, but a reload would lose your changes."
+
+pub fn damage_notice(text: Str) -> Text {
+  "Sorry, {name_in(text).map(it => "“{it}”") else "one of your ferns"} is damaged, and couldn't be opened."
+}
+
+task read_at_start { read_storage() }
+
+fn read_storage() {
+  var texts = Map<Text, Text>()
+  for key in Storage.keys(:local) {
+    if key.strip_prefix(prefix) is some(id) and Storage.get(:local, key) is some(text) {
+      texts[id] = text
+    }
+  }
+
+  before = copy @shelf
+  @shelf.take_in(texts)
+  for id, text in @shelf.damaged {
+    if not before.damaged.has(id) { toasts.show(damage_notice(text), kind: :warning) }
+  }
+
+  if not @is_showing or @shelf.ferns.get(@open_id) == before.ferns.get(@open_id) { return }
+  if @shelf.ferns.has(@open_id) {
+    put_on_stage(@open_id)
+    @is_following = true
+  } else {
+    if not @shelf.damaged.has(@open_id) { toasts.show("That fern was thrown away in another tab.") }
+    open_any()
+  }
+}
+
+fn put_on_stage(id: Str) {
+  fern = @shelf.ferns[id].keepsake.fern() else panic("the shelf has only ferns that open")
+  @open_id = id
+  world.begin(play_with(snapped_back(fern)), true)
+}
+
+fn mark_used() {
+  @is_following = false
+  _ = Storage.set(:local, last_used_key, @open_id)
+}
+
+// Opens the fern that she last used, or failing that another, or a new one.
+pub fn open_last() {
+  read_storage()
+  open_any()
+}
+
+fn open_any() {
+  choices = [@open_id, Storage.get(:local, last_used_key) else ""] + @shelf.shown()
+  put_on_stage(choices.first_where(id => @shelf.ferns.has(id)) else add_seedling())
+  mark_used()
+}
+
+// An id starts with the time, which keeps the shelf in order.
+fn add_seedling() -> Text {
+  id = "{Clock.now().ms().zero_pad(15)}-{page.uuid()}"
+  save(id, Keepsake(@shelf.unused_name(), seedling()))
+  id
+}
+
+pub fn rename(new_name: Str) { keep_as(new_name) }
+
+// Call this after she changes whichever fern is on the stage.
+pub fn keep() { keep_as(@name) }
+
+fn keep_as(new_name: Str) {
+  if not @is_showing { return }
+  save(@open_id, Keepsake(new_name, world.current.fern))
+  mark_used()
+}
+
+// A change of hers replaces whatever another tab saved for that fern.
+fn save(id: Str, keepsake: Keepsake) {
+  claim before Storage.set(_, key, _) { key == "fern/{id}" }
+
+  was_failing = @has_unsaved
+  @shelf.put(id, keepsake)
+  text = json.encode(keepsake)
+  if Storage.set(:local, "{prefix}{id}", text) {
+    @shelf.mark_saved(id, text)
+  } else if not was_failing {
+    toasts.show(unsaved_notice, kind: :warning)
+  }
+}
+
+// Saves the air that has moved by itself behind her pegs, and tries any failed save again. Neither
+// is a new change of hers, so neither replaces one from another tab.
+pub fn catch_up() {
+  was_failing = @has_unsaved
+  fern = world.current.fern
+  if @is_showing and not @is_following and @shelf.ferns[@open_id].keepsake.is_behind(fern) {
+    @shelf.put(@open_id, Keepsake(@name, fern))
+  }
+
+  if not @has_unsaved { return }
+  for id, entry in copy @shelf.ferns {
+    if entry.is_saved { continue }
+    text = json.encode(entry.keepsake)
+    if Storage.set_if_unchanged(:local, "{prefix}{id}", entry.stored, text) {
+      @shelf.mark_saved(id, text)
+    }
+  }
+
+  if @has_unsaved { read_storage() }
+  if @has_unsaved and not was_failing { toasts.show(unsaved_notice, kind: :warning) }
+}
+
+task catch_up_often {
+  run while @is_showing or @has_unsaved
+
+  loop {
+    await sleep(500ms)
+    catch_up()
+  }
+}
+
+task catch_up_on_leaving {
+  loop {
+    await Window.wait_for(["pagehide"])
+    catch_up()
+  }
+}

@@ -1,0 +1,118 @@
+import test_tabs { BrowserTab, becomes_true, css, wait }
+import ./driving {
+  build_and_seal, click_bud, fern_keys, gauges, grow, is_blowing, open_workshop, press_all,
+  reopen_workshop, seals,
+}
+
+with test_tabs
+
+test "case 4: a fern keeps its name, its peg and its air through a reload that comes at once" {
+  tab = open_workshop()
+  build_and_seal(tab)
+  wait(1s)
+  for choice in ["Paint", "violet"] { tab.click(choice) }
+  click_bud(tab, 6)
+  wait(1s)
+  tab.type("Name", "Toots")
+  reopen_workshop(tab)
+  expect tab.value("Name") == "Toots" and seals(tab) == ["108 units", "main stem"]
+  expect gauges(tab) == "green 40 / 40, blue 34 / 34, violet 34 / 50, pink 0 / 18"
+  expect tab.is_visible("Peg, 7 left")
+}
+
+// Leaves a full large frond pinched on the first bud, and the keys aimed at it. She's still
+// blowing.
+fn pinch_a_frond(tab: BrowserTab) {
+  press_all(tab, "s up up g k")
+  wait(8250ms)
+  tab.press("p")
+}
+
+test "only the air that a peg holds comes back, after a change of tab or a reload" {
+  tab = open_workshop()
+  pinch_a_frond(tab)
+  for mode in ["Garden", "Tricks", "My ferns"] { tab.click(mode) }
+  expect gauges(tab) == "yellow 50 / 50, green 3 / 40"
+  reopen_workshop(tab)
+  expect gauges(tab) == "yellow 50 / 50, green 3 / 40"
+
+  tab.click("Start over")
+  reopen_workshop(tab)
+  expect gauges(tab) == "yellow 0 / 50, green 0 / 40" and seals(tab).is_empty()
+}
+
+test "air that has leaked from behind a peg doesn't come back, and the pin stays" {
+  tab = open_workshop()
+  pinch_a_frond(tab)
+  tab.press("h")
+  wait(each(750ms, 1s))
+  left = seals(tab)
+  expect left[0] != "50 units"
+  if each(true, false) { tab.click("Garden") }
+  reopen_workshop(tab)
+  expect seals(tab) == left and tab.is_visible("Pin, 3 left")
+}
+
+test "a name may have spaces and the letters of shortcuts in it" {
+  tab = open_workshop()
+  tab.press("up")
+  tab.type("Name", "")
+  for key in ["k", "p", "space", "n", "1"] { tab.press(key) }
+  expect tab.value("Name") == "kp n1" and gauges(tab) == "green 0 / 40"
+  expect not is_blowing(tab) and seals(tab).is_empty()
+}
+
+test "a tab shows another's change to the fern that they both have open" {
+  (first, second) = (open_workshop(), open_workshop())
+  grow(first, "small", "pink", 4)
+  expect becomes_true(1s, () => gauges(second) == "green 0 / 40, pink 0 / 18")
+  second.type("Name", "Ours")
+  expect becomes_true(1s, () => first.value("Name") == "Ours")
+  expect gauges(first) == "green 0 / 40, pink 0 / 18" and fern_keys(first).size == 1
+}
+
+const blue_stem =
+  `{"name":"Theirs","stems":[{"place":"left","spring":"blue"}],"air":[0],"pegs":[],"pins":[]}`
+
+test "if two tabs change one fern, the later change wins whole" {
+  tab = open_workshop()
+  tab.store(:local, fern_keys(tab)[0], blue_stem, is_heard: false)
+  grow(tab, "small", "pink", 4)
+  reopen_workshop(tab)
+  expect tab.value("Name") == "Fern 1" and gauges(tab) == "green 0 / 40, pink 0 / 18"
+}
+
+test "air that leaks by itself isn't a later change than another tab's" {
+  tab = open_workshop()
+  pinch_a_frond(tab)
+  press_all(tab, "h k")
+  tab.store(:local, fern_keys(tab)[0], blue_stem, is_heard: false)
+  wait(2s)
+  expect tab.stored(:local, fern_keys(tab)[0]) == blue_stem
+  expect tab.value("Name") == "Theirs" and gauges(tab) == "blue 0 / 40"
+}
+
+test "a yes snips nothing if another tab has changed the fern since she was asked" {
+  tab = open_workshop()
+  press_all(tab, "n up up g down x")
+  tab.store(:local, fern_keys(tab)[0], blue_stem)
+  wait(250ms)
+  tab.click("Snip it")
+  expect tab.is_visible("Another tab has changed this fern, so nothing was snipped.")
+  expect gauges(tab) == "blue 0 / 40"
+}
+
+test "a fern that can't be saved says so, stays in play, and is saved once there's room" {
+  tab = open_workshop()
+  tab.set_storage_full(true)
+  for bud in [2, 5] { grow(tab, "small", "pink", bud) }
+  wait(1s)
+  expect tab.texts(css(".toast")).count(text => text.contains(unsaved_notice)) == 1
+  for mode in ["Garden", "My ferns"] { tab.click(mode) }
+  expect gauges(tab) == "green 0 / 40, pink 0 / 36"
+
+  tab.set_storage_full(false)
+  wait(1s)
+  reopen_workshop(tab)
+  expect gauges(tab) == "green 0 / 40, pink 0 / 36"
+}

@@ -9,13 +9,17 @@ import ./world
 
 // A pointer's aim is kept as a place and not as a coil, since the fern moves under it. In her own
 // fern the keys choose a site, since building changes the coils' numbers.
-pub type Aim = nowhere | pointer(spot: Spot, reach: F64, pixel: F64) | keys(coil: Int) | keys_on_outline(Site)
+pub type Aim =
+  | nowhere
+  | pointer(spot: Spot, reach: F64, pixel: F64)
+  | keys(coil: Int)
+  | keys_on_outline(Site)
 
 // These change a fern's shape, so they're only for a child's own.
 pub table Craft | label: Str {
-  grow | "Grow"
-  paint | "Paint"
-  snip | "Snip"
+  grow          | "Grow"
+  paint         | "Paint"
+  snip          | "Snip"
 }
 
 pub type Held = tool(Tool) | craft(Craft)

@@ -5,10 +5,11 @@
 import json
 import page { Storage }
 import storage
+import widgets/dialog
 import widgets/toasts
 import ./rules/building { play_with, seedling }
 import ./rules/keepsake { Keepsake, snapped_back }
-import ./rules/shelf { Shelf, name_in }
+import ./rules/shelf { Shelf, name_in, room }
 import ./world
 
 const prefix = "fern/"
@@ -30,8 +31,13 @@ live other_tabs = storage.watch(prefix, on.outside_change: read_storage())
 
 pub const unsaved_notice = "This browser couldn't save your fern. You can go on playing, but a reload would lose your changes."
 
+pub fn title_of(fern_name: Str) -> Text {
+  if fern_name.is_blank() { "the fern with no name" } else { "“{fern_name}”" }
+}
+
 pub fn damage_notice(text: Str) -> Text {
-  "Sorry, {name_in(text).map(it => "“{it}”") else "one of your ferns"} is damaged, and couldn't be opened."
+  title = name_in(text).map(it => title_of(it)) else "one of your ferns"
+  "We couldn't open {title}, because what was saved is damaged."
 }
 
 task read_at_start { read_storage() }
@@ -81,6 +87,44 @@ fn open_any() {
   choices = [@open_id, Storage.get(:local, last_used_key) else ""] + @shelf.shown()
   put_on_stage(choices.first_where(id => @shelf.ferns.has(id)) else add_seedling())
   mark_used()
+}
+
+pub fn open(id: Str) {
+  catch_up()
+  if not @shelf.ferns.has(id) { return }
+  put_on_stage(id)
+  mark_used()
+}
+
+// Returns false if the shelf is full.
+pub fn open_new() -> Bool {
+  read_storage()
+  if @shelf.ferns.size >= room { return false }
+  open(add_seedling())
+  true
+}
+
+// Asks her first, and returns whether it went. The fern may be a damaged one.
+pub fn throw_away(id: Text, title: Text) -> Bool {
+  is_sure = await dialog.confirm(
+    "Throw away {title}?",
+    detail: "You can't get it back.",
+    accept: "Throw it away",
+    decline: "Keep it",
+    is_destructive: true,
+  )
+
+  if not is_sure { return false }
+  erase(id)
+  if @is_showing and id == @open_id { open_any() }
+  true
+}
+
+fn erase(id: Str) {
+  claim before Storage.set(_, key, _) { key == "fern/{id}" }
+
+  _ = Storage.set(:local, "{prefix}{id}", none)
+  @shelf.remove(id)
 }
 
 // An id starts with the time, which keeps the shelf in order.

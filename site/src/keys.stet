@@ -6,7 +6,18 @@ import ./rules/plant { Spring }
 import ./workshop
 import ./world
 
-pub type Shortcut = next_coil | previous_coil | peg | pin | drop_aim | keep_blowing | help | craft(Craft) | grow_stem | spring(Spring) | next_size
+pub type Shortcut =
+  | next_coil
+  | previous_coil
+  | peg
+  | pin
+  | drop_aim
+  | keep_blowing
+  | help
+  | craft(Craft)
+  | grow_stem
+  | spring(Spring)
+  | next_size
 
 // Left and Right belong to the tabs.
 pub const commands: List<Command<Shortcut>> = [

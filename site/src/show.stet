@@ -1,5 +1,6 @@
 // Which fern is on show: one from the garden, a trick, or one of the child's own.
 import storage
+import widgets/toasts
 import ./breath
 import ./hand
 import ./keeping
@@ -50,6 +51,34 @@ pub fn switch_to(chosen: Mode) {
 pub fn grow_another() {
   @fern_number += 1
   start_over()
+}
+
+pub fn open_fern(id: Str) {
+  if id == keeping.open_id { return }
+  keeping.open(id)
+  turn_to_her_fern()
+}
+
+pub fn start_new_fern() {
+  if keeping.open_new() {
+    turn_to_her_fern()
+  } else {
+    toasts.show("Your shelf is full, with eight ferns. Throw one away to make room.")
+  }
+}
+
+pub action throw_fern_away() {
+  skip if running
+
+  if await keeping.throw_away(keeping.open_id, keeping.title_of(keeping.name)) {
+    turn_to_her_fern()
+  }
+}
+
+// On a phone the shelf is below the stage, which may have been scrolled out of sight.
+fn turn_to_her_fern() {
+  begin_afresh()
+  Window.scroll_into_view("fern")
 }
 
 pub fn choose(chosen: Trick) {

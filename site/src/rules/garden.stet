@@ -18,9 +18,7 @@ pub table Species | label: Str       | habit: Str {
 // The ferns are numbered from 0, and take the species in turn.
 pub fn species_of(number: Size) -> Species { Species.all[number % Species.all.size] }
 
-pub fn start(number: Size) -> Play {
-  Play(Fern(grow(number)), kit, seconds_to_fill)
-}
+pub fn start(number: Size) -> Play { Play(Fern(grow(number)), kit, seconds_to_fill) }
 
 // The page opens with two fronds already pinched, to show what's wound up in the rest.
 pub fn welcome() -> Play {

@@ -7,9 +7,9 @@ pub const buds_on_a_stem = 12
 
 // Where a stem grows from the rock. A new one takes the first place that's free.
 pub table Place | form: Form {
-  middle | Form { lean: -0.06, bend: 0.18, stalk: 24.0, width: 2.4 }
-  left | Form { lean: -0.72, bend: -0.26, stalk: 22.0, width: 2.0 }
-  right | Form { lean: 0.72, bend: 0.26, stalk: 22.0, width: 2.0 }
+  middle        | Form { lean: -0.06, bend: 0.18, stalk: 24.0, width: 2.4 }
+  left          | Form { lean: -0.72, bend: -0.26, stalk: 22.0, width: 2.0 }
+  right         | Form { lean: 0.72, bend: 0.26, stalk: 22.0, width: 2.0 }
 }
 
 // Buds are numbered up from the foot of their stem, and the even ones are on its left.
@@ -17,9 +17,9 @@ pub type BudNumber = Int where 0 <= it < buds_on_a_stem
 
 // With their leaflets, these hold 18, 34 and 50 units.
 pub table FrondSize | length: Int {
-  small | 6
-  medium | 10
-  large | 14
+  small             | 6
+  medium            | 10
+  large             | 14
 }
 
 pub data Frond { bud: BudNumber, size: FrondSize, spring: Spring }

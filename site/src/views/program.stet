@@ -7,7 +7,7 @@ import ../rules/tricks { Trick, hint_of, riddle_of }
 import ../show { Mode }
 import ../world
 import ./bench { Bench }
-import ./shelf { Nameplate }
+import ./shelf { Nameplate, Shelf }
 
 pub view Program() {
   <section>
@@ -67,10 +67,10 @@ view TrickNotes() {
 }
 
 table advice_for(held: Held) -> Str {
-  :craft(:grow) => "Pick a color and a size, and then a bud to grow a frond on."
+  :craft(:grow)  => "Pick a color and a size, and then a bud to grow a frond on."
   :craft(:paint) => "Pick a color, and then a stem or a frond. Its spring changes with its color."
-  :craft(:snip) => "Pick a frond or a stem to snip it off. Its air goes with it, and its pins come back."
-  :tool(_) => "Blow to unroll your fern. Then pick a frond to pinch it or prick it."
+  :craft(:snip)  => "Pick a frond or a stem to snip it off. Its air goes with it, and its pins come back."
+  :tool(_)       => "Blow to unroll your fern. Then pick a frond to pinch it or prick it."
 }
 
 view OwnNotes() {
@@ -78,6 +78,7 @@ view OwnNotes() {
     <Bench/>
     <p>{advice_for(hand.held)}</p>
     <div class="naming"><Nameplate/><StartOver/></div>
+    <Shelf/>
   </div>
 }
 

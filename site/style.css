@@ -53,7 +53,22 @@ button[aria-pressed="true"] { background: var(--cream); color: var(--ink) }
 [role="tab"] { flex: 1; justify-content: center; font-size: 1.05rem }
 [role="tab"][aria-selected="true"] { border-color: var(--gold); color: var(--gold) }
 
+/* On a phone, the top of the panel has to show along with the fern, so the title goes last. */
+@media (max-width: 56rem), (max-height: 32rem) {
+  aside { padding: 0 0.75rem 1rem }
+  h1 { order: 1 }
+}
+
 @media (max-width: 56rem) {
   main { display: block; height: auto }
   aside { border: 0 }
 }
+
+/* A phone on its side gives the fern its whole height, with the buttons under the panel. */
+@media (max-height: 32rem) and (min-width: 34rem) {
+  main { display: grid; grid-template: minmax(0, 1fr) auto / minmax(0, 1fr) 20rem; height: 100dvh }
+  aside { grid-area: 1 / 2 }
+}
+
+/* Toasts go in the sky, where they cover no buttons. */
+.toasts { --toasts-inset: 3.75rem auto auto 1rem }

@@ -44,7 +44,23 @@ button { min-height: 2.75rem }
   .dock { grid-area: 2 / 1; padding-block: 0.75rem; background: #0c0a11 }
 }
 
-@media (max-width: 56rem) {
-  .blow { flex-basis: 100% }
-  button { padding-inline: 0.65rem }
+/* On a phone they share one row, with each icon above its words. */
+@media (max-width: 56rem), (max-height: 32rem) {
+  .dock { flex-wrap: nowrap; gap: 0.35rem; padding: 0.4rem 0.5rem 0.5rem }
+  .blow { flex: 1; max-width: 20rem; font-size: 0.9rem }
+  .blow kbd { display: none }
+
+  .dock button {
+    flex-direction: column;
+    gap: 0;
+    min-height: 3rem;
+    padding: 0 0.45rem;
+    line-height: 1.2;
+  }
+
+  button:not(.blow) { min-width: 2.9rem; font-size: 0.75rem }
+}
+
+@media (max-height: 32rem) and (min-width: 34rem) {
+  .dock { grid-area: 2 / 2 }
 }

@@ -31,8 +31,7 @@ view ToolButton(tool: Tool, label: Str, children: view()) {
     on.click={hand.pick_up(:tool(tool))}
   >
     children()
-    {label}
-    <span class="spare">"{spare}"</span>
+    <span>"{label} " <span class="spare">"{spare}"</span></span>
   </button>
 }
 

@@ -35,3 +35,10 @@ p { margin: 0; color: var(--soft) }
 .applause strong { font: italic 1.4rem var(--font-heading) }
 
 .naming { display: grid; grid-template-columns: minmax(0, 1fr) auto; gap: 0.5rem }
+
+/* The stage shows the goals too, so on a phone they make way for the riddle and its buttons. */
+@media (max-width: 56rem), (max-height: 32rem) {
+  .notes { gap: 0.35rem; padding-top: 0.5rem }
+  .lead { line-height: 1.35 }
+  .goals { order: 1 }
+}

@@ -7,6 +7,10 @@ canvas.aiming { cursor: pointer }
 .offer span { padding: 0.4rem 0.9rem; border-radius: 1rem; background: #262242e0 }
 
 @media (max-width: 56rem) {
-  .stage { height: clamp(12rem, 100svh - 9rem, 105vw) }
+  .stage { height: clamp(12rem, 100svh - 18.5rem, 105vw) }
   .offer, .verdict { inset-block: auto 0.5rem }
+}
+
+@media (max-height: 32rem) and (min-width: 34rem) {
+  .stage { grid-area: 1 / 1 / 3; height: auto }
 }

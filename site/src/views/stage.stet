@@ -5,7 +5,7 @@ import ../paint/blowers { paint_fern }
 import ../paint/brush { Pen, prepare }
 import ../paint/child { paint_child }
 import ../paint/goals { paint_goals, paint_guides }
-import ../paint/outline { paint_bud_aim, paint_empty_buds, paint_outline }
+import ../paint/sketch { paint_bud_aim, paint_empty_buds, paint_outline }
 import ../paint/scenery { paint_scenery, paint_stones }
 import ../paint/tools { paint_aim, paint_tools }
 import ../rules/shape { Stem }

@@ -1,8 +1,14 @@
 // These read the canvas's pixels in the third trick, which has each kind of goal. The places were
 // read off a picture of the page.
-import test_tabs { BrowserTab, becomes_true, css, wait }
+import test_tabs { BrowserTab, becomes_true, css, open_blank_tab, wait }
 import ../driving { open_page, press_all, readings, seals }
+import ../rules/building { play_with }
+import ../rules/fern { Fern }
 import ../rules/garden
+import ../rules/samples { largest_shape }
+import ../rules/shape { plant_of }
+import ../scene/motion { Motion }
+import ../scene/outline { Outline }
 
 with test_tabs
 
@@ -167,7 +173,11 @@ test "the buttons don't hide the fern's foot in a low window" {
   expect not row_through(tab, Pixel { x: 290, y: edge.to_int_clamped(0, 430) }).has("#a07cf5")
 }
 
-test "the buttons are on the screen, and below the fern's foot, in any window" {
+fn largest_room() -> Bounds {
+  pose.room_for(Outline(plant_of(largest_shape())).fullest, ground)
+}
+
+test "the buttons are on the screen, and beside the stage or below the fern's foot, in any window" {
   set_time_limit(120s)
   tab = open_page()
   rooms = [0, 1, 2]
@@ -178,10 +188,60 @@ test "the buttons are on the screen, and below the fern's foot, in any window" {
       tab.resize(width, height)
       (stage, dock) = (tab.bounding_box(css("#fern")), tab.bounding_box(css(".dock")))
       expect dock.y + dock.height <= F64(height) + 0.5
-      for room in rooms {
+      if not dock.overlaps(stage) { continue }
+      for room in rooms + [largest_room()] {
         fitted = Camera(room, stage.width, stage.height)
         expect fitted.spot_at(0.0, dock.y - stage.y).y > 0.0
       }
     }
   }
+}
+
+fn is_on_screen(tab: BrowserTab, selector: Str, width: Int, height: Int) -> Bool {
+  tab.bounding_boxes(css(selector)).all(box => {
+    0.0 <= box.x <= F64(width) - box.width + 0.5 and 0.0 <= box.y <= F64(height) - box.height + 0.5
+  })
+}
+
+test "a phone shows a large fern, its buttons and any riddle together" {
+  set_time_limit(120s)
+  (width, height) = each((800, 380), (390, 664))
+  tab = open_blank_tab()
+  tab.add_touch_screen()
+  tab.resize(width, height)
+  tab.visit("/")
+  tab.set_frame_rate(4)
+  (stage, dock) = (tab.bounding_box(css("#fern")), tab.bounding_box(css(".dock")))
+  expect stage.width >= 390.0 and stage.height >= 360.0 and dock.height < F64(height) / 5.0
+  expect is_on_screen(tab, "#fern, .dock button, [role=tab]", width, height)
+
+  tab.click("Tricks")
+  for number in 1..=7 {
+    tab.click("Trick {number}")
+    expect is_on_screen(tab, "#fern, .picker, .lead", width, height)
+    expect not tab.bounding_box(css(".lead")).overlaps(dock)
+  }
+
+  tab.click("My ferns")
+  expect is_on_screen(tab, "#fern, .bench button", width, height)
+  expect not tab.bounding_box(css(".bench")).overlaps(dock)
+  expect not tab.overflows_horizontally(css("html, aside, .dock"))
+}
+
+test "case 7: the largest fern is all in view when it's fully open, however it sways" {
+  (width, height) = each((928.0, 800.0), (480.0, 380.0), (390.0, 368.0))
+  view = Camera(largest_room(), width, height).in_view()
+  var play = play_with(Fern(plant_of(largest_shape())))
+  var motion = Motion(play.fern)
+  for _ in 0..160 {
+    play.advance(0.1, true)
+    motion.follow(play.fern, 0.1, true)
+    for tube in pose.pose(play.fern.plant, motion.stances(play.fern, false)) {
+      // The feathers at a tip are twice as long as the tube is wide.
+      end = tube.tip().ahead(2.0 * tube.width)
+      expect view.left < end.x < view.right and view.top < end.y < view.bottom
+    }
+  }
+
+  expect play.fern.air.sum() == 1920
 }

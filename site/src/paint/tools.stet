@@ -1,9 +1,9 @@
 // Paints pegs and pinholes, and the glow round the branch that a tool is aimed at.
 import browser
 import ../rules/fern { Fern }
-import ../scene/marks { Tag, head_offset, head_radius, pin_point, tag_height, tag_of }
+import ../scene/marks { Tag, head_offset, head_radius, pin_point, tag_height, tags_on }
 import ../scene/pose { Tube }
-import ./brush { Pen, add_polygon, at_spot, dot, fill, fill_shape, stroke, stroke_shape, write }
+import ./brush { Pen, add_polygon, at_spot, dot, fill, fill_shape, stroke, stroke_shape, trace_line, write }
 
 pub fn paint_aim(pen: Pen, branch: [Tube]) {
   pen.begin_path()
@@ -18,7 +18,15 @@ pub fn paint_aim(pen: Pen, branch: [Tube]) {
 pub fn paint_tools(pen: Pen, fern: Fern, tubes: [Tube], seconds: F64, pixel: F64) {
   for id in fern.holes { paint_pin(pen, fern, tubes, id, seconds) }
   for id in fern.pegs { paint_peg(pen, tubes[id]) }
-  for id in fern.pegs { paint_tag(pen, tag_of(fern, tubes, id, pixel), pixel) }
+
+  // A string shows which peg a tag belongs to, since it may have made way for another.
+  tags = tags_on(fern, tubes, pixel)
+  for i, id in fern.pegs {
+    trace_line(pen, [tubes[id].peg_end(), tags[i].center])
+    stroke(pen, "#f0c48a", 1.5 * pixel)
+  }
+
+  for tag in tags { paint_tag(pen, tag, pixel) }
 }
 
 fn paint_peg(pen: Pen, tube: Tube) {

@@ -28,10 +28,56 @@ pub const tag_height = 20.0
 
 pub fn Tag.width(self) -> F64 { 12.0 + 8.0 * F64(@text.size) }
 
-// `pixel` is the size of a screen pixel in the scene.
+// The tag at the end of its peg, where it lies if no other is in the way. `pixel` is the size of a
+// screen pixel in the scene.
 pub fn tag_of(fern: Fern, tubes: [Tube], id: Int, pixel: F64) -> Tag {
   end = tubes[id].peg_end().ahead(11.0 * pixel)
   Tag { center: Spot { ..end, heading: 0.0 }, text: "{fern.branch_air(id)}" }
+}
+
+// The least room between two tags, in screen pixels, which leaves their edges clear.
+const tag_gap = 3.0
+
+// How far apart their centers have to be, either across or down.
+fn Tag.spacing(self, other: Tag, pixel: F64) -> (F64, F64) {
+  (((@width() + other.width()) / 2.0 + tag_gap) * pixel, (tag_height + tag_gap) * pixel)
+}
+
+fn Tag.is_clear_of(self, other: Tag, pixel: F64) -> Bool {
+  (across, down) = @spacing(other, pixel)
+
+  // A tag that's been put right beside the other mustn't fail by a rounding error.
+  (@center.x - other.center.x).abs() > across * 0.99
+    or (@center.y - other.center.y).abs() > down * 0.99
+}
+
+// Slides a tag the shortest way to where it's clear of the others. It goes only down or toward the
+// middle, where there's room on the screen.
+fn Tag.moved_clear(self, others: [Tag], pixel: F64) -> Tag {
+  inward = if @center.x > 0.0 { -1.0 } else { 1.0 }
+  places = others.flat_map(other => {
+    (across, down) = @spacing(other, pixel)
+    [
+      Spot { ..@center, x: other.center.x + inward * across },
+      Spot { ..@center, y: other.center.y + down },
+    ]
+  })
+
+  ([@center] + places)
+      .map(center => Tag { ..self, center })
+      .filter(tag => others.all(other => tag.is_clear_of(other, pixel)))
+      .min_by(tag => tag.center.distance_to(@center))
+    else panic("there's room below the lowest tag")
+}
+
+// A tag for each peg, in the same order. The later ones make way, so that none hides another.
+pub fn tags_on(fern: Fern, tubes: [Tube], pixel: F64) -> List<Tag> {
+  var tags = List<Tag>()
+  for id in fern.pegs {
+    tags.push(tag_of(fern, tubes, id, pixel).moved_clear(tags, pixel))
+  }
+
+  tags
 }
 
 // The part of the scene that a tool covers: all that's within `radius` of a short line, which runs
@@ -65,8 +111,9 @@ pub fn marks_on(fern: Fern, tubes: [Tube], pixel: F64) -> List<Mark> {
     }
   })
 
-  tags = fern.pegs.map(coil => {
-    tag = tag_of(fern, tubes, coil, pixel)
+  placed = tags_on(fern, tubes, pixel)
+  tags = List.filled_by(placed.size, i => {
+    (coil, tag) = (fern.pegs[i], placed[i])
     half_length = (tag.width() - tag_height) / 2.0 * pixel
     Mark {
       coil,

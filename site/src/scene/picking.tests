@@ -5,7 +5,7 @@ import ../rules/samples {
   Bud, Small, fern_of, largest_shape, small_plant, stem, stiff_frond, weak_frond,
 }
 import ../rules/shape { plant_of }
-import ./marks { pin_head, tag_of }
+import ./marks { pin_head, tag_of, tags_on }
 import ./motion { Motion }
 import ./pose { open_pose }
 
@@ -126,18 +126,20 @@ test "a peg and its tag pick their own coil, and take no click that's on another
   }
 }
 
-test "where two tags overlap, the one on top is picked" {
+test "where two tags would overlap, each picks its own peg" {
   var fern = sinking_fern(0, 0)
   tubes = tubes_of(fern)
   fronds = fern.plant.sides_of(0)
-  (under, over) = each((fronds[10], fronds[12]), (fronds[12], fronds[10]))
-  fern.pinch(under)
-  fern.pinch(over)
+  (first, second) = each((fronds[10], fronds[12]), (fronds[12], fronds[10]))
+  fern.pinch(first)
+  fern.pinch(second)
 
   pixel = 0.35
-  (a, b) = (tag_of(fern, tubes, under, pixel).center, tag_of(fern, tubes, over, pixel).center)
+  (a, b) = (tag_of(fern, tubes, first, pixel).center, tag_of(fern, tubes, second, pixel).center)
   expect a.distance_to(b) < 20.0 * pixel
-  expect clicked(fern, tubes, Spot { x: (a.x + b.x) / 2.0, y: (a.y + b.y) / 2.0 }, pixel) == over
+  for i, tag in tags_on(fern, tubes, pixel) {
+    expect clicked(fern, tubes, tag.center, pixel) == fern.pegs[i]
+  }
 }
 
 test "in a fern that's curled up, each frond is picked by its outline, and each stem by its roll" {

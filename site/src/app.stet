@@ -2,6 +2,7 @@ import icons { Icon }
 import widgets/dialog
 import widgets/toasts
 import ./keys
+import ./sound { BrowserSpeaker, Speaker }
 import ./touch
 import ./views/dock { Dock }
 import ./views/gauges { Gauges }
@@ -10,12 +11,21 @@ import ./views/program { Program }
 import ./views/seals { Seals }
 import ./views/stage { Stage }
 
+with Speaker = BrowserSpeaker {}
+
 view Page() {
   <main
     class="dark"
-    on.keydown={keys.press(event)}
+    on.keydown={
+      sound.wake()
+      keys.press(event)
+    }
     on.keyup={keys.lift(event)}
-    on.pointerdown={touch.press_button(event)}
+    on.pointerdown={
+      sound.wake()
+      touch.press_button(event)
+    }
+    on.pointerup={sound.wake()}
   >
     <Stage/>
     <Dock/>

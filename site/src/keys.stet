@@ -3,6 +3,7 @@ import widgets/shortcuts { Command }
 import ./breath
 import ./hand { Craft }
 import ./rules/plant { Spring }
+import ./sound
 import ./workshop
 import ./world
 
@@ -13,6 +14,7 @@ pub type Shortcut =
   | pin
   | drop_aim
   | keep_blowing
+  | mute
   | help
   | craft(Craft)
   | grow_stem
@@ -27,6 +29,7 @@ pub const commands: List<Command<Shortcut>> = [
   Command { id: :pin, label: "Make a hole in it, or patch it", keys: "h" },
   Command { id: :drop_aim, label: "Choose none", keys: "escape" },
   Command { id: :keep_blowing, label: "Keep blowing, or stop", keys: "k" },
+  Command { id: :mute, label: "Mute the toots, or bring them back", keys: "m" },
   Command { id: :help, label: "Show this help", keys: "?" },
 ]
 
@@ -85,6 +88,7 @@ fn run(shortcut: Shortcut) {
     :pin => hand.use_on_target(:pin)
     :drop_aim => hand.aim_at(:nowhere)
     :keep_blowing => breath.toggle_latch()
+    :mute => sound.toggle_mute()
     :help => show_help(true)
     :craft(craft) => workshop.use_on_site(craft)
     :grow_stem => workshop.grow_stem()

@@ -3,12 +3,15 @@ import ./breath
 import ./rules/building { Rebuilt, play_with }
 import ./rules/garden
 import ./rules/play { Outcome, Play, Tool }
+import ./rules/toots { Toots }
 import ./scene/motion { Motion }
 import ./scene/outline { Outline }
 import ./scene/pose
+import ./sound
 
 pub var current = garden.welcome()
 pub var paper = Motion(@current.fern)
+var toots = Toots(@current.fern)
 
 // Where the tubes would lie if the fern were full.
 pub var open_tubes = pose.open_pose(@current.fern.plant)
@@ -34,6 +37,7 @@ pub fn rebuild(rebuilt: Rebuilt) {
 fn lay_out(take next: Play, is_her_own: Bool) {
   @open_tubes = pose.open_pose(next.fern.plant)
   @outline = if is_her_own { Outline(next.fern.plant) } else { none }
+  @toots = Toots(next.fern)
   @current = next
 }
 
@@ -41,6 +45,7 @@ pub fn advance(seconds: F64) {
   @is_calm = Window.matches_media("(prefers-reduced-motion: reduce)")
   @current.advance(seconds, breath.is_blowing)
   @paper.follow(@current.fern, seconds, breath.is_blowing)
+  for spring in @toots.listen(@current.fern) { sound.play(spring) }
 }
 
 pub fn apply(tool: Tool, id: Int) -> Outcome { @current.apply(tool, id) }

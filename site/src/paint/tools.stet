@@ -3,7 +3,9 @@ import browser
 import ../rules/fern { Fern }
 import ../scene/marks { Tag, head_offset, head_radius, pin_point, tag_height, tags_on }
 import ../scene/pose { Tube }
-import ./brush { Pen, add_polygon, at_spot, dot, fill, fill_shape, stroke, stroke_shape, trace_line, write }
+import ./brush {
+  Pen, add_polygon, at_spot, dot, fill, fill_shape, stroke, stroke_shape, trace_line, write,
+}
 
 pub fn paint_aim(pen: Pen, branch: [Tube]) {
   pen.begin_path()

@@ -2,7 +2,9 @@
 canvas { position: absolute; inset: 0; width: 100%; height: 100%; touch-action: pan-y }
 canvas.aiming { cursor: pointer }
 
-.verdict { position: absolute; inset: 1rem 1rem auto auto; margin-inline-start: 1rem }
+.mute { position: absolute; inset: 0.5rem 0.5rem auto auto; width: 2.75rem; height: 2.75rem; padding: 0 }
+
+.verdict { position: absolute; inset: 1rem 4rem auto auto; margin-inline-start: 1rem }
 .offer { position: absolute; inset: 1rem auto auto 1rem; margin: 0; pointer-events: none }
 .offer span { padding: 0.4rem 0.9rem; border-radius: 1rem; background: #262242e0 }
 

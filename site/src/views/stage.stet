@@ -1,5 +1,6 @@
 // The canvas, and the loop that moves the fern and paints it.
 import browser
+import icons { Icon }
 import ../hand
 import ../paint/blowers { paint_fern }
 import ../paint/brush { Pen, prepare }
@@ -12,6 +13,7 @@ import ../rules/shape { Stem }
 import ../scene/geometry { Bounds, Camera }
 import ../scene/pose
 import ../show
+import ../sound
 import ../workshop
 import ../world
 import ./program { Applause }
@@ -51,6 +53,14 @@ pub view Stage() {
       on.pointermove={if not event.touch { aim(event) }}
       on.pointerleave={hand.aim_at(:nowhere)}
     ></canvas>
+    <button
+      class="mute"
+      aria-label="Mute"
+      aria-pressed={sound.is_muted}
+      on.click={sound.toggle_mute()}
+    >
+      <Icon name={if sound.is_muted { icons.volume_x } else { icons.volume_2 }}/>
+    </button>
     <p class="offer" aria-live="polite">
       if (hand.offer else workshop.offer) is some(offer) { <span>{offer}</span> }
     </p>

@@ -1,6 +1,6 @@
 @import "stet/look";
 
-@palette { color: #ffd84d }
+@palette { color: #a07cf5 }
 
 :root {
   --gold: #ffd84d;
@@ -13,6 +13,18 @@
 }
 
 body { background: var(--night) }
+
+/* Dialogs, toasts and keycaps take their colors from these. */
+main.dark {
+  --popover: #201c40;
+  --muted: #2d2853;
+  --secondary: #2d2853;
+  --border: #ffffff28;
+  --muted-foreground: var(--soft);
+  --ring: var(--gold);
+}
+
+dialog::backdrop { background: #0d0b22b0 }
 
 main {
   display: grid;
@@ -48,6 +60,7 @@ button:where(:not([role="tab"])) {
 }
 
 button:where(:not([role="tab"]):enabled):hover { border-color: #ffffff80 }
+button.danger { border-color: transparent; background: #d92638; color: white }
 button[aria-pressed="true"] { background: var(--cream); color: var(--ink) }
 
 [role="tab"] { flex: 1; justify-content: center; font-size: 1.05rem }

@@ -5,6 +5,7 @@ import ../scene/outline { BudMark, Outline }
 import ../scene/pose { Tube }
 import ./blowers { dye_of }
 import ./brush { Pen, add_polygon, at_spot, dot, stroke, stroke_shape, trace_line }
+import ./tools { halo }
 
 const bud_radius = 1.5
 
@@ -42,5 +43,6 @@ pub fn paint_empty_buds(pen: Pen, buds: [BudMark], spring: Spring) {
 }
 
 pub fn paint_bud_aim(pen: Pen, mark: BudMark) {
-  dot(pen, mark.center().x, mark.center().y, bud_radius + 0.9, "#fff3df60")
+  dot(pen, mark.center().x, mark.center().y, bud_radius + 0.7, "#14122bc0")
+  stroke(pen, halo, 0.45)
 }

@@ -1,4 +1,4 @@
-// Paints pegs and pinholes, and the glow round the branch that a tool is aimed at.
+// Paints pegs and pinholes, and the halo round the branch that a tool is aimed at.
 import browser
 import ../rules/fern { Fern }
 import ../scene/marks { Tag, head_offset, head_radius, pin_point, tag_height, tags_on }
@@ -7,13 +7,21 @@ import ./brush {
   Pen, add_polygon, at_spot, dot, fill, fill_shape, stroke, stroke_shape, trace_line, write,
 }
 
+pub const halo = "#ffe97a"
+
 pub fn paint_aim(pen: Pen, branch: [Tube]) {
   pen.begin_path()
   for tube in branch {
     if tube.emerged == 1.0 { add_polygon(pen, tube.seam(0.0) + tube.spiral()) }
   }
 
-  stroke(pen, "#fff3df60", branch[0].width + 1.3)
+  // A see-through glow would turn gray against the night, so this is a solid line, with its middle
+  // wiped clear for the fern to be painted in.
+  width = branch[0].width + 1.1
+  stroke(pen, halo, width + 0.8)
+  pen.global_composite_operation = :destination_out
+  stroke(pen, "black", width)
+  pen.global_composite_operation = :source_over
 }
 
 // `pixel` is the size of a screen pixel in the scene.

@@ -9,7 +9,11 @@ pub view Help() {
     on.keydown={keys.press_elsewhere(event)}
   >
     <div class="stack">
-      <h2>"How it works"</h2>
+      // The focus starts at the button, so it goes at the top, or a small window would scroll to it.
+      <header class="row">
+        <h2>"How it works"</h2>
+        <button class="end" on.click={keys.show_help(false)}>"Back to the fern"</button>
+      </header>
       <ol>
         <li>"A side coil gets no air until its parent has unrolled past it."</li>
         <li>
@@ -22,7 +26,6 @@ pub view Help() {
       <shortcuts.Sheet commands={keys.commands}/>
       <p>"In My ferns, Up and Down choose a stem or a bud, and these build on it:"</p>
       <shortcuts.Sheet commands={keys.building_commands}/>
-      <button on.click={keys.show_help(false)}>"Back to the fern"</button>
     </div>
   </dialog.Dialog>
 }

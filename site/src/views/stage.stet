@@ -118,12 +118,12 @@ fn paint_frame(pen: Pen) {
   fern = world.current.fern
   seconds = if world.is_calm { 0.0 } else { world.paper.seconds }
   prepare(pen, @camera)
-  if show.mode == :tricks { paint_guides(pen, fern.plant, show.goals, world.open_tubes) }
   if hand.target is some(id) {
     end = fern.plant.coils[id].branch_end
     paint_aim(pen, (if hand.site is none { world.tubes } else { world.open_tubes })[id..end])
   }
 
+  if show.mode == :tricks { paint_guides(pen, fern.plant, show.goals, world.open_tubes) }
   paint_fern(pen, fern.plant, world.tubes)
   paint_child(pen, world.paper.puff)
   paint_stones(pen)

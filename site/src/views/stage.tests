@@ -245,3 +245,13 @@ test "case 7: the largest fern is all in view when it's fully open, however it s
 
   expect play.fern.air.sum() == 1920
 }
+
+test "the aim's halo is a solid, bright line" {
+  tab = open_trick()
+  wait(250ms)
+  across_stem = Pixel { x: 370, y: 400 }
+  expect not row_through(tab, across_stem).has("#ffe97a")
+  tab.press("up")
+  wait(250ms)
+  expect row_through(tab, across_stem).has("#ffe97a")
+}

@@ -77,11 +77,9 @@ button[aria-pressed="true"] { background: var(--cream); color: var(--ink) }
   aside { border: 0 }
 }
 
-/* A phone on its side gives the fern its whole height, with the buttons under the panel. */
-@media (max-height: 32rem) and (min-width: 34rem) {
+/* A phone on its side, or a small wide window, gives the fern its whole height, with the buttons under the panel. */
+@media (min-width: 34rem) and (max-height: 32rem), (34rem <= width <= 56rem) and (orientation: landscape) {
   main { display: grid; grid-template: minmax(0, 1fr) auto / minmax(0, 1fr) 20rem; height: 100dvh }
   aside { grid-area: 1 / 2 }
+  .toasts { --toasts-inset: auto auto 0.5rem 0.5rem }
 }
-
-/* Toasts go in the sky, where they cover no buttons. */
-.toasts { --toasts-inset: 3.75rem auto auto 1rem }

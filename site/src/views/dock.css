@@ -61,6 +61,6 @@ button { min-height: 2.75rem }
   button:not(.blow) { min-width: 2.9rem; font-size: 0.75rem }
 }
 
-@media (max-height: 32rem) and (min-width: 34rem) {
+@media (min-width: 34rem) and (max-height: 32rem), (34rem <= width <= 56rem) and (orientation: landscape) {
   .dock { grid-area: 2 / 2 }
 }

@@ -13,6 +13,6 @@ canvas.aiming { cursor: pointer }
   .offer, .verdict { inset-block: auto 0.5rem }
 }
 
-@media (max-height: 32rem) and (min-width: 34rem) {
+@media (min-width: 34rem) and (max-height: 32rem), (34rem <= width <= 56rem) and (orientation: landscape) {
   .stage { grid-area: 1 / 1 / 3; height: auto }
 }

@@ -10,6 +10,7 @@ import ./rules/garden
 import ./rules/play { Play }
 import ./rules/progress { Progress }
 import ./rules/tricks { Goal, Trick }
+import ./sound
 import ./world
 
 pub table Mode | label: Str {
@@ -22,8 +23,9 @@ pub var mode = Mode.garden
 pub var fern_number: Size = 0
 pub var trick = Trick.hold
 
-// Whether this try at the trick has worked. It stays true if someone goes on playing with the fern.
-pub var has_won = false
+// The time since this try at the trick worked. The party goes on if someone plays with the fern.
+pub var seconds_since_win: F64? = none
+pub live has_won = @mode == :tricks and @seconds_since_win is not none
 
 // The ferns of the tabs that have been opened, and aren't showing. Her own are on the shelf.
 var set_aside = Map<Mode, Play>()
@@ -87,6 +89,7 @@ pub fn choose(chosen: Trick) {
 }
 
 pub fn start_over() {
+  if @mode == :tricks { @seconds_since_win = none }
   put_on_show(match @mode {
     :garden => garden.start(@fern_number)
     :tricks => @trick.start()
@@ -102,7 +105,6 @@ fn put_on_show(take play: Play) {
 }
 
 fn begin_afresh() {
-  @has_won = false
   hand.aim_at(:nowhere)
   hand.pick_up(if @mode == :own { :craft(:grow) } else { :tool(:peg) })
   breath.start_over(@mode != :tricks or @trick.has_breath())
@@ -110,11 +112,17 @@ fn begin_afresh() {
 
 pub fn advance(seconds: F64) {
   world.advance(seconds)
-  if @mode == :tricks and not @has_won and @trick.is_done(world.current) { win() }
+  if @mode != :tricks { return }
+  if @seconds_since_win is some(so_far) {
+    @seconds_since_win = so_far + seconds
+  } else if @trick.is_done(world.current) {
+    win()
+  }
 }
 
 fn win() {
-  @has_won = true
+  @seconds_since_win = 0.0
+  sound.play_fanfare()
   won = @trick
   @saved.change(it => it.record(won))
 }

@@ -19,6 +19,11 @@ pub fn play(spring: Spring, delay: F64 = 0.0) {
   if not @is_muted { Speaker.toot(pitch_of(spring), delay) }
 }
 
+pub fn play_fanfare() {
+  tune = [Spring.pink, :violet, :blue, :green, :yellow, :blue, :yellow]
+  for beat, spring in tune { play(spring, delay: 0.13 * F64(beat)) }
+}
+
 // Every note goes through this, so that many at once don't crackle.
 var limiter: DynamicsCompressorNode? = none
 var audio: AudioContext? = none

@@ -50,3 +50,13 @@ test "the garden and the tricks toot too, unless they're muted, which is remembe
   blow_for(tab, 5s)
   expect not notes().is_empty() and tab.attribute("Mute", "aria-pressed") == "false"
 }
+
+test "a win has a fanfare, just once" {
+  tab = open_page()
+  for step in ["Tricks", "Trick 5"] { tab.click(step) }
+  press_all(tab, "up up up p up p")
+  wait(2s)
+  for mode in ["Garden", "Tricks"] { tab.click(mode) }
+  wait(1s)
+  expect notes() == [587, 392, 440, 523, 587, 659, 523, 659] and tab.is_visible("Ta-da!")
+}

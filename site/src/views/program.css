@@ -32,7 +32,15 @@ p { margin: 0; color: var(--soft) }
   color: var(--ink);
 }
 
-.applause strong { font: italic 1.4rem var(--font-heading) }
+.applause strong { font: italic clamp(1.4rem, 3.5vw, 2.6rem) var(--font-heading) }
+
+@media (prefers-reduced-motion: no-preference) {
+  .applause { animation: pop 0.6s cubic-bezier(0.3, 1.8, 0.5, 1) }
+}
+
+@keyframes pop {
+  from { scale: 0.2; rotate: -12deg }
+}
 
 .naming { display: grid; grid-template-columns: minmax(0, 1fr) auto; gap: 0.5rem }
 

@@ -7,6 +7,7 @@ import ../paint/brush { Pen, prepare }
 import ../paint/child { paint_child }
 import ../paint/goals { paint_goals, paint_guides }
 import ../paint/sketch { paint_bud_aim, paint_empty_buds, paint_outline }
+import ../paint/party { paint_party, party_snapshot }
 import ../paint/scenery { paint_scenery, paint_stones }
 import ../paint/tools { paint_aim, paint_tools }
 import ../rules/shape { Stem }
@@ -121,6 +122,10 @@ fn paint_frame(pen: Pen) {
   if hand.target is some(id) {
     end = fern.plant.coils[id].branch_end
     paint_aim(pen, (if hand.site is none { world.tubes } else { world.open_tubes })[id..end])
+  }
+
+  if show.has_won and show.seconds_since_win is some(since) {
+    paint_party(pen, @camera.in_view(), if world.is_calm { party_snapshot } else { since })
   }
 
   if show.mode == :tricks { paint_guides(pen, fern.plant, show.goals, world.open_tubes) }

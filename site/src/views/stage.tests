@@ -255,3 +255,21 @@ test "the aim's halo is a solid, bright line" {
   wait(250ms)
   expect row_through(tab, across_stem).has("#ffe97a")
 }
+
+// The left of the sky, where no trick's fern reaches.
+fn is_sky_decorated(tab: BrowserTab) -> Bool {
+  any row in 0..24 { color(tab, Pixel { x: 95, y: 150 + 12 * row }) != "clear" }
+}
+
+test "a win fills the sky with a party, until she starts over" {
+  tab = open_trick()
+  tab.click("Trick 5")
+  wait(250ms)
+  expect not is_sky_decorated(tab)
+  press_all(tab, "up up up p up p")
+  wait(2s)
+  expect is_sky_decorated(tab)
+  tab.click("Start over")
+  wait(250ms)
+  expect not is_sky_decorated(tab)
+}

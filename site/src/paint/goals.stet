@@ -1,9 +1,11 @@
 // Paints what a trick asks for: stars to touch, and sleepers to leave curled.
 import browser
 import math { pi }
+import ../rules/fern { Fern }
 import ../rules/plant { Plant }
 import ../rules/tricks { Goal }
 import ../scene/geometry { Spot }
+import ../scene/marks { snore_spot }
 import ../scene/pose { Tube }
 import ./blowers { dye_of }
 import ./brush { Pen, at_spot, dot, fill, stroke, trace_line, write }
@@ -22,14 +24,16 @@ pub fn paint_guides(pen: Pen, plant: Plant, goals: [Goal], tubes: [Tube]) {
   for spot in tubes[0].seam(0.0) { dot(pen, spot.x, spot.y, 0.14, "#ffffff60") }
 }
 
-pub fn paint_goals(pen: Pen, plant: Plant, goals: [Goal], tubes: [Tube], seconds: F64) {
+// A star waits where its frond would reach in `open_tubes`, but a "zzz" follows its frond about.
+pub fn paint_goals(pen: Pen, fern: Fern, goals: [Goal], tubes: [Tube], open_tubes: [Tube], seconds: F64) {
+  plant = fern.plant
   for goal in goals {
-    tube = tubes[goal.coil]
+    tube = open_tubes[goal.coil]
     match goal.wish {
       :open => paint_star(pen, tube.tip().ahead(2.2), goal.is_met, seconds)
       :halfway =>
         paint_star(pen, tube.at(F64(plant.coils[goal.coil].halfway()) + 2.2), goal.is_met, seconds)
-      :asleep => paint_snore(pen, tube.at(4.2), goal.is_met, seconds)
+      :asleep => paint_snore(pen, snore_spot(fern, tubes, goal.coil), goal.is_met, seconds)
       :free => {}
     }
   }

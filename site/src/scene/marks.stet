@@ -125,3 +125,16 @@ pub fn marks_on(fern: Fern, tubes: [Tube], pixel: F64) -> List<Mark> {
 
   heads + pegs + tags
 }
+
+// A sleeper's "zzz" lies just beyond its frond. As that's wound into its stem's roll, the "zzz"
+// moves to the nearest part of the roll's rim.
+pub fn snore_spot(fern: Fern, tubes: [Tube], id: Int) -> Spot {
+  frond = tubes[id]
+  beside = frond.at(4.2)
+  stem = tubes[fern.plant.coils[id].parent else return beside]
+  center = stem.roll_center()
+  outward = (frond.foot.x - center.x).atan2(center.y - frond.foot.y)
+  rim = Spot { ..center, heading: outward }.ahead(stem.roll_radius() + 3.2)
+  wound = min((1.0 - frond.emerged) * 2.5, 1.0)
+  Spot { x: beside.x + (rim.x - beside.x) * wound, y: beside.y + (rim.y - beside.y) * wound }
+}

@@ -1,7 +1,9 @@
 import ../rules/garden
 import ../rules/samples { largest_shape, small_plant, stem, weak_frond }
 import ../rules/shape { plant_of }
+import ../rules/tricks { Trick }
 import ./geometry { Bounds, Camera }
+import ./motion { Motion }
 import ./pose { open_pose, room_for }
 
 test "a peg's tag reads the units in its whole branch" {
@@ -47,5 +49,19 @@ test "on a phone, eight tags are all in view and none hides another, however the
     for b in boxes[..i] {
       expect a.right < b.left or b.right < a.left or a.bottom < b.top or b.bottom < a.top
     }
+  }
+}
+
+test "a sleeper's zzz stays by its frond, however far the stem has unrolled" {
+  trick = each(Trick.all)
+  var fern = Fern(trick.start().fern.plant)
+  loop {
+    tubes = pose.pose(fern.plant, Motion(fern).stances(fern, true))
+    for goal in trick.goals(fern) {
+      if goal.wish != :asleep { continue }
+      expect snore_spot(fern, tubes, goal.coil).distance_to(tubes[goal.coil].foot) < 8.0
+    }
+
+    if fern.blow() is none { break }
   }
 }

@@ -132,7 +132,7 @@ fn paint_frame(pen: Pen) {
   paint_fern(pen, fern.plant, world.tubes)
   paint_child(pen, world.paper.puff)
   paint_stones(pen)
-  paint_goals(pen, fern.plant, show.goals, world.open_tubes, seconds)
+  paint_goals(pen, fern, show.goals, world.tubes, world.open_tubes, seconds)
   paint_buds(pen)
   paint_tools(pen, fern, world.tubes, seconds, @camera.pixel())
 }

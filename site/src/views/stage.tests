@@ -17,6 +17,8 @@ data Pixel { x: Int, y: Int }
 const tip_star = Pixel { x: 183, y: 188 }
 const halfway_star = Pixel { x: 499, y: 189 }
 const sleeper = Pixel { x: 306, y: 124 }
+const sleeper_when_curled = Pixel { x: 383, y: 386 }
+const sleeper_when_won = Pixel { x: 428, y: 173 }
 const pin_head = Pixel { x: 474, y: 237 }
 const blue_tag = Pixel { x: 322, y: 342 }
 const green_tag = Pixel { x: 414, y: 287 }
@@ -87,14 +89,15 @@ test "a star is filled, and a sleeper is calm, just while its goal is met" {
   (asleep, awake) = ("#4a4585", "#d92638")
   tab = open_trick()
   wait(1s)
-  expect filled_stars(tab).is_empty() and color(tab, sleeper) == asleep
+  expect filled_stars(tab).is_empty() and color(tab, sleeper_when_curled) == asleep
 
   fill_fern(tab)
   expect filled_stars(tab) == [tip_star] and color(tab, sleeper) == awake
 
   press_all(tab, "up up p up p h k escape")
   wait(6s)
-  expect filled_stars(tab) == [tip_star, halfway_star] and color(tab, sleeper) == asleep
+  expect filled_stars(tab) == [tip_star, halfway_star] and color(tab, sleeper_when_won) == asleep
+  expect color(tab, sleeper) != asleep
 
   tab.click("Release blue frond 1")
   wait(2s)

@@ -35,6 +35,8 @@ pub live done = Trick.all.filter(it => @saved.value.has_done(it))
 
 pub live goals: List<Goal> = if @mode == :tricks { @trick.goals(world.current.fern) } else { [] }
 
+pub live has_lost = @mode == :tricks and not @has_won and @trick.is_lost(world.current.fern)
+
 pub fn switch_to(chosen: Mode) {
   if chosen == @mode { return }
   if @mode == :own { keeping.catch_up() } else { @set_aside[@mode] = world.current }

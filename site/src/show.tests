@@ -201,3 +201,22 @@ test "a trick that was left keeps its own rule on blowing, and its applause" {
   wait(1s)
   expect tab.is_disabled("Hold to blow") and tab.is_visible("Ta-da!")
 }
+
+test "the fifth trick says when too much air has gone, but not once it has been won" {
+  notice = "Too much air has gone to win this one."
+  tab = open_page()
+  for step in ["Tricks", "Trick 5"] { tab.click(step) }
+  wait(1s)
+  expect not tab.has_text(css("main"), notice)
+  tab.click("Release main stem")
+  wait(250ms)
+  expect tab.has_text(css("main"), notice)
+
+  tab.click("Try again")
+  expect not tab.has_text(css("main"), notice)
+  press_all(tab, "up up up p up p")
+  wait(2s)
+  for step in ["Release pink frond 2", "Release main stem"] { tab.click(step) }
+  wait(1s)
+  expect tab.is_visible("Ta-da!") and not tab.has_text(css("main"), notice)
+}

@@ -154,6 +154,10 @@ pub fn Plant.stem_count(self) -> Int { @coils.count(coil => coil.parent is none)
 
 pub fn Plant.capacity(self) -> Int { @coils.sum(coil => coil.length) }
 
+pub fn Plant.branch_capacity(self, stem: Int) -> Int {
+  @coils[stem..@coils[stem].branch_end].sum(coil => coil.length)
+}
+
 // A stem grows from the rock, a frond from a stem, and a leaflet from a frond.
 pub fn Plant.is_leaflet(self, id: Int) -> Bool {
   parent = @coils[id].parent else return false

@@ -32,7 +32,7 @@ pub fn Toots.listen(edit self, fern: Fern) -> List<Spring> {
   var springs = List<Spring>()
   for id, coil in fern.plant.coils {
     if coil.parent is none or fern.plant.is_leaflet(id) { continue }
-    room = fern.plant.coils[id..coil.branch_end].sum(it => it.length) - fern.branch_air(id)
+    room = fern.plant.branch_capacity(id) - fern.branch_air(id)
 
     // A pinhole elsewhere may take a unit that the breath gives straight back, over and over.
     if room > fern.holes.size { _ = @spent.swap_remove(id) }

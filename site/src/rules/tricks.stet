@@ -32,7 +32,7 @@ pub table hint_of(trick: Trick) -> Str {
   :doorstop => "Pinch a high frond and stop blowing. The stem can't roll past that peg, so the sleeper stays within reach."
   :handover => "The stiffest spring gives up its air first, unless it has a peg of its own."
   :drain    => "Seal the whole fern when it's full. Stiffer springs will push their air out through a hole in a weaker one."
-  :finale   => "Pinch the sleeper, then the blue frond, and then the stem. A frond that's pinched stays halfway even after it's patched."
+  :finale   => "Pinch the open blue frond, prick it, and stop blowing. Its peg holds the stem open, so you can reach the sleeper and pinch it once it's empty. The blue frond stays halfway even after it's patched, and your last peg is for the stem."
 }
 
 pub type Wish = open | halfway | asleep | free
@@ -135,4 +135,16 @@ pub fn Trick.is_done(self, play: Play) -> Bool {
       and every goal in @goals(play.fern) { grants(play.fern, goal.coil, goal.wish) })
 
   play.is_at_rest() and @goals(play.fern).all(goal => goal.is_met)
+}
+
+// Whether too much air has gone for the trick to be won. Only the one with no breath can be lost.
+pub fn Trick.is_lost(self, fern: Fern) -> Bool {
+  if @has_breath() { return false }
+  [_, pink, green, violet] = fern.plant.sides_of(0) else panic("that's another trick's fern")
+
+  // No spring is stiff enough to refill the pink frond. The green one can be filled from the
+  // violet, but only after the stem, which is weaker.
+  to_share = fern.air[0] + fern.branch_air(green) + fern.branch_air(violet)
+  needed = fern.plant.coils[0].length + fern.plant.branch_capacity(green)
+  not fern.is_full(pink) or (not fern.is_full(green) and to_share < needed)
 }

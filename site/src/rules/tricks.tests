@@ -61,3 +61,51 @@ test "the next trick is one that isn't done" {
   expect Trick.weakest.next([:weakest, :tremble]) == :doorstop
   expect Trick.finale.next([:hold, :finale]) == :weakest
 }
+
+test "the fifth trick is lost once a frond that's needed has given up air that can't come back" {
+  for moves in ["peg:3 rest:1", "peg:0 rest:1", "peg:2 peg:0 rest:1", "peg:2 peg:1 rest:1"] {
+    expect Trick.handover.is_lost(played(:handover, moves).fern)
+  }
+
+  // Air may go once it's no longer needed.
+  for moves in ["rest:9", "peg:2 peg:3 rest:9 peg:3 peg:0 rest:9"] {
+    expect not Trick.handover.is_lost(played(:handover, moves).fern)
+  }
+
+  expect not Trick.hold.is_lost(played(:hold, "rest:1").fern)
+}
+
+// Moves the pegs to just these fronds, as far as they can be reached, and lets the fern rest.
+fn rest_with_pegs(edit play: Play, numbers: [Int]) {
+  ids = [0] + play.fern.plant.sides_of(0)
+  for wanted in [false, true] {
+    for number, id in ids {
+      if numbers.has(number) == wanted and play.is_applied(:peg, id) != wanted {
+        _ = play.apply(:peg, id)
+      }
+    }
+  }
+
+  play.advance(6.0, false)
+}
+
+test "after any play, the fifth trick can still be won just if it isn't called lost" (
+  saves_pink_first: Bool,
+  moves: [(u8, u8); 5],
+) {
+  var play = played(:handover, if saves_pink_first { "peg:2" } else { "rest:0" })
+  ids = [0] + play.fern.plant.sides_of(0)
+  var was_lost = false
+  for (pick, time) in moves {
+    _ = play.apply(:peg, ids[pick % 5])
+    play.advance([0.0, 0.02, 0.3, 2.0][time % 4], false)
+    expect not was_lost or Trick.handover.is_lost(play.fern)
+    was_lost = Trick.handover.is_lost(play.fern)
+    expect not (was_lost and Trick.handover.is_done(play))
+  }
+
+  // She fills the green frond from the violet one, unless it's full, and then lets the rest go.
+  if not play.fern.is_full(ids[3]) { rest_with_pegs(edit play, [0, 1, 2]) }
+  rest_with_pegs(edit play, [2, 3])
+  expect Trick.handover.is_done(play) == not was_lost
+}

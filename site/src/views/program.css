@@ -20,7 +20,7 @@ p { margin: 0; color: var(--soft) }
 .goals li { display: flex; align-items: center; gap: 0.3rem; color: var(--soft) }
 .goals .met { color: #8fe896 }
 
-.applause {
+.applause, .setback {
   display: flex;
   flex-wrap: wrap;
   align-items: center;

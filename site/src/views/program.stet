@@ -125,3 +125,10 @@ pub view Applause() {
     }
   </div>
 }
+
+pub view Setback() {
+  <div class="setback">
+    "Too much air has gone to win this one."
+    <button on.click={show.start_over()}>"Try again"</button>
+  </div>
+}

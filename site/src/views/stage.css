@@ -11,6 +11,7 @@ canvas.aiming { cursor: pointer }
 @media (max-width: 56rem) {
   .stage { height: clamp(12rem, 100svh - 18.5rem, 105vw) }
   .offer, .verdict { inset-block: auto 0.5rem }
+  .verdict { inset-inline-end: 0.5rem; margin-inline-start: 0.5rem; font-size: 0.85rem }
 }
 
 @media (min-width: 34rem) and (max-height: 32rem), (34rem <= width <= 56rem) and (orientation: landscape) {

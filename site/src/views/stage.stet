@@ -17,7 +17,7 @@ import ../show
 import ../sound
 import ../workshop
 import ../world
-import ./program { Applause }
+import ./program { Applause, Setback }
 
 // A hidden tab gets no frames, so the fern doesn't try to catch up on a long gap.
 const longest_frame = 0.25
@@ -66,7 +66,7 @@ pub view Stage() {
       if (hand.offer else workshop.offer) is some(offer) { <span>{offer}</span> }
     </p>
     <div class="verdict" aria-live="polite">
-      if show.has_won { <Applause/> }
+      if show.has_won { <Applause/> } else if show.has_lost { <Setback/> }
     </div>
     <p class="sr-only" role="status">{hand.report}</p>
   </div>

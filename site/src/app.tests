@@ -58,7 +58,11 @@ test "the page fits a phone" {
 
 test "each button does for a second finger what it does for the mouse, during a breath" {
   set_time_limit(180s)
-  (mode, buttons) = each(("Garden", "button:not(.blow)"), ("Tricks", ".notes button"))
+  (mode, buttons) = each(
+    ("Garden", "button:not(.blow)"),
+    ("Tricks", ".notes button"),
+    ("My ferns", ".crafts button"),
+  )
   tab = open_page()
   reopen(tab, mode)
   for box in tab.bounding_boxes(css(buttons)) {
@@ -79,7 +83,9 @@ test "each button does for a second finger what it does for the mouse, during a 
   }
 }
 
+// The mute button and her ferns would outlast the reload, and each try has to start the same.
 fn reopen(tab: BrowserTab, mode: Str) {
+  for key in tab.stored_keys(:local) { tab.store(:local, key, none, is_heard: false) }
   tab.reload()
   tab.click(mode)
 }

@@ -60,6 +60,8 @@ test "a name may have spaces and the letters of shortcuts in it" {
   for key in ["k", "p", "space", "n", "1"] { tab.press(key) }
   expect tab.value("Name") == "kp n1" and gauges(tab) == "green 0 / 40"
   expect not is_blowing(tab) and seals(tab).is_empty()
+  press_all(tab, "enter k")
+  expect tab.value("Name") == "kp n1" and is_blowing(tab)
 }
 
 test "a tab shows another's change to the fern that they both have open" {
@@ -115,4 +117,29 @@ test "a fern that can't be saved says so, stays in play, and is saved once there
   wait(1s)
   reopen_workshop(tab)
   expect gauges(tab) == "green 0 / 40, pink 0 / 36"
+}
+
+test "random clicks in My ferns don't break the page, or damage a fern" {
+  set_time_limit(120s)
+  tab = open_workshop()
+  press_all(tab, "n up up g up g")
+  tab.run_random_steps(40)
+  reopen_workshop(tab)
+  expect tab.count(css(".notice")) == 0
+}
+
+test "two tabs that build one fern in turn, while it leaks, end up showing the same" {
+  set_time_limit(120s)
+  (first, second) = (open_workshop(), open_workshop())
+  pinch_a_frond(first)
+  press_all(first, "h k")
+  press_all(second, "up up up")
+  for (tab, keys) in [(second, "5 g"), (first, "up up 3 g"), (second, "up up 4 g"), (first, "n")] {
+    press_all(tab, keys)
+    wait(750ms)
+  }
+
+  wait(8s)
+  expect gauges(first) == "yellow 25 / 50, green 3 / 40, blue 0 / 90, violet 0 / 34, pink 0 / 34"
+  expect gauges(second) == gauges(first)
 }

@@ -25,7 +25,14 @@ pub fn paint_guides(pen: Pen, plant: Plant, goals: [Goal], tubes: [Tube]) {
 }
 
 // A star waits where its frond would reach in `open_tubes`, but a "zzz" follows its frond about.
-pub fn paint_goals(pen: Pen, fern: Fern, goals: [Goal], tubes: [Tube], open_tubes: [Tube], seconds: F64) {
+pub fn paint_goals(
+  pen: Pen,
+  fern: Fern,
+  goals: [Goal],
+  tubes: [Tube],
+  open_tubes: [Tube],
+  seconds: F64,
+) {
   plant = fern.plant
   for goal in goals {
     tube = open_tubes[goal.coil]

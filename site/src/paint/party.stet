@@ -52,7 +52,11 @@ fn paint_balloon(pen: Pen, edit rng: Rng, view: Bounds, number: Int, seconds: F6
   bob = (seconds * 1.3 + F64(number)).sin()
   at_spot(pen, Spot { x, y: y + 0.5 * bob, heading: 0.08 * bob }, 2.2 * eased(seconds), () => {
     stroke_shape(pen, "M0 1.3 q.4 1 0 2 t0 2", "#d3f4ff90", 0.05)
-    fill_shape(pen, "M0 1.25 C-1.9 0 -.9 -1.2 0 -1.2 S1.9 0 0 1.25 l.2 .25 h-.4 z", color_of(number))
+    fill_shape(
+      pen,
+      "M0 1.25 C-1.9 0 -.9 -1.2 0 -1.2 S1.9 0 0 1.25 l.2 .25 h-.4 z",
+      color_of(number),
+    )
     dot(pen, -0.4, -0.5, 0.2, "#ffffff90")
   })
 }

@@ -1,6 +1,6 @@
 li {
   display: grid;
-  grid-template-columns: 3.2rem 1fr 4.4rem;
+  grid-template-columns: 3.2rem 1fr 5.4rem;
   align-items: center;
   gap: 0.4rem;
   line-height: 1.7;

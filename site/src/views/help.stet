@@ -9,7 +9,8 @@ pub view Help() {
     on.keydown={keys.press_elsewhere(event)}
   >
     <div class="stack">
-      // The focus starts at the button, so it goes at the top, or a small window would scroll to it.
+      // The focus starts at the button, so it goes at the top, or a small window would scroll to
+      // it.
       <header class="row">
         <h2>"How it works"</h2>
         <button class="end" on.click={keys.show_help(false)}>"Back to the fern"</button>

@@ -10,12 +10,14 @@ import ../scene/geometry { Bounds, Camera }
 import ../scene/pose
 import ../show
 
+// Enter leaves the field, so that Space blows again, and a phone puts its keyboard away.
 pub view Nameplate() {
   <input
     aria-label="Name"
     placeholder="Name your fern"
     autocomplete="off"
     value={keeping.name}
+    on.keydown.enter.prevent={Window.focus_match(".shelf [aria-current=true]", 0)}
     on.input={keeping.rename(value)}
   />
 }

@@ -74,14 +74,6 @@ proof fn zeros_add_nothing(air: [Int], at: Int, added: Int, from: Int, to: Int, 
 
   spec grown = air[..at] + List.filled(added, 0) + air[at..]
   claim grown[(if from < at { from } else { from + added })..new_to].sum() == air[from..to].sum()
-
-  if from >= at {
-    prove grown[from + added..new_to] == air[from..to]
-  } else if new_to == to {
-    prove grown[from..to] == air[from..to]
-  } else {
-    prove grown[from..new_to] == air[from..at] + List.filled(added, 0) + air[at..to]
-  }
 }
 
 proof fn cuts_take_their_own_air(air: [Int], start: Int, end: Int, from: Int, to: Int) {
@@ -96,13 +88,5 @@ proof fn cuts_take_their_own_air(air: [Int], start: Int, end: Int, from: Int, to
     rest[from - cut..to - cut].sum() == air[from..to].sum()
   } else {
     rest[from..to - cut].sum() == air[from..to].sum() - air[start..end].sum()
-  }
-
-  if to <= start {
-    prove rest[from..to] == air[from..to]
-  } else if end <= from {
-    prove rest[from - cut..to - cut] == air[from..to]
-  } else {
-    prove rest[from..to - cut] == air[from..start] + air[end..to]
   }
 }

@@ -1,10 +1,11 @@
 # A Fern Made of Blowers
 
-A child sits on black rock and blows into a fern made of party blowers. Coils unroll from coils, and snap back in turn when she stops. The **garden** has three species to play with, and the seven **tricks** are puzzles that ask for a pose.
+A child sits on black rock and blows into a fern made of party blowers. Coils unroll from coils, and snap back in turn when she stops. The **garden** has three species to play with, the seven **tricks** are puzzles that ask for a pose, and in **My ferns** she builds and keeps her own.
 
 - Hold Space, or the yellow button, to blow. "Keep blowing" frees your hands.
 - Click a stem or a frond to pinch it with a peg, or to prick it with a pin. Click it again, or click the peg or the pin, to undo that.
-- With keys alone, Up and Down choose a coil, P pinches it and H makes a hole. ? shows the rest.
+- In My ferns, pick Grow, Paint or Snip, and then a bud, a frond or a stem. The faint outline can be clicked too. "+ Stem" grows a stem in the color that's picked.
+- With keys alone, Up and Down choose a coil, P pinches it and H makes a hole. In My ferns they choose buds too, and G grows, C colors and X snips. M mutes, and ? shows the rest.
 
 It's written in Stet, whose pages are experimental. It has been tried only in Chromium.
 
@@ -31,7 +32,8 @@ The brief left these to us:
 - Each tab keeps its fern while another is showing. Only her own ferns' poses outlast a reload, along with the tricks that are done and the mute button.
 - All of that is kept in the browser's ordinary storage, so a browser that's killed can lose its last minute.
 - A frond toots as it becomes full, with its leaflets. A weaker spring has a higher note.
-- Trick 5 says so once too much air has gone for it to be won.
+- Trick 5 says so once too much air has gone for it to be won. That includes air that has only left the pink frond, which nothing can refill.
+- A win's party lasts until that trick is started over, or another is chosen.
 - No peg's tag hides another.
 
 ### My ferns
@@ -45,6 +47,7 @@ These must always hold:
 Building:
 
 - A new fern is one bare green stem. A fern has one to three stems, each with 40 units and twelve buds, six a side. A frond holds 18, 34 or 50 units with its leaflets.
+- The buds take turns, left and right, 3 units apart. A new stem takes the middle, left or right place, whichever is free first.
 - What's grown starts empty. Painting a frond paints its leaflets, and painting a stem leaves its fronds alone.
 - What's snipped takes its air with it, and its pins come back. Snipping a stem with fronds asks first. It's refused for a branch with a peg in it, a frond that holds air behind a peg, and the last stem.
 - All three work at any time, and leave every other coil's air, peg and pin as they were.
@@ -52,14 +55,15 @@ Building:
 
 Keeping:
 
-- The shelf shows up to eight ferns. Throwing one away asks first. The tab opens on the fern that she last used.
-- Each fern keeps its shape, name, pegs, pins and pinched-off air, with no Save button.
-- Two browser tabs keep each other's ferns. If both change the same one, the later change wins, whole.
-- If a fern can't be saved, or a saved one is damaged or breaks the rules, the page says so and carries on with the rest.
+- The shelf shows up to eight ferns, oldest first. Throwing one away asks first. The tab opens on the fern that she last used, or on a new one if she has none.
+- Each fern keeps its shape, name, pegs, pins and pinched-off air, with no Save button. The rest of its air is gone when it's reopened.
+- Two browser tabs keep each other's ferns. If both change the same one, the later change wins, whole, and shows in both. Air that settles or leaks by itself doesn't count as a change.
+- If two tabs fill the shelf's last place at once, the newer fern waits out of sight until there's room.
+- If a fern can't be saved, or a saved one is damaged or breaks the rules, the page says so and carries on with the rest. A failed save is tried again. A damaged fern takes no place on the shelf, and stays in storage until she clears it away.
 
 ## What's proved
 
-These are proved of the code in site/src/rules, for every call that returns. Their terms, such as "shares air" and "could open", are defined in laws.stet, apart from the code that they judge.
+These are proved for every call that returns, and all but the last of the code in site/src/rules. Their terms, such as "shares air" and "could open", are defined in laws.stet, apart from the code that they judge.
 
 - **Rule 1.** No side coil has air or a peg unless its parent is unrolled past it. No coil has less than no air, or more than it holds.
 - **Rule 2.** A unit never goes to a coil while a weaker one that shares its air could open. That means any coil that's uncovered and not full, unless the air would have to pass a pinhole to reach its roll. A pinhole anywhere else keeps nothing shut.
@@ -71,33 +75,44 @@ These are proved of the code in site/src/rules, for every call that returns. The
 - **Pinholes.** Only an uncovered pinhole leaks, and it never lets its own coil down below halfway. It leaks until the coil is halfway, and takes only air that's beyond a pinhole. The exception is a coil that a peg props open, where it drains what it can of the air that the coil shares.
 - **Tricks.** Each of a trick's wishes has a goal, which is met just when its frond is full, halfway or empty, as asked. A trick is done only if its goals are met and no unit could move by itself.
 - **Progress.** Recording a win adds its name, keeps every earlier one, and marks no other trick as done.
+- **Building.** A fern that's been grown, painted or snipped is held to rules 1 to 3 like any other. Every coil that's left has the air, the peg and the pin that it had, and every pinched branch has the same count. What's grown is empty, and paint changes only the springs that it should. A snip is refused just for a branch with a peg in it, air behind a peg, or the last stem. What's grown, where, and when growing is refused are only tested.
+- **Reopening.** A saved fern opens only if it keeps rule 1, has no coil overfull, and uses no more than eight pegs and four pins. It then has the saved pegs and pins, and each pinched-off coil has its saved air. That its shape is read back the same, which its counts rely on, is only tested.
+- **Toots.** A weaker spring has a higher note.
+- **One fern at a time.** Changing or removing a fern on the shelf leaves the others as they were. Saving one of her changes, or erasing a fern, writes only that fern's key in storage. The saves that the page makes by itself, and taking in another tab's changes, are only tested.
 
 The order of opening and closing is proved of each step that moves a unit. Of a whole beat, what's proved is the sealed counts, how far the total can change, and that it's quiet only if there's nothing to do.
 
-The proofs stop at the air. They don't cover how seconds become beats, the drawing, the browser's storage, or what the page passes to the rules.
+The proofs stop at the air. They don't cover how seconds become beats, the drawing, the sound, what the browser does with its storage, or what the page passes to the rules.
 
-That a plant's coils form a tree is checked each time that one is built.
+That a plant's coils form a tree is checked each time that one is built or changed.
 
 ## What's only tested
 
 - Against a plain model, on random plants with pegs and pinholes: which of two equal springs moves, which coil gives up its air first in settling or a leak, that a beat takes each step once and in order, and how often a pinhole leaks.
+- Building, against a second plain model, on random runs of growing, painting, snipping, blowing and tools. Random ferns are also saved and read back, and damaged ones are turned away.
+- The ticket's cases 1 to 6 and 8 on the page, along with a full store, two tabs that change one fern, and the questions that come before a snip or a throw. For case 7, the size of the largest fern, that it's in view, and both refusals.
+- When a frond toots, and that muting is remembered, with a fake speaker. Nobody has listened to the real one.
+- That trick 5 is called lost just when a known way to win it fails, after random play.
+- That a phone shows the fern, its buttons and each riddle together, and that eight tags on an open fern stay in view and apart.
 - The pace of a breath, and that a fern that's left alone does come to rest.
 - That each trick can be done, with its goals on the right fronds, and doesn't count while a breath holds the pose.
 - That the drawing follows the air, and never shows a side coil open inside its parent's roll. That's tried on random plants and on each species, with pegs and pinholes.
-- By the canvas's pixels, in one trick: which stars are filled, which sleepers are awake, where a pin is, and four of the five colors.
+- By the canvas's pixels, in one trick: which stars are filled, which sleepers are awake, where a pin is, the aim's halo, and four of the five colors. Also that a win fills the sky, and that the outline and the shelf's picture follow her fern.
 - That a peg's tag has its branch's count as its text, that the painted number changes with it, and that it gains a digit just at 10 and at 100. The painted digits aren't read, since fonts differ.
 - That a click on a peg, its tag or a pin's head picks that coil, on each species, and that the keys can take back every tool, on random plants.
 - That progress from the first version still opens, each trick keeps its saved name, and two tabs keep each other's wins. `stet check` also compares its type and its key with the record in saved/.
 - That each tab keeps its pose, and that the buttons leave the fern clear at 60 sizes of window.
 - The counts in the panel, the mouse, touch and the keys. Each button answers a second finger while the first is blowing, and none is pressed by a key that's blowing.
 
-The scenery and the child were only checked by eye. By `stet profile`, with no GPU, a garden fern that fills and stays full runs at 55 to 58 frames a second, with or without pegs and pins. It hasn't been timed on a phone.
+The scenery, the child and the help's colors were only checked by eye. By `stet profile`, with no GPU, a frame of the largest fern that she can build takes 16 to 17 ms as it fills, and 15 ms once it's full. The garden's take 11 to 14 ms, and 13 ms. Neither has been timed on a phone.
 
 ## Stet's parts
 
 The page uses the starter's look, icons, tabs, dialog, toasts and shortcuts. It leaves out:
 
-- data_table and tree_view, since the gauges and the pegs are short, flat lists with nothing to sort or fold.
+- data_table and tree_view, since the gauges, the pegs and the shelf are short, flat lists with nothing to sort or fold.
 - tooltips, since a coil on a canvas has no element to attach one to.
 - zoomable, since the whole fern is always in view, and a second finger is needed for pinching coils.
+- menus, since the five colors and three sizes have to be one tap away while she's blowing.
+- `storage.records` for her ferns, since it writes a moment later, and a reload may come at once.
 - shortcuts for Space alone, since a breath has to hear the key come up.

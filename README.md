@@ -78,7 +78,7 @@ These are proved for every call that returns, and all but the last of the code i
 - **Building.** A fern that's been grown, painted or snipped is held to rules 1 to 3 like any other. Every coil that's left has the air, the peg and the pin that it had, and every pinched branch has the same count. What's grown is empty, and paint changes only the springs that it should. A snip is refused just for a branch with a peg in it, air behind a peg, or the last stem. What's grown, where, and when growing is refused are only tested.
 - **Reopening.** A saved fern opens only if it keeps rule 1, has no coil overfull, and uses no more than eight pegs and four pins. It then has the saved pegs and pins, and each pinched-off coil has its saved air. That its shape is read back the same, which its counts rely on, is only tested.
 - **Toots.** A weaker spring has a higher note.
-- **One fern at a time.** Changing or removing a fern on the shelf leaves the others as they were. Saving one of her changes, or erasing a fern, writes only that fern's key in storage. The saves that the page makes by itself, and taking in another tab's changes, are only tested.
+- **One fern at a time.** Changing or removing a fern on the shelf leaves the others as they were. The step that stores a fern she has changed, or erases one, writes no key but that fern's. The saves that the page makes by itself, and taking in another tab's changes, are only tested.
 
 The order of opening and closing is proved of each step that moves a unit. Of a whole beat, what's proved is the sealed counts, how far the total can change, and that it's quiet only if there's nothing to do.
 

@@ -19,6 +19,7 @@ main.dark {
   --popover: #201c40;
   --muted: #2d2853;
   --secondary: #2d2853;
+  --warning-soft: #3a2458;
   --border: #ffffff28;
   --muted-foreground: var(--soft);
   --ring: var(--gold);

@@ -4,8 +4,8 @@ A child sits on black rock and blows into a fern made of party blowers. Coils un
 
 - Hold Space, or the yellow button, to blow. "Keep blowing" frees your hands.
 - Click a stem or a frond to pinch it with a peg, or to prick it with a pin. Click it again, or click the peg or the pin, to undo that.
-- In My ferns, pick Grow, Paint or Snip, and then a bud, a frond or a stem. The faint outline can be clicked too. "+ Stem" grows a stem in the color that's picked.
-- With keys alone, Up and Down choose a coil, P pinches it and H makes a hole. In My ferns they choose buds too, and G grows, C colors and X snips. M mutes, and ? shows the rest.
+- In My ferns, pick Grow, Paint or Snip, and then a bud, a frond or a stem. The faint outline can be clicked too. "+ Stem" grows a stem in the color that's picked, and Undo takes back a slip.
+- With keys alone, Up and Down choose a coil, P pinches it and H makes a hole. In My ferns they choose buds too, and G grows, C colors, X snips and Z undoes. M mutes, and ? shows the rest.
 
 It's written in Stet, whose pages are experimental. It has been tried only in Chromium.
 
@@ -41,8 +41,10 @@ The brief left these to us:
 These must always hold:
 
 - The three rules of air hold for every fern that she can build or reopen.
-- No growing, painting, snipping or reload changes a sealed branch's count.
+- No growing, painting, snipping, undoing or reload changes a sealed branch's count.
 - Nothing that she does to one fern changes another, or loses a finished trick.
+- Undo changes only the part that the step was about. Every other coil keeps its air, peg and pin.
+- Once every step is undone, the fern has the shape and colors that it had before them.
 
 Building:
 
@@ -52,6 +54,22 @@ Building:
 - What's snipped takes its air with it, and its pins come back. Snipping a stem with fronds asks first. It's refused for a branch with a peg in it, a frond that holds air behind a peg, and the last stem.
 - All three work at any time, and leave every other coil's air, peg and pin as they were.
 - She has eight pegs and four pins, and a breath fills any fern in about eight seconds. "Start over" clears the air, pegs and pins, and keeps what she built.
+- The outline, its buds and the aim's halo sway with the fern.
+
+Undoing:
+
+- Undo, or Z alone or with Ctrl or Cmd, takes back her last grow, paint or snip, up to twenty steps. It doesn't ask, works in mid-breath, and is saved like any other change. There's no Redo, so a Z that's held down undoes only one step.
+- What she grew goes away, and what she painted gets its old color. What she snipped comes back in its place, with its size, color, fronds, air and pins.
+- Nothing else is a step, and nor is a refused action, or painting something the color that it has.
+- Her steps are forgotten when she opens another fern, leaves My ferns or reloads, and when another tab changes this fern.
+- A screen reader hears what was taken back, and how many steps are left.
+
+Where that would break a rule of air, or the kit, the rule wins:
+
+- A snipped frond comes back empty if its stem has since rolled back over its bud (rule 1), or has been pinched (rule 3).
+- What she grew can't be undone while it has a peg in it, or holds air behind one (rule 3). The page says so, and the step waits until she releases the peg.
+- As with a snip, any peg counts for those two, even one on a branch that has a pinhole.
+- There are still only four pins. What she snipped gets back as many as she has to spare, oldest first, and the page says if any are missing. A pin that comes back behind a peg leaks like any other.
 
 Keeping:
 

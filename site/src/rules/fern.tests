@@ -1,5 +1,5 @@
 import ./plant { Spring, Sprout }
-import ./samples { leaflet, small_plant, stem, stiff_frond, weak_frond }
+import ./samples { Bud, Small, fern_of, leaflet, small_plant, stem, stiff_frond, weak_frond }
 
 fn blow_in(edit fern: Fern, units: Int) {
   for _ in 0..units { _ = fern.blow() }
@@ -205,4 +205,31 @@ test "a branch that's pruned takes its air and its pinholes, and leaves the rest
 test "paint covers a frond's leaflets, but not a stem's fronds" {
   fern = blown(21).painted(stem, :yellow).painted(weak_frond, :violet)
   expect fern.plant.coils.map(coil => coil.spring) == [:yellow, :pink, :violet, :violet]
+}
+
+test "any branch that's cut off and put straight back leaves the fern as it was" (
+  buds: [Bud; 8],
+  breaths: u8,
+  pick: Small,
+  pricked: Small,
+) {
+  var fern = fern_of(buds)
+  blow_in(edit fern, breaths % 48)
+  fern.prick(pricked % fern.air.size)
+  id = pick % fern.air.size
+  expect fern.pruned(id).rejoined(fern.cutting(id), 1) == fern
+}
+
+test "a cutting comes back empty if its bud is covered, or its stem is pinched" {
+  fern = blown(21)
+  cutting = fern.cutting(weak_frond)
+  var rest = fern.pruned(weak_frond)
+  while rest.air[stem] > 5 { _ = rest.exhale() }
+  expect rest.rejoined(cutting, 0).air == [5, 0, 6, 3]
+
+  var pinched = copy rest
+  pinched.pinch(stem)
+  expect pinched.rejoined(cutting, 0).air == [5, 0, 0, 0]
+  _ = rest.exhale()
+  expect rest.rejoined(cutting, 0).air == [4, 0, 0, 0]
 }

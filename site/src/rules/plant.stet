@@ -130,6 +130,15 @@ pub fn Plant.pruned(self, id: Int) -> Plant {
   checked(kept.map(coil => coil.renumbered(end, id - end, coil.branch_end >= end)))
 }
 
+// That coil and all that grows from it, as a plant of their own.
+pub fn Plant.branch(self, id: Int) -> Plant {
+  checked(List.filled_by(@coils[id].branch_end - id, it => {
+    coil = @coils[id + it]
+    parent = if it == 0 { none } else { coil.parent.map(stem => stem - id) }
+    Coil { ..coil, parent, branch_end: coil.branch_end - id }
+  }))
+}
+
 // A frond is painted with its leaflets, but a stem is painted alone.
 pub fn Plant.painted(self, id: Int, spring: Spring) -> Plant {
   end = if @coils[id].parent is none { id + 1 } else { @coils[id].branch_end }

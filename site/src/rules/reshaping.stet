@@ -13,18 +13,23 @@ pub spec fn is_undisturbed(before: Fern, was: Int, after: Fern, now: Int) -> Boo
     and if before.pegs.has(was) { units_behind(after, now) == units_behind(before, was) }
 }
 
-// It has gained empty coils from `at` on, with no tool in them, and nothing else has changed.
-pub spec fn has_only_grown(before: Fern, after: Fern, at: Int) -> Bool {
+// It has gained coils from `at` on, with no peg in them, and no other coil has changed.
+pub spec fn has_only_gained(before: Fern, after: Fern, at: Int) -> Bool {
   added = after.air.size - before.air.size
   0 <= at <= before.air.size
     and added >= 0
     and after.pegs.size == before.pegs.size
-    and after.holes.size == before.holes.size
-    and (every id in at..at + added { after.air[id] == 0 })
     and every id, coil in before.plant.coils {
       now = if id < at { id } else { id + added }
       is_undisturbed(before, id, after, now) and after.plant.coils[now].spring == coil.spring
     }
+}
+
+// The coils that it has gained are empty, and have no pin in them either.
+pub spec fn has_only_grown(before: Fern, after: Fern, at: Int) -> Bool {
+  has_only_gained(before, after, at)
+    and after.holes.size == before.holes.size
+    and every id in at..at + after.air.size - before.air.size { after.air[id] == 0 }
 }
 
 // It has lost that branch, with its air and its pins, and nothing else has changed.
@@ -88,6 +93,54 @@ pub fn Fern.pruned(self, id: Int) -> Fern {
   }
 
   rest
+}
+
+// A branch as it was when it was snipped off, and where it grew.
+pub type Cutting { pub readonly parent: Size?, pub readonly at: Size, pub readonly branch: Fern }
+  claim @branch.air.size > 0 and @branch.plant.coils[0].branch_end == @branch.air.size
+
+pub fn Fern.cutting(self, id: Size) -> Cutting {
+  require id < @air.size
+  spec end = @plant.coils[id].branch_end
+  claim result.at == id and result.branch.air == @air[id..end]
+  claim every it in id..end { result.branch.holes.has(it - id) == @holes.has(it) }
+
+  coil = @plant.coils[id]
+  branch = Fern {
+    plant: @plant.branch(id),
+    air: @air[id..coil.branch_end],
+    holes: @holes.filter(it => @plant.is_within(it, id)).map(it => it - id),
+  }
+
+  Cutting { parent: coil.parent, at: id, branch }
+}
+
+// Puts a cutting back, with as many of its pins as there are to spare. It has to come back empty if
+// its stem has rolled over its bud (rule 1), or if its air would add to a sealed count (rule 3).
+pub fn Fern.rejoined(self, cutting: Cutting, spare_pins: Size) -> Fern {
+  require cutting.at <= @air.size
+  claim has_only_gained(self, result, cutting.at)
+  claim result.air.size == @air.size + cutting.branch.air.size
+
+  spec may_have_air =
+    laws.is_in_reach(result, cutting.at) and chamber(result, cutting.at) == mouthpiece
+  claim every id, units in cutting.branch.air {
+    result.air[cutting.at + id] == if may_have_air { units } else { 0 }
+  }
+
+  spec pins_back = min(cutting.branch.holes.size, spare_pins)
+  claim result.holes.size == @holes.size + pins_back
+  claim every hole in cutting.branch.holes[..pins_back] { result.holes.has(cutting.at + hole) }
+
+  Cutting { parent, at, branch } = cutting
+  grown = @grafted(parent, at, branch.plant)
+  has_air = grown.is_uncovered(at) and grown.reaches_mouth(at)
+  pins = branch.holes[..min(branch.holes.size, spare_pins)]
+  Fern {
+    ..grown,
+    air: if has_air { @air[..at] + branch.air + @air[at..] } else { grown.air },
+    holes: grown.holes + pins.map(hole => at + hole),
+  }
 }
 
 pub fn Fern.painted(self, id: Int, spring: Spring) -> Fern {

@@ -17,15 +17,23 @@ pub fn Motion.new(fern: Fern) -> Motion {
 }
 
 // Makes room for coils that were grown at `at`, or drops those that were snipped there, so that
-// the rest of the paper goes on moving as it was.
+// the rest of the paper goes on moving as it was. A cutting that's put back is open at once, unless
+// its stem's paper has yet to get that far.
 pub fn Motion.refit(edit self, fern: Fern, at: Size) {
   change = fern.air.size - @papers.size
   grown = List.filled(max(change, 0), Paper { unrolled: 0.0 })
   @papers = @papers[..at] + grown + @papers[at + max(-change, 0)..]
+  for id in at..at + grown.size {
+    if not @is_wound_in(fern.plant.coils[id]) { @papers[id].unrolled = F64(fern.air[id]) }
+  }
 }
 
 // How far a parent is drawn unrolled before this side coil may stir.
 fn clearance(coil: Coil) -> F64 { F64(coil.opening) + 0.5 }
+
+fn Motion.is_wound_in(self, coil: Coil) -> Bool {
+  coil.parent is some(parent) and @papers[parent].unrolled < clearance(coil)
+}
 
 // The paper lags behind the air, so it has to wait its turn too. Otherwise a quick leaflet could be
 // drawn open inside its parent's roll.
@@ -36,7 +44,7 @@ pub fn Motion.follow(edit self, fern: Fern, seconds: F64, is_blowing: Bool) {
   var least = List.filled(@papers.size, 0.0)
   for id, coil in reverse fern.plant.coils {
     var goal = max(F64(fern.air[id]), least[id])
-    if coil.parent is some(parent) and @papers[parent].unrolled < clearance(coil) { goal = 0.0 }
+    if @is_wound_in(coil) { goal = 0.0 }
     @papers[id].move_toward(goal, F64(coil.length), seconds)
     if coil.parent is some(parent) and @papers[id].unrolled > 0.0 {
       least[parent] = max(least[parent], clearance(coil))

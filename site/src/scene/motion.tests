@@ -111,3 +111,13 @@ test "the paper stays with its own coils when a branch is snipped, or grown" {
   motion.refit(fern, 1)
   expect motion.stances(fern, true).map(it => it.unrolled) == [8.0, 0.0, 6.0, 3.0]
 }
+
+test "a cutting that's put back is drawn open at once, but never inside its stem's roll" {
+  var fern = Fern(small_plant())
+  while fern.blow() is not none {}
+  rest = fern.pruned(weak_frond)
+  (drawn, unrolled) = each((rest, [8.0, 4.0, 6.0, 3.0]), (Fern(rest.plant), [0.0, 0.0, 0.0, 0.0]))
+  var motion = Motion(drawn)
+  motion.refit(rest.rejoined(fern.cutting(weak_frond), 0), weak_frond)
+  expect motion.stances(fern, true).map(it => it.unrolled) == unrolled
+}

@@ -1,5 +1,6 @@
 import ./beat { play_beat }
 import ./gauge { read_gauges }
+import ./history { History }
 import ./play { Tool }
 import ./samples { Small, largest_shape }
 import ./shape { BudNumber, FrondSize, site_of, stems_of }
@@ -155,7 +156,7 @@ fn picked(fern: Fern, pick: Int, parts: [Part]) -> Size {
   coil_at(fern.plant, parts[pick % parts.size].site) else panic("a part has no coil")
 }
 
-fn make_move(edit play: Play, move: Move) {
+fn make_move(edit play: Play, edit history: History, move: Move) {
   (fern, parts) = (copy play.fern, parts_of(play.fern))
   stems = parts.filter(it => it.site.bud is none)
   rebuilt = match move {
@@ -171,6 +172,7 @@ fn make_move(edit play: Play, move: Move) {
     :rest(time) => return play.advance(F64(time) / 8.0, false)
   }
 
+  history.record(fern, rebuilt)
   play = play_with(rebuilt.fern)
 }
 
@@ -178,13 +180,83 @@ test "any building matches the model, and gives just the plant that its shape de
   fronds: [Frond; 3],
   moves: [Move; 24],
 ) {
-  var play = play_with(seedling())
+  var play = play_with(seedling()), history = History()
   start = fronds.map(frond => Move.frond(0, frond)) + [Move.blow(6)]
   for move in start + moves {
     expected = modeled(parts_of(play.fern), move)
-    make_move(edit play, move) catch _ {}
+    make_move(edit play, edit history, move) catch _ {}
     if move is :tool(_, _) | :blow(_) | :rest(_) { continue }
     expect parts_of(play.fern) == expected
     expect plant_of(stems_of(play.fern.plant)) == play.fern.plant
   }
+}
+
+// The model of Undo remembers the whole fern as it was before each step. This gives the parts after
+// going back to one, or none if a peg forbids it. It leaves the pins of what comes back to the
+// test.
+fn modeled_undo(now: [Part], before: [Part]) -> List<Part>? {
+  for part in now {
+    if before.any(it => it.site == part.site) { continue }
+    is_pinched = now.any(it => it.site == Site { place: part.site.place } and it.has_peg)
+    if part.has_peg or (is_pinched and part.air.sum() > 0) { return none }
+  }
+
+  before.map(was => {
+    if now.first_where(it => it.site == was.site) is some(kept) {
+      return Part { ..kept, spring: was.spring }
+    }
+
+    stem = now.first_where(it => it.site == Site { place: was.site.place }) else return was
+    is_shut_out = stem.has_peg or stem.air[0] <= 2 + 3 * (was.site.bud else 0)
+    if is_shut_out { Part { ..was, air: was.air.map(_ => 0) } } else { was }
+  })
+}
+
+fn check_undo(edit play: Play, edit history: History, edit past: List<List<Part>>) {
+  now = parts_of(play.fern)
+  expected = modeled_undo(now, past[past.size - 1]) else {
+    expect history.undo(play.fern) fails :has_peg | :holds_sealed_air
+    return
+  }
+
+  play = play_with(history.undo(play.fern).fern)
+  _ = past.pop()
+  parts = parts_of(play.fern)
+  expect parts.size == expected.size and plant_of(stems_of(play.fern.plant)) == play.fern.plant
+  expect play.fern.holes.size == min(expected.count(it => it.has_pin), 4)
+  for i, part in expected {
+    is_back = now.all(it => it.site != part.site)
+    expect parts[i] == part or (is_back and parts[i] == Part { ..part, has_pin: false })
+  }
+}
+
+fn shape_of(parts: [Part]) -> List<(Site, Spring, Int)> {
+  parts.map(it => (it.site, it.spring, it.holds))
+}
+
+// A turn that's none is an Undo.
+test "any undoing matches the model, and undoing it all gives back the fern that she had" (
+  fronds: [Frond; 4],
+  pricked: [Small; 3],
+  turns: [Move?; 30],
+) {
+  var play = play_with(seedling()), history = History(), past = List<List<Part>>()
+  start = fronds.map(frond => Move.frond(0, frond)) + [Move.stem(:blue), Move.blow(8)]
+  for turn in (start + pricked.map(pick => Move.tool(pick, :pin))).map(it => some(it)) + turns {
+    if turn is some(move) {
+      before = parts_of(play.fern)
+      make_move(edit play, edit history, move) catch _ {}
+      if shape_of(parts_of(play.fern)) != shape_of(before) { past.push(before) }
+      if past.size > 20 { _ = past.remove(0) }
+    } else if not past.is_empty() {
+      check_undo(edit play, edit history, edit past)
+    }
+
+    expect history.steps.size == past.size
+  }
+
+  first = shape_of(past.first() else parts_of(play.fern))
+  for peg in copy play.fern.pegs { _ = play.apply(:peg, peg) }
+  for _ in 0..past.size { check_undo(edit play, edit history, edit past) }
+  expect history.steps.is_empty() and shape_of(parts_of(play.fern)) == first
 }

@@ -1,0 +1,86 @@
+// The steps that a child can take back, and how each is undone.
+import ./building { Rebuilt }
+import ./fern { Cutting, Fern, has_only_gained, has_only_lost, is_undisturbed, units_behind }
+import ./garden
+import ./laws
+import ./plant { Spring }
+
+const most_steps = 20
+
+// Steps are undone newest first, so the plant then has the numbers that it had just after the step.
+pub type Step = grow(at: Size) | paint(at: Size, was: Spring) | snip(Cutting)
+
+// It's none for painting something the color that it has.
+fn step_between(before: Fern, rebuilt: Rebuilt) -> Step? {
+  Rebuilt { fern, at } = rebuilt
+  if fern.air.size > before.air.size { return :grow(at) }
+  if fern.air.size < before.air.size { return :snip(before.cutting(at)) }
+  was = before.plant.coils[at].spring
+  if fern.plant.coils[at].spring == was { none } else { :paint(at, was) }
+}
+
+// What she grew goes as if it were snipped, so it's refused while a peg is keeping it or its air.
+fn take_back(fern: Fern, step: Step) -> Rebuilt {
+  match step {
+    :grow(at) => building.snip(fern, at)
+    :paint(at, was) => building.paint(fern, at, was)
+    :snip(cutting) => Rebuilt {
+      fern: fern.rejoined(cutting, garden.kit.pins - fern.holes.size),
+      at: cutting.at,
+    }
+  }
+}
+
+// No coil outside the step's own part has changed.
+spec fn has_only_undone(before: Fern, after: Fern, step: Step) -> Bool {
+  match step {
+    :grow(at) => has_only_lost(before, after, at)
+    :paint(at, _) => after.air.size == before.air.size and every id, coil in before.plant.coils {
+      is_undisturbed(before, id, after, id)
+        and (before.plant.is_within(id, at) or after.plant.coils[id].spring == coil.spring)
+    }
+    :snip(cutting) => has_only_gained(before, after, cutting.at)
+  }
+}
+
+spec fn is_kept_by_a_peg(fern: Fern, id: Int) -> Bool {
+  laws.has_peg_within(fern, id)
+    or (laws.chamber(fern, id) != laws.mouthpiece and units_behind(fern, id) > 0)
+}
+
+// The newest step is last.
+pub type History { pub readonly steps: List<Step> = [] }
+  claim @steps.size <= 20
+
+pub fn History.new() -> History { History {} }
+
+pub fn History.record(edit self, before: Fern, rebuilt: Rebuilt) {
+  claim match step_between(before, rebuilt) {
+    some(step) =>
+      identical(@steps, (old @steps)[(if old @steps.size == 20 { 1 } else { 0 })..] + [step])
+    none => identical(self, old self)
+  }
+
+  step = step_between(before, rebuilt) else return
+  if @steps.size == most_steps { _ = @steps.remove(0) }
+  @steps.push(step)
+}
+
+// Takes back the newest step. One that's refused stays, to be tried again.
+pub fn History.undo(edit self, fern: Fern) -> Rebuilt {
+  require not @steps.is_empty() and fern.holes.size <= garden.kit.pins
+  spec step = (old @steps)[old @steps.size - 1]
+  claim identical(@steps, (old @steps)[..old @steps.size - (if fails { 0 } else { 1 })])
+  claim if succeeds {
+    has_only_undone(fern, result.fern, step) and result.fern.holes.size <= 4
+  }
+
+  claim fails
+    == (step is :grow(at)
+      and (is_kept_by_a_peg(fern, at)
+        or (fern.plant.coils[at].parent is none and fern.plant.stem_count() == 1)))
+
+  undone = take_back(fern, @steps[@steps.size - 1])
+  _ = @steps.pop()
+  undone
+}

@@ -58,6 +58,10 @@ fn read_storage() {
 
   if not @is_showing or @shelf.ferns.get(@open_id) == before.ferns.get(@open_id) { return }
   if @shelf.ferns.has(@open_id) {
+    if not @shelf.ferns[@open_id].keepsake.has_only_settled(before.ferns[@open_id].keepsake) {
+      world.forget_steps()
+    }
+
     put_on_stage(@open_id)
     @is_following = true
   } else {
@@ -86,6 +90,7 @@ pub fn open_last() {
 fn open_any() {
   choices = [@open_id, Storage.get(:local, last_used_key) else ""] + @shelf.shown()
   put_on_stage(choices.first_where(id => @shelf.ferns.has(id)) else add_seedling())
+  world.forget_steps()
   mark_used()
 }
 
@@ -93,6 +98,7 @@ pub fn open(id: Str) {
   catch_up()
   if not @shelf.ferns.has(id) { return }
   put_on_stage(id)
+  world.forget_steps()
   mark_used()
 }
 

@@ -143,3 +143,26 @@ test "two tabs that build one fern in turn, while it leaks, end up showing the s
   expect gauges(first) == "yellow 25 / 50, green 3 / 40, blue 0 / 90, violet 0 / 34, pink 0 / 34"
   expect gauges(second) == gauges(first)
 }
+
+test "another tab sees her undo, and makes her forget her steps only by changing this fern" {
+  (first, second) = (open_workshop(), open_workshop())
+  press_all(first, "n n z")
+  expect becomes_true(1s, () => gauges(second) == "yellow 0 / 40, green 0 / 40")
+  for choice in ["New fern", "Grow a stem", "Fern 1"] { second.click(choice) }
+  wait(1s)
+  expect not first.is_disabled("Undo")
+
+  second.type("Name", "Ours")
+  expect becomes_true(1s, () => first.is_disabled("Undo"))
+}
+
+test "air that leaks by itself in another tab leaves her steps" {
+  tab = open_workshop()
+  pinch_a_frond(tab)
+  tab.press("h")
+  key = fern_keys(tab)[0]
+  tab.store(:local, key, (tab.stored(:local, key) else "").replace("3,3],", "3,0],"))
+  expect becomes_true(1s, () => gauges(tab).ends_with("green 3 / 40"))
+  press_all(tab, "p z")
+  expect gauges(tab) == "green 3 / 40"
+}

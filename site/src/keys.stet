@@ -18,6 +18,7 @@ pub type Shortcut =
   | help
   | craft(Craft)
   | grow_stem
+  | undo
   | spring(Spring)
   | next_size
 
@@ -38,6 +39,8 @@ pub const building_commands: List<Command<Shortcut>> = [
   Command { id: :craft(:grow), label: "Grow a frond on the chosen bud", keys: "g" },
   Command { id: :craft(:paint), label: "Color the chosen stem or frond", keys: "c" },
   Command { id: :craft(:snip), label: "Snip it off", keys: "x" },
+  Command { id: :undo, label: "Undo the last grow, color or snip", keys: "z" },
+  Command { id: :undo, label: "Undo it this way too", keys: "mod+z" },
   Command { id: :grow_stem, label: "Grow a new stem", keys: "n" },
   Command { id: :next_size, label: "Pick the next size of frond", keys: "s" },
   Command { id: :spring(:yellow), label: "Pick yellow", keys: "1" },
@@ -64,7 +67,7 @@ pub fn press(event: KeyEvent) {
     event.prevent_default()
     breath.hold(:key(event.key))
   } else if @listener.press(event, @working) is some(shortcut) {
-    // The other keys undo themselves, so holding one down would make it flicker.
+    // Held down, most other keys would flicker, and Z would undo more than she could get back.
     if not event.repeat or shortcut is :next_coil | :previous_coil { run(shortcut) }
   }
 }
@@ -92,6 +95,7 @@ fn run(shortcut: Shortcut) {
     :help => show_help(true)
     :craft(craft) => workshop.use_on_site(craft)
     :grow_stem => workshop.grow_stem()
+    :undo => workshop.undo()
     :spring(spring) => workshop.pick_spring(spring)
     :next_size => workshop.pick_next_size()
   }

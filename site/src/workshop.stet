@@ -4,7 +4,8 @@ import widgets/toasts
 import ./hand { Craft }
 import ./keeping
 import ./rules/building { Rebuilt }
-import ./rules/plant { Spring }
+import ./rules/history { Step }
+import ./rules/plant { Plant, Spring }
 import ./rules/shape { Frond, FrondSize, Site, coil_at, name_at }
 import ./world
 
@@ -105,6 +106,42 @@ action snip(site: Site) {
   // The air has gone on moving while she thought about it.
   rest = building.snip(world.current.fern, id) catch refusal { return toasts.show(refusal.reason) }
   finish(rest, "Snipped off {plant.name_of(id)}.")
+}
+
+pub fn undo() {
+  step = copy world.history.steps.last() else return
+  before = copy world.current.fern
+  world.undo() catch refusal {
+    return toasts.show("Can't undo {deed(step, before.plant, before.plant)} yet. {refusal.reason}")
+  }
+
+  keeping.keep()
+  after = world.current.fern
+  left = world.history.steps.size.with_noun("step", "steps")
+
+  // The count keeps two reports in a row from being the same, which a screen reader would skip.
+  hand.announce("Took back {deed(step, before.plant, after.plant)}. {left} left.")
+  :snip(cutting) = step else return
+  if after.branch_air(cutting.at) < cutting.branch.air.sum()
+      and not after.reaches_mouth(cutting.at) {
+    toasts.show("It came back empty, since a peg is keeping its stem's air.")
+  }
+
+  missing = before.holes.size + cutting.branch.holes.size - after.holes.size
+  if missing > 0 {
+    toasts.show(
+      "It came back without {missing.with_noun("pin", "pins")}, since you had no more to spare."
+    )
+  }
+}
+
+// What she did in that step, given the plant before and after it's undone.
+fn deed(step: Step, before: Plant, after: Plant) -> Text {
+  match step {
+    :grow(at) => "growing {before.name_of(at)}"
+    :paint(at, _) => "painting {after.name_of(at)} {before.coils[at].spring.name}"
+    :snip(cutting) => "snipping off {after.name_of(cutting.at)}"
+  }
 }
 
 fn finish(rebuilt: Rebuilt, report: Str) {

@@ -2,6 +2,7 @@
 import ./breath
 import ./rules/building { Rebuilt, play_with }
 import ./rules/garden
+import ./rules/history { History }
 import ./rules/play { Outcome, Play, Tool }
 import ./rules/toots { Toots }
 import ./scene/motion { Motion }
@@ -19,6 +20,9 @@ pub var open_tubes = pose.open_pose(@current.fern.plant)
 // Only a child's own fern has one.
 pub var outline: Outline? = none
 
+// What she has built since she opened it.
+pub var history = History()
+
 // Whether the person has asked their device for less motion.
 pub var is_calm = false
 
@@ -30,6 +34,16 @@ pub fn begin(take next: Play, is_her_own: Bool) {
 }
 
 pub fn rebuild(rebuilt: Rebuilt) {
+  @history.record(@current.fern, rebuilt)
+  reshape(rebuilt)
+}
+
+// Fails if a peg is in the way.
+pub fn undo() { reshape(@history.undo(@current.fern)) }
+
+pub fn forget_steps() { @history = History() }
+
+fn reshape(rebuilt: Rebuilt) {
   @paper.refit(rebuilt.fern, rebuilt.at)
   lay_out(play_with(rebuilt.fern), true)
 }

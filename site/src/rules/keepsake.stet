@@ -48,6 +48,12 @@ pub fn Keepsake.is_behind(self, fern: Fern) -> Bool {
   })
 }
 
+// Whether all that's different from an earlier save is air that has moved by itself. A change of
+// hers alters something else too, unless it's "Start over", which leaves no pegs.
+pub fn Keepsake.has_only_settled(self, earlier: Keepsake) -> Bool {
+  not @pegs.is_empty() and self == Keepsake { ..earlier, air: @air }
+}
+
 // Nobody blows into a fern on the shelf, so it comes back with only the air that its pegs hold.
 pub fn snapped_back(fern: Fern) -> Fern {
   claim identical(result.plant, fern.plant)

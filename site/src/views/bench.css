@@ -2,6 +2,9 @@
 .crafts, .choices, .springs, .sizes { display: flex; gap: 0.25rem }
 button { flex: 1; min-width: 0; min-height: 2.5rem; padding: 0; gap: 0.25rem }
 
+/* Five share one row, so each icon goes above its word. */
+.crafts button { flex-direction: column; gap: 0; min-height: 2.75rem; font-size: 0.85rem; line-height: 1.2 }
+
 .choices { gap: 0.5rem }
 .springs { flex: 5; align-items: center }
 .sizes { flex: 3; gap: 0 }

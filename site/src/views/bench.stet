@@ -5,6 +5,7 @@ import ../paint/blowers { dye_of }
 import ../rules/plant { Spring }
 import ../rules/shape { FrondSize }
 import ../workshop
+import ../world
 
 pub view Bench() {
   <div class="bench">
@@ -12,6 +13,9 @@ pub view Bench() {
       <CraftButton craft={:grow}><Icon name={icons.leaf}/></CraftButton>
       <CraftButton craft={:paint}><Icon name={icons.paintbrush}/></CraftButton>
       <CraftButton craft={:snip}><Icon name={icons.scissors}/></CraftButton>
+      <button disabled={world.history.steps.is_empty()} on.click={workshop.undo()}>
+        <Icon name={icons.undo_2}/>"Undo"
+      </button>
       <button aria-label="Grow a stem" on.click={workshop.grow_stem()}>
         <Icon name={icons.plus}/>"Stem"
       </button>

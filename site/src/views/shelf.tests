@@ -108,3 +108,26 @@ test "a fern that another tab adds to a full shelf waits for room, and isn't los
   for step in ["Throw away", "Throw it away"] { tab.click(step) }
   expect names(tab).size == 8 and tab.count(css(".notice")) == 0
 }
+
+test "Undo's case 7: an undo is saved at once, and a reload or another fern forgets her steps" {
+  tab = open_workshop()
+  press_all(tab, "up up g down down 5 g")
+  expect has_pink(tab)
+  tab.press("z")
+  reopen_workshop(tab)
+  expect gauges(tab) == "yellow 0 / 34, green 0 / 40" and not has_pink(tab)
+  expect tab.is_disabled("Undo")
+
+  grow(tab, "small", "blue", 7)
+  expect not tab.is_disabled("Undo")
+  for choice in ["New fern", "Fern 1"] {
+    tab.click(choice)
+    expect tab.is_disabled("Undo")
+  }
+}
+
+test "her steps go with a fern that's thrown away" {
+  tab = open_workshop()
+  for choice in ["Grow a stem", "Throw away", "Throw it away"] { tab.click(choice) }
+  expect gauges(tab) == "green 0 / 40" and tab.is_disabled("Undo")
+}

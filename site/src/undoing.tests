@@ -1,0 +1,197 @@
+import test_tabs { BrowserTab, css, open_blank_tab, wait }
+import ./driving {
+  click_bud, click_stem, gauges, grow, is_blowing, open_workshop, press_all, seals, tap_with,
+}
+
+with test_tabs
+
+fn report(tab: BrowserTab) -> Text { tab.texts(css(".stage [role=status]")).join("") }
+
+test "case 1: Undo takes back a snip, a paint and a grow, and says so" {
+  tab = open_workshop()
+  expect tab.is_disabled("Undo")
+  grow(tab, "large", "yellow", 6)
+  for choice in ["Paint", "blue"] { tab.click(choice) }
+  for _ in 0..2 { click_bud(tab, 6) }
+  tab.click("Snip")
+  click_bud(tab, 6)
+
+  for (shown, heard) in [
+    ("green 0 / 40, blue 0 / 50", "Took back snipping off blue frond 1. 2 steps left."),
+    ("yellow 0 / 50, green 0 / 40", "Took back painting yellow frond 1 blue. 1 step left."),
+    ("green 0 / 40", "Took back growing yellow frond 1. 0 steps left."),
+  ] {
+    tab.click("Undo")
+    expect gauges(tab) == shown and report(tab) == heard
+  }
+
+  expect tab.is_disabled("Undo")
+}
+
+// Leaves a large yellow frond on bud 1 and a small pink one on bud 6, both full, and the keys aimed
+// at the yellow one. She's still blowing.
+fn open_with_full_fronds() -> BrowserTab {
+  tab = open_workshop()
+  grow(tab, "large", "yellow", 0)
+  grow(tab, "small", "pink", 5)
+  press_all(tab, "escape up up k")
+  wait(8250ms)
+  tab
+}
+
+test "cases 2 and 3: a frond comes back in mid-breath with its air, and its pin" {
+  tab = open_with_full_fronds()
+  tab.press("x")
+  expect gauges(tab) == "green 40 / 40, pink 18 / 18"
+  tab.press("z")
+  expect gauges(tab) == "yellow 50 / 50, green 40 / 40, pink 18 / 18" and is_blowing(tab)
+
+  for (key, spare) in [("h", 3), ("x", 4), ("z", 3), ("h", 4)] {
+    tab.press(key)
+    expect tab.is_visible("Pin, {spare} left")
+  }
+
+  expect report(tab) == "Patched yellow frond 1."
+}
+
+test "case 4: a stem comes back in its place, with its fronds" {
+  tab = open_workshop()
+  press_all(tab, "3 n 5 s s down g down g up up up")
+  for _ in 0..12 { tab.press("up") }
+  expect tab.texts(css(".offer")) == ["Chosen: left stem"]
+
+  // A Z does nothing while she's being asked.
+  press_all(tab, "x z")
+  tab.click("Snip it")
+  expect gauges(tab) == "green 0 / 40"
+  tab.click("Undo")
+  expect gauges(tab) == "green 0 / 40, blue 0 / 40, pink 0 / 36"
+  expect report(tab) == "Took back snipping off left stem. 3 steps left."
+}
+
+test "case 5: undoing one frond leaves another's peg and air" {
+  tab = open_with_full_fronds()
+  press_all(tab, "p k")
+  wait(4s)
+  tab.click("Undo")
+  expect gauges(tab) == "yellow 50 / 50, green 3 / 40"
+  expect seals(tab) == ["50 units", "yellow frond 1"]
+
+  // The next step is the pinched frond itself, which has to wait.
+  tab.click("Undo")
+  expect tab.is_visible(
+    "Can't undo growing yellow frond 1 yet. That has a peg in it. Release the peg first."
+  )
+  expect gauges(tab) == "yellow 50 / 50, green 3 / 40"
+  for choice in ["Release yellow frond 1", "Undo"] { tab.click(choice) }
+  expect gauges(tab) == "green 3 / 40"
+}
+
+test "case 6: only the last twenty steps can be undone" {
+  tab = open_workshop()
+  press_all(tab, "up 4 c")
+  for _ in 0..10 { press_all(tab, "3 c 5 c") }
+  for _ in 0..20 { tab.click("Undo") }
+  tab.press("z")
+  expect gauges(tab) == "violet 0 / 40" and tab.is_disabled("Undo")
+}
+
+test "a frond comes back empty to a stem that has curled up, or has been pinched" {
+  tab = open_with_full_fronds()
+  press_all(tab, "x down p z")
+  expect gauges(tab) == "yellow 0 / 50, green 40 / 40, pink 18 / 18"
+  expect seals(tab) == ["58 units", "main stem"]
+  expect tab.is_visible("It came back empty, since a peg is keeping its stem's air.")
+
+  tab.press("p")
+  wait(8250ms)
+  press_all(tab, "up x k")
+  wait(4s)
+  tab.press("z")
+  expect gauges(tab) == "yellow 0 / 50, green 0 / 40, pink 0 / 18"
+}
+
+test "a frond comes back without its pin if all four are in use" {
+  tab = open_with_full_fronds()
+  press_all(tab, "n n h x down h")
+  for _ in 0..6 { tab.press("up") }
+  tab.press("h")
+  for steps in [7, 13] {
+    for _ in 0..steps { tab.press("up") }
+    tab.press("h")
+  }
+
+  expect tab.is_visible("Pin, 0 left")
+  tab.press("z")
+  expect gauges(tab) == "yellow 50 / 50, green 40 / 40, pink 18 / 98"
+    and tab.is_visible("Pin, 0 left")
+  expect tab.is_visible("It came back without 1 pin, since you had no more to spare.")
+}
+
+test "a refusal, a tool, a name and Start over aren't steps, and leave hers to be undone" {
+  tab = open_workshop()
+  press_all(tab, "up up g g down x p h")
+  tab.type("Name", "Toots")
+  for choice in ["Start over", "Toots", "Undo"] { tab.click(choice) }
+  expect gauges(tab) == "green 0 / 40" and tab.value("Name") == "Toots" and tab.is_disabled("Undo")
+}
+
+test "Z undoes one step, alone or with Ctrl or Cmd, however long it's held" {
+  tab = open_workshop()
+  press_all(tab, "up 1 c 3 c 4 c 5 c")
+  tab.press("ctrl+z")
+  expect gauges(tab) == "violet 0 / 40"
+  press_all(tab, "meta+z ctrl+shift+z")
+  expect gauges(tab) == "blue 0 / 40"
+  tab.key_down("z")
+  tab.key_repeat("z")
+  expect gauges(tab) == "yellow 0 / 40"
+}
+
+test "the keys go on working when Undo is grayed under the focus" {
+  tab = open_workshop()
+  tab.press("n")
+  tab.key_down("space")
+  tab.click("Undo")
+  tab.key_up("space")
+  expect not is_blowing(tab)
+  tab.press("n")
+  expect gauges(tab) == "yellow 0 / 40, green 0 / 40"
+}
+
+test "case 8: Z undoes nothing in her fern's name, the garden or a trick" {
+  tab = open_workshop()
+  tab.press("n")
+  tab.type("Name", "Bu")
+  tab.press("z")
+  expect tab.value("Name") == "Buz"
+  tab.press("ctrl+z")
+  expect gauges(tab) == "yellow 0 / 40, green 0 / 40"
+
+  for mode in ["Garden", "Tricks"] {
+    tab.click(mode)
+    before = tab.screen()
+    press_all(tab, "z ctrl+z")
+    expect tab.screen() == before
+  }
+
+  tab.click("My ferns")
+  expect gauges(tab) == "yellow 0 / 40, green 0 / 40" and tab.is_disabled("Undo")
+}
+
+test "case 8: on a phone, a second finger presses Undo while the first is blowing" {
+  (width, height) = each((390, 664), (800, 380))
+  tab = open_blank_tab()
+  tab.add_touch_screen()
+  tab.resize(width, height)
+  tab.visit("/")
+  tab.set_frame_rate(4)
+  for choice in ["My ferns", "Grow a stem", "Grow a stem"] { tab.tap(choice) }
+  undo = tab.bounding_box("Undo")
+  expect undo.x + undo.width <= F64(width) and undo.y + undo.height <= F64(height)
+  expect not tab.overflows_horizontally(css(".crafts button"))
+
+  tab.finger_down("Hold to blow", 20.0, 20.0)
+  tap_with(tab, 2, "Undo", 20.0, 20.0)
+  expect gauges(tab) == "yellow 0 / 40, green 0 / 40" and is_blowing(tab)
+}

@@ -4,6 +4,7 @@ import ./keeping
 import ./rules/play { Tool }
 import ./rules/shape { Site, coil_at, site_of }
 import ./scene/geometry { Spot }
+import ./scene/outline { bud_near }
 import ./scene/picking { can_choose, coil_near, next_coil, part_near }
 import ./world
 
@@ -41,10 +42,10 @@ fn aimed_site() -> Site? {
   outline = try world.outline
   match (@aim, @held) {
     (:keys_on_outline(site), _) => outline.sites().first_where(it => it == site)
-    (:pointer(spot, reach, _), :craft(:grow)) => outline.bud_near(spot, reach)
+    (:pointer(spot, reach, _), :craft(:grow)) => bud_near(world.buds, spot, reach)
     (:pointer(spot, reach, pixel), :craft(_)) => {
       fern = world.current.fern
-      site_of(fern.plant, try part_near(fern, world.tubes, world.open_tubes, spot, reach, pixel))
+      site_of(fern.plant, try part_near(fern, world.tubes, world.outline_tubes, spot, reach, pixel))
     }
     else => none
   }

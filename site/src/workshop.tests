@@ -52,8 +52,8 @@ test "the outline shows a frond in its color while the fern is curled up" {
   (x, y) = bud_place(tab, Site { place: :middle, bud: 10 })
   grow(tab, "large", "pink", 10)
   wait(250ms)
-  faint = tab.color_at(css("#scenery"), x, y)
-  expect faint.r > faint.g + 30 and faint.r < 128
+  faint = tab.color_at(css("#fern"), x, y)
+  expect faint.r > faint.g + 100 and 50 < faint.a < 128
 }
 
 fn rest_with_108_sealed(tab: BrowserTab) {

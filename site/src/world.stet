@@ -6,7 +6,7 @@ import ./rules/history { History }
 import ./rules/play { Outcome, Play, Tool }
 import ./rules/toots { Toots }
 import ./scene/motion { Motion }
-import ./scene/outline { Outline }
+import ./scene/outline { BudMark, Outline }
 import ./scene/pose
 import ./sound
 
@@ -26,7 +26,12 @@ pub var history = History()
 // Whether the person has asked their device for less motion.
 pub var is_calm = false
 
-pub live tubes = pose.pose(@current.fern.plant, @paper.stances(@current.fern, @is_calm))
+live stances = @paper.stances(@current.fern, @is_calm)
+pub live tubes = pose.pose(@current.fern.plant, @stances)
+
+// Her outline and its buds, which sway with the fern.
+pub live outline_tubes = pose.swaying_open_pose(@current.fern.plant, @stances)
+pub live buds: List<BudMark> = @outline?.buds_on(@current.fern.plant, @outline_tubes) else []
 
 pub fn begin(take next: Play, is_her_own: Bool) {
   @paper = Motion(next.fern)

@@ -1,7 +1,7 @@
 // Paints the outline that a child builds by, and the buds that she could grow a frond on.
 import browser
 import ../rules/plant { Plant, Spring }
-import ../scene/outline { BudMark, Outline }
+import ../scene/outline { BudMark }
 import ../scene/pose { Tube }
 import ./blowers { dye_of }
 import ./brush { Pen, add_polygon, at_spot, dot, stroke, stroke_shape, trace_line }
@@ -9,18 +9,30 @@ import ./tools { halo }
 
 const bud_radius = 1.5
 
-// `tubes` is the plant as it is when it's fully open.
-pub fn paint_outline(pen: Pen, plant: Plant, tubes: [Tube], outline: Outline) {
+// `tubes` is the plant as it would be fully open, and `drawn` as it is. A tube that's drawn fully
+// open needs no outline.
+pub fn paint_outline(pen: Pen, plant: Plant, tubes: [Tube], drawn: [Tube], buds: [BudMark]) {
   pen.global_alpha = 0.3
   for id, coil in plant.coils {
     if plant.is_leaflet(id) { continue }
     end = if coil.parent is none { id + 1 } else { coil.branch_end }
     pen.begin_path()
-    for tube in tubes[id..end] { add_polygon(pen, tube.seam(0.0)) }
+    for part in id..end {
+      if drawn[part].rolled == 0.0 { continue }
+
+      // This is painted in every frame, and a leaflet is too short for its bend to be missed.
+      tube = tubes[part]
+      if part == id {
+        add_polygon(pen, tube.seam(0.0))
+      } else {
+        add_polygon(pen, [tube.foot, tube.tip()])
+      }
+    }
+
     stroke(pen, dye_of(coil.spring).paper, tubes[id].width * 0.7)
   }
 
-  for mark in outline.buds {
+  for mark in buds {
     if not mark.is_empty { continue }
     trace_line(pen, [mark.foot, mark.center()])
     stroke(pen, "#d9f9b4", 0.25)

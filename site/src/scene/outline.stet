@@ -1,14 +1,15 @@
 // The outline of a child's own fern, as it would lie fully open. She builds by it, so the fern
 // itself may be curled up.
 import ../rules/plant { Plant }
-import ../rules/shape { Frond, Site, Stem, buds_on_a_stem, plant_of, stems_of }
+import ../rules/shape { Frond, Site, Stem, buds_on_a_stem, coil_at, plant_of, stems_of }
 import ./geometry { Spot }
 import ./pose { Tube, open_pose }
 
 // A bud is marked a little way out from its stem, which keeps the two sides apart for a finger.
 const bud_stalk = 4.5
 
-pub data BudMark { site: Site, foot: Spot, is_empty: Bool }
+// `opening` and `lean` are those of a frond that grows there.
+pub data BudMark { site: Site, opening: Int, lean: F64, foot: Spot, is_empty: Bool }
 
 pub fn BudMark.center(self) -> Spot { @foot.ahead(bud_stalk) }
 
@@ -28,7 +29,14 @@ pub fn Outline.new(plant: Plant) -> Outline {
     tubes = open_pose(bushy)
     for bud, id in bushy.sides_of(0) {
       is_empty = stem.fronds.all(frond => frond.bud != bud)
-      buds.push(BudMark { site: Site { place: stem.place, bud }, foot: tubes[id].foot, is_empty })
+      (site, coil) = (Site { place: stem.place, bud }, bushy.coils[id])
+      buds.push(BudMark {
+        site,
+        opening: coil.opening,
+        lean: coil.form.lean,
+        foot: tubes[id].foot,
+        is_empty,
+      })
     }
 
     fullest.extend(tubes)
@@ -37,10 +45,18 @@ pub fn Outline.new(plant: Plant) -> Outline {
   Outline { stems, buds, fullest }
 }
 
+// The buds, moved to where their stems are in these open tubes.
+pub fn Outline.buds_on(self, plant: Plant, tubes: [Tube]) -> List<BudMark> {
+  @buds.map(mark => {
+    stem = coil_at(plant, Site { place: mark.site.place }) else panic("a bud has no stem")
+    BudMark { ..mark, foot: tubes[stem].joint(mark.opening).0.turned(mark.lean) }
+  })
+}
+
 // The bud that's nearest to the spot, if any is within reach.
-pub fn Outline.bud_near(self, spot: Spot, reach: F64) -> Site? {
+pub fn bud_near(buds: [BudMark], spot: Spot, reach: F64) -> Site? {
   var nearest: Site? = none, least_gap = bud_stalk / 2.0 + reach
-  for mark in @buds {
+  for mark in buds {
     gap = mark.center().distance_to(spot)
     if gap < least_gap { (nearest, least_gap) = (some(mark.site), gap) }
   }

@@ -95,7 +95,7 @@ pub fn Tube.spiral(self) -> List<Spot> {
 }
 
 // Where a side coil is joined, and how far it has emerged. A covered one rides the roll as a bud.
-fn Tube.joint(self, opening: Int) -> (Spot, F64) {
+pub fn Tube.joint(self, opening: Int) -> (Spot, F64) {
   place = F64(opening) + 0.25
   depth = place - @unrolled
   if depth <= 0.0 { return (@at(place), 1.0) }
@@ -135,6 +135,14 @@ pub fn pose(plant: Plant, stances: [Stance]) -> List<Tube> {
 
 pub fn open_pose(plant: Plant) -> List<Tube> {
   pose(plant, plant.coils.map(coil => Stance { unrolled: F64(coil.length) }))
+}
+
+// Where the tubes would lie if they were all open, and swayed as they do now. What's open of a tube
+// lies just along this.
+pub fn swaying_open_pose(plant: Plant, stances: [Stance]) -> List<Tube> {
+  pose(plant, List.filled_by(stances.size, id => {
+    Stance { ..stances[id], unrolled: F64(plant.coils[id].length) }
+  }))
 }
 
 // Widens the bounds to hold every tip, with its feathers.

@@ -10,7 +10,6 @@ import ../paint/sketch { paint_bud_aim, paint_empty_buds, paint_outline }
 import ../paint/party { paint_party, party_snapshot }
 import ../paint/scenery { paint_scenery, paint_stones }
 import ../paint/tools { paint_aim, paint_tools }
-import ../rules/shape { Stem }
 import ../scene/geometry { Bounds, Camera }
 import ../scene/pose
 import ../show
@@ -29,15 +28,11 @@ live bounds = pose.room_for(world.outline?.fullest else world.open_tubes, ground
 
 var camera = Camera(ground, 1.0, 1.0)
 
-// The shape whose outline is painted on the scenery.
-var outlined: List<Stem>? = none
-
 // A snip may put a question under the pointer, and the rest of that click mustn't answer it, or
 // take the focus from it.
 live may_ask = hand.held == :craft(:snip)
 
-// The scenery has a canvas of its own, so that it's painted only when the camera moves or the
-// outline changes.
+// The scenery has a canvas of its own, so that it's painted only when the camera moves.
 pub view Stage() {
   <div class="stage">
     <canvas id="scenery" aria-hidden="true"></canvas>
@@ -104,15 +99,11 @@ fn animate(canvas: HTMLCanvasElement) {
 
 fn aim_camera(canvas: HTMLCanvasElement) {
   fitted = Camera(@bounds, F64(max(canvas.client_width, 1)), F64(max(canvas.client_height, 1)))
-  if fitted == @camera and world.outline?.stems == @outlined { return }
+  if fitted == @camera { return }
   @camera = fitted
-  @outlined = world.outline?.stems
   pen = document.element("canvas#scenery").get_context("2d") else return
   prepare(pen, fitted)
   paint_scenery(pen, fitted.in_view())
-  if world.outline is some(outline) {
-    paint_outline(pen, world.current.fern.plant, world.open_tubes, outline)
-  }
 }
 
 fn paint_frame(pen: Pen) {
@@ -121,7 +112,11 @@ fn paint_frame(pen: Pen) {
   prepare(pen, @camera)
   if hand.target is some(id) {
     end = fern.plant.coils[id].branch_end
-    paint_aim(pen, (if hand.site is none { world.tubes } else { world.open_tubes })[id..end])
+    paint_aim(pen, (if hand.site is none { world.tubes } else { world.outline_tubes })[id..end])
+  }
+
+  if world.outline is not none {
+    paint_outline(pen, fern.plant, world.outline_tubes, world.tubes, world.buds)
   }
 
   if show.has_won and show.seconds_since_win is some(since) {
@@ -138,10 +133,10 @@ fn paint_frame(pen: Pen) {
 }
 
 fn paint_buds(pen: Pen) {
-  outline = world.outline else return
-  if outline.buds.first_where(mark => mark.is_empty and mark.site == hand.site) is some(mark) {
+  if world.outline is none { return }
+  if world.buds.first_where(mark => mark.is_empty and mark.site == hand.site) is some(mark) {
     paint_bud_aim(pen, mark)
   }
 
-  if hand.held == :craft(:grow) { paint_empty_buds(pen, outline.buds, workshop.spring) }
+  if hand.held == :craft(:grow) { paint_empty_buds(pen, world.buds, workshop.spring) }
 }

@@ -1,12 +1,12 @@
 // These read the canvas's pixels in the third trick, which has each kind of goal. The places were
 // read off a picture of the page.
 import test_tabs { BrowserTab, becomes_true, css, open_blank_tab, wait }
-import ../driving { open_page, press_all, readings, seals }
+import ../driving { bud_place, open_page, open_workshop, press_all, readings, seals }
 import ../rules/building { play_with }
 import ../rules/fern { Fern }
 import ../rules/garden
 import ../rules/samples { largest_shape }
-import ../rules/shape { plant_of }
+import ../rules/shape { Site, plant_of }
 import ../scene/motion { Motion }
 import ../scene/outline { Outline }
 
@@ -275,4 +275,33 @@ test "a win fills the sky with a party, until she starts over" {
   tab.click("Start over")
   wait(250ms)
   expect not is_sky_decorated(tab)
+}
+
+// Halfway between the first of these that's true and the last.
+fn middle_of(row: [Bool]) -> F64 {
+  first = row.find(true) else panic("the row has none")
+  F64(first + (row.find_last_where(it => it) else first)) / 2.0
+}
+
+test "her outline and the aim's halo sway with her fern, whether it's curled up or open" {
+  set_time_limit(120s)
+  tab = open_workshop()
+  tab.set_reduced_motion(false)
+  tab.click("Peg, 8 left")
+  (x, y) = bud_place(tab, Site { place: :middle, bud: 11 })
+  press_all(tab, each("up", "up k"))
+  wait(11750ms)
+  var middles = List<F64>()
+
+  // The breeze goes from one side to the other in this time.
+  for _ in 0..2 {
+    wait(3500ms)
+    row = List.filled_by(70, i => tab.color_at(css("#fern"), x - 62.0 + F64(i), y - 12.0))
+    halo = middle_of(row.map(it => it.a > 50 and it.r > it.g + 10))
+    stem = middle_of(row.map(it => it.a > 50 and it.g > it.r + 20))
+    expect (halo - stem).abs() <= 1.5
+    middles.push(stem)
+  }
+
+  expect (middles[0] - middles[1]).abs() > 6.0
 }

@@ -6,11 +6,17 @@ import ./brush { Pen, at_spot, dot, fill_shape, stroke, stroke_shape, trace_line
 
 const horizon = -5.0
 const column_width = 7.0
+const moon_radius = 3.4
 
-pub fn paint_scenery(pen: Pen, view: Bounds) {
+// The mute button takes this many pixels at the right of the sky, with a margin.
+const mute_room = 60.0
+
+// `pixel` is the size of a screen pixel in the scene.
+pub fn paint_scenery(pen: Pen, view: Bounds, pixel: F64) {
   paint_sky(pen, view)
   paint_stars(pen, view)
-  paint_moon(pen, view.right * 0.72, view.top * 0.82)
+  moon_x = min(view.right * 0.72, view.right - mute_room * pixel - moon_radius)
+  paint_moon(pen, moon_x, view.top * 0.82)
   paint_sea(pen, view)
   for row in 0..7 { paint_columns(pen, view, row) }
   paint_crack(pen)
@@ -45,7 +51,7 @@ fn paint_stars(pen: Pen, view: Bounds) {
 
 fn paint_moon(pen: Pen, x: F64, y: F64) {
   paint_glow(pen, x, y, 15.0, "255 236 200")
-  dot(pen, x, y, 3.4, "#fdf0d2")
+  dot(pen, x, y, moon_radius, "#fdf0d2")
   for (right, down, radius) in [(-1.1, -0.8, 0.75), (1.2, 0.5, 0.5), (-0.2, 1.7, 0.4)] {
     dot(pen, x + right, y + down, radius, "#ecdab8")
   }

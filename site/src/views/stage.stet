@@ -103,7 +103,7 @@ fn aim_camera(canvas: HTMLCanvasElement) {
   @camera = fitted
   pen = document.element("canvas#scenery").get_context("2d") else return
   prepare(pen, fitted)
-  paint_scenery(pen, fitted.in_view())
+  paint_scenery(pen, fitted.in_view(), fitted.pixel())
 }
 
 fn paint_frame(pen: Pen) {

@@ -305,3 +305,23 @@ test "her outline and the aim's halo sway with her fern, whether it's curled up 
 
   expect (middles[0] - middles[1]).abs() > 6.0
 }
+
+test "on a phone, the moon is clear of the mute button" {
+  set_time_limit(120s)
+  (width, height) = each((390, 664), (800, 380))
+  tab = open_page()
+  tab.resize(width, height)
+  mute = tab.bounding_box("Mute")
+  for choice in ["Garden", "Tricks", "My ferns", "Grow a stem"] {
+    tab.click(choice)
+    wait(250ms)
+
+    // This row goes through the middle of the moon, to within a few pixels.
+    y = (tab.bounding_box(css("#fern")).height - 70.0) * 0.18
+    is_moon = List.filled_by(24, i => {
+      tab.color_at(css("#scenery"), mute.x - 48.0 + 4.0 * F64(i), y).r > 220
+    })
+
+    expect is_moon[..11].count(it => it) >= 5 and not is_moon[11..].has(true)
+  }
+}

@@ -147,6 +147,42 @@ pub fn Plant.painted(self, id: Int, spring: Spring) -> Plant {
   }))
 }
 
+// Each way of changing a plant has an exact inverse, which Undo relies on.
+pub proof fn grafting_undoes_pruning(before: Plant, id: Size) {
+  require id < before.coils.size
+
+  claim if before.pruned(id) returns rest {
+    if before.branch(id) returns branch {
+      if rest.grafted(before.coils[id].parent, id, branch) returns after {
+        identical(after, before)
+      }
+    }
+  }
+}
+
+pub proof fn pruning_undoes_grafting(before: Plant, parent: Size?, at: Size, branch: Plant) {
+  require at <= before.coils.size
+  require branch.coils.size > 0 and branch.coils[0].branch_end == branch.coils.size
+
+  claim if before.grafted(parent, at, branch) returns grown {
+    if grown.pruned(at) returns after { identical(after, before) }
+  }
+}
+
+// A frond of hers is always one color, with its leaflets.
+pub proof fn painting_undoes_painting(before: Plant, id: Size, spring: Spring) {
+  require id < before.coils.size
+
+  spec coil = before.coils[id]
+
+  require coil.parent is none
+    or every it in id..coil.branch_end { before.coils[it].spring == coil.spring }
+
+  claim if before.painted(id, spring) returns painted {
+    if painted.painted(id, coil.spring) returns after { identical(after, before) }
+  }
+}
+
 // Whether the coil is that stem, or grows from it at any depth.
 pub fn Plant.is_within(self, id: Int, stem: Int) -> Bool {
   claim result == (stem <= id < @coils[stem].branch_end)

@@ -60,6 +60,7 @@ Undoing:
 
 - Undo, or Z alone or with Ctrl or Cmd, takes back her last grow, paint or snip, up to twenty steps. It doesn't ask, works in mid-breath, and is saved like any other change. There's no Redo, so a Z that's held down undoes only one step.
 - What she grew goes away, and what she painted gets its old color. What she snipped comes back in its place, with its size, color, fronds, air and pins.
+- That air isn't blown in, so it doesn't wait its turn under rule 2. It follows the usual rules from then on.
 - Nothing else is a step, and nor is a refused action, or painting something the color that it has.
 - Her steps are forgotten when she opens another fern, leaves My ferns or reloads, and when another tab changes this fern.
 - A screen reader hears what was taken back, and how many steps are left.
@@ -94,6 +95,7 @@ These are proved for every call that returns, and all but the last of the code i
 - **Tricks.** Each of a trick's wishes has a goal, which is met just when its frond is full, halfway or empty, as asked. A trick is done only if its goals are met and no unit could move by itself.
 - **Progress.** Recording a win adds its name, keeps every earlier one, and marks no other trick as done.
 - **Building.** A fern that's been grown, painted or snipped is held to rules 1 to 3 like any other. Every coil that's left has the air, the peg and the pin that it had, and every pinched branch has the same count. What's grown is empty, and paint changes only the springs that it should. A snip is refused just for a branch with a peg in it, air behind a peg, or the last stem. What's grown, where, and when growing is refused are only tested.
+- **Undo.** It takes back the newest step, and at most twenty are kept. Every coil outside that step's part keeps its air, peg, pin and color, every pinched branch keeps its count, and no more than four pins are in use. A snipped branch comes back with exactly its air if its bud is uncovered and it isn't behind a peg, and otherwise empty, with as many of its pins as are spare. Only undoing a grow is ever refused, just when a snip would be, and the step then stays. Growing, painting and snipping a plant each have an exact inverse. That each step is recorded rightly, so that undoing them all gives back her shape and colors, is only tested.
 - **Reopening.** A saved fern opens only if it keeps rule 1, has no coil overfull, and uses no more than eight pegs and four pins. It then has the saved pegs and pins, and each pinched-off coil has its saved air. That its shape is read back the same, which its counts rely on, is only tested.
 - **Toots.** A weaker spring has a higher note.
 - **One fern at a time.** Changing or removing a fern on the shelf leaves the others as they were. The step that stores a fern she has changed, or erases one, writes no key but that fern's. The saves that the page makes by itself, and taking in another tab's changes, are only tested.
@@ -108,7 +110,9 @@ That a plant's coils form a tree is checked each time that one is built or chang
 
 - Against a plain model, on random plants with pegs and pinholes: which of two equal springs moves, which coil gives up its air first in settling or a leak, that a beat takes each step once and in order, and how often a pinhole leaks.
 - Building, against a second plain model, on random runs of growing, painting, snipping, blowing and tools. Random ferns are also saved and read back, and damaged ones are turned away.
-- The ticket's cases 1 to 6 and 8 on the page, along with a full store, two tabs that change one fern, and the questions that come before a snip or a throw. For case 7, the size of the largest fern, that it's in view, and both refusals.
+- Undo, against a third model that remembers the whole fern before each step, on random runs that end by undoing everything.
+- Undo's eight cases on the page, with its keys, what a screen reader is told, when her steps are forgotten, and each place where a rule outranks it.
+- The cases 1 to 6 and 8 of My ferns on the page, along with a full store, two tabs that change one fern, and the questions that come before a snip or a throw. For case 7, the size of the largest fern, that it's in view, and both refusals.
 - When a frond toots, and that muting is remembered, with a fake speaker. Nobody has listened to the real one.
 - That trick 5 is called lost just when a known way to win it fails, after random play.
 - That a phone shows the fern, its buttons and each riddle together, and that eight tags on an open fern stay in view and apart.
@@ -116,13 +120,14 @@ That a plant's coils form a tree is checked each time that one is built or chang
 - That each trick can be done, with its goals on the right fronds, and doesn't count while a breath holds the pose.
 - That the drawing follows the air, and never shows a side coil open inside its parent's roll. That's tried on random plants and on each species, with pegs and pinholes.
 - By the canvas's pixels, in one trick: which stars are filled, which sleepers are awake, where a pin is, the aim's halo, and four of the five colors. Also that a win fills the sky, and that the outline and the shelf's picture follow her fern.
+- That the outline, its buds and the halo stay on a swaying fern, and that a phone's mute button leaves the moon clear.
 - That a peg's tag has its branch's count as its text, that the painted number changes with it, and that it gains a digit just at 10 and at 100. The painted digits aren't read, since fonts differ.
 - That a click on a peg, its tag or a pin's head picks that coil, on each species, and that the keys can take back every tool, on random plants.
 - That progress from the first version still opens, each trick keeps its saved name, and two tabs keep each other's wins. `stet check` also compares its type and its key with the record in saved/.
 - That each tab keeps its pose, and that the buttons leave the fern clear at 60 sizes of window.
 - The counts in the panel, the mouse, touch and the keys. Each button answers a second finger while the first is blowing, and none is pressed by a key that's blowing.
 
-The scenery, the child and the help's colors were only checked by eye. By `stet profile`, with no GPU, a frame of the largest fern that she can build takes 16 to 17 ms as it fills, and 15 ms once it's full. The garden's take 11 to 14 ms, and 13 ms. Neither has been timed on a phone.
+The scenery, the child and the help's colors were only checked by eye. By `stet profile`, with no GPU, a frame of the largest fern that she can build takes 16 to 17 ms as it fills, and 15 ms once it's full. The garden's take 11 to 14 ms, and 13 ms. Those times are from before the outline swayed. On a slower, busier machine, that added 1 to 4 ms to the largest fern's 8 to 10 while it's curled up, and nothing that stood out from the noise as it fills or once it's full. None has been timed on a phone.
 
 ## Stet's parts
 

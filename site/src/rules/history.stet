@@ -31,15 +31,25 @@ fn take_back(fern: Fern, step: Step) -> Rebuilt {
   }
 }
 
-// No coil outside the step's own part has changed.
+// The step's own part is as it was, so far as the rules allow, and no other coil has changed.
 spec fn has_only_undone(before: Fern, after: Fern, step: Step) -> Bool {
   match step {
     :grow(at) => has_only_lost(before, after, at)
-    :paint(at, _) => after.air.size == before.air.size and every id, coil in before.plant.coils {
+    :paint(at, was) => after.air.size == before.air.size and every id, coil in before.plant.coils {
+      is_part =
+        id == at or (before.plant.coils[at].parent is not none and before.plant.is_within(id, at))
       is_undisturbed(before, id, after, id)
-        and (before.plant.is_within(id, at) or after.plant.coils[id].spring == coil.spring)
+        and after.plant.coils[id].spring == if is_part { was } else { coil.spring }
     }
-    :snip(cutting) => has_only_gained(before, after, cutting.at)
+    :snip(cutting) => {
+      Cutting { at, branch, .. } = cutting
+      may_have_air = laws.is_in_reach(after, at) and laws.chamber(after, at) == laws.mouthpiece
+      has_only_gained(before, after, at)
+        and after.holes.size == min(before.holes.size + branch.holes.size, 4)
+        and every id, units in branch.air {
+          after.air[at + id] == if may_have_air { units } else { 0 }
+        }
+    }
   }
 }
 

@@ -82,29 +82,34 @@ Keeping:
 
 ## What's proved
 
-These are proved for every call that returns, and all but the last of the code in site/src/rules. Their terms, such as "shares air" and "could open", are defined in laws.stet, apart from the code that they judge.
+The proofs cover the rules in site/src/rules, for every call that returns. Terms such as "shares air" and "could open" are defined in laws.stet, apart from the code that they judge.
+
+Air moves one unit at a time, in ticks called beats.
 
 - **Rule 1.** No side coil has air or a peg unless its parent is unrolled past it. No coil has less than no air, or more than it holds.
-- **Rule 2.** A unit never goes to a coil while a weaker one that shares its air could open. That means any coil that's uncovered and not full, unless the air would have to pass a pinhole to reach its roll. A pinhole anywhere else keeps nothing shut.
+- **Rule 2.** Air that's blown in, or settles behind a peg, never goes to a coil while a weaker one that shares its air could open. A coil could open if it's uncovered and not full, and the air needn't pass a pinhole to reach its roll. Air that Undo brings back doesn't follow this rule.
 - **Rule 3.** However long you blow or wait, a pinched branch with no pinhole keeps its exact count. Its peg comes off only when that very peg is released.
-- **Tools.** A tool moves no air, and changes no other coil's peg or pinhole. It works whenever its coil is uncovered and one is spare, and using it again always undoes it. That the page lets you choose that coil is only tested. No more are in use than the kit has.
+- **Tools.** A peg or a pin moves no air, and changes no other coil's peg or pinhole. It works whenever its coil is uncovered and one is spare, and using it there again takes it out. No more are in use than the kit has.
 - **Blowing.** Each beat of a breath puts in exactly one unit, if a coil that it reaches could open.
-- **Snapping back.** Each beat without a breath lets one unit out, from the stiffest coil that's free to close and isn't pinched off. That stops only when every coil that isn't pinched off is curled up, or has rolled back to a side branch with a peg in it.
-- **Behind a peg.** Settling only passes a unit from a stiffer coil to a weaker one, and does so whenever rule 2 and the rolls allow.
-- **Pinholes.** Only an uncovered pinhole leaks, and it never lets its own coil down below halfway. It leaks until the coil is halfway, and takes only air that's beyond a pinhole. The exception is a coil that a peg props open, where it drains what it can of the air that the coil shares.
-- **Tricks.** Each of a trick's wishes has a goal, which is met just when its frond is full, halfway or empty, as asked. A trick is done only if its goals are met and no unit could move by itself.
-- **Progress.** Recording a win adds its name, keeps every earlier one, and marks no other trick as done.
-- **Building.** A fern that's been grown, painted or snipped is held to rules 1 to 3 like any other. Every coil that's left has the air, the peg and the pin that it had, and every pinched branch has the same count. What's grown is empty, and paint changes only the springs that it should. A snip is refused just for a branch with a peg in it, air behind a peg, or the last stem. What's grown, where, and when growing is refused are only tested.
-- **Undo.** It takes back the newest step, and at most twenty are kept. Every coil outside that step's part keeps its air, peg, pin and color, every pinched branch keeps its count, and no more than four pins are in use. A snipped branch comes back with exactly its air if its bud is uncovered and it isn't behind a peg, and otherwise empty, with as many of its pins as are spare. Only undoing a grow is ever refused, just when a snip would be, and the step then stays. Growing, painting and snipping a plant each have an exact inverse. That each step is recorded rightly, so that undoing them all gives back her shape and colors, is only tested.
-- **Reopening.** A saved fern opens only if it keeps rule 1, has no coil overfull, and uses no more than eight pegs and four pins. It then has the saved pegs and pins, and each pinched-off coil has its saved air. That its shape is read back the same, which its counts rely on, is only tested.
+- **Snapping back.** Each beat without a breath lets one unit out, from the stiffest coil that's free to close and isn't pinched off. That goes on until each coil that isn't pinched off is curled up, or is held open by a side branch with a peg in it.
+- **Behind a peg.** Air only moves from a stiffer coil to a weaker one, and does so whenever rule 2 and the rolls allow.
+- **Pinholes.** Only an uncovered pinhole leaks, and it never lets its own coil down below halfway. It leaks until the coil is halfway, and takes only air that's beyond a pinhole. But if a peg props that coil open, it drains what it can of the air that the coil shares.
+- **Tricks.** A trick is done only if each frond is full, halfway or empty, as the trick asks, and no air could move by itself.
+- **Progress.** Recording a win marks that trick as done, keeps every earlier win, and marks no other.
+- **Building.** Growing, painting and snipping leave every other coil's air, peg and pin alone, and every pinched count. What's grown is empty, and paint colors just the stem, or the frond with its leaflets. A snip is refused just for a branch with a peg in it, air behind a peg, or the last stem. What's grown, where, and when growing is refused are only tested.
+- **Undo.** It takes back the newest of at most twenty steps. Only undoing a grow is ever refused, just when a snip would be, and the step then stays.
+  - At that moment, every other coil keeps its air, peg, pin and color, and every pinched branch keeps its count. But a pin that comes back behind a peg can then drain a branch that was sealed.
+  - A snipped branch comes back with exactly its air if its bud is uncovered and it isn't behind a peg, and otherwise empty. It gets back as many of its pins as are spare.
+  - That Undo gives back her shape and colors is only tested. Each change to a plant is proved to have an exact inverse, but not that the right one is recorded.
+- **Reopening.** A saved fern opens only if it keeps rule 1, has no coil overfull, and uses no more than eight pegs and four pins. It then has the saved pegs, pins and pinched-off air. That every fern she saves does open again, with the same shape, is only tested.
 - **Toots.** A weaker spring has a higher note.
-- **One fern at a time.** Changing or removing a fern on the shelf leaves the others as they were. The step that stores a fern she has changed, or erases one, writes no key but that fern's. The saves that the page makes by itself, and taking in another tab's changes, are only tested.
+- **One fern at a time.** Changing or removing a fern on the shelf leaves the others as they were. Saving her change, or erasing a fern, writes no other fern's storage (site/src/keeping.stet). The saves that the page makes by itself, and taking in another tab's changes, are only tested.
 
-The order of opening and closing is proved of each step that moves a unit. Of a whole beat, what's proved is the sealed counts, how far the total can change, and that it's quiet only if there's nothing to do.
+These gaps apply to all of them:
 
-The proofs stop at the air. They don't cover how seconds become beats, the drawing, the sound, what the browser does with its storage, or what the page passes to the rules.
-
-That a plant's coils form a tree is checked each time that one is built or changed.
+- The page itself isn't proved: which coil a click or a key picks, what's passed to the rules, how seconds become beats, the drawing, the sound, and what the browser does with its storage.
+- Which coil opens or closes next is proved of each single move. That a beat makes each of its moves once, and in order, is only tested. What's proved of a whole beat is the sealed counts, how far the total can change, and that with nobody blowing, the air stops only when none could move.
+- That a plant's coils form a tree isn't proved, but is checked each time that one is built or changed.
 
 ## What's only tested
 

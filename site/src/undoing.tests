@@ -1,6 +1,7 @@
 import test_tabs { BrowserTab, css, open_blank_tab, wait }
 import ./driving {
-  click_bud, click_stem, gauges, grow, is_blowing, open_workshop, press_all, seals, tap_with,
+  click_bud, click_stem, gauges, grow, is_blowing, open_workshop, press_all, reopen_workshop, seals,
+  tap_with,
 }
 
 with test_tabs
@@ -194,4 +195,32 @@ test "case 8: on a phone, a second finger presses Undo while the first is blowin
   tab.finger_down("Hold to blow", 20.0, 20.0)
   tap_with(tab, 2, "Undo", 20.0, 20.0)
   expect gauges(tab) == "yellow 0 / 40, green 0 / 40" and is_blowing(tab)
+}
+
+test "a frond comes back behind a peg without its pin, so the sealed count stays" {
+  tab = open_workshop()
+  press_all(tab, "s up up g k")
+  wait(8250ms)
+  press_all(tab, "h x down p k")
+  tab.click("Undo")
+  told = tab.texts(css(".toast"))
+  wait(10s)
+  for _ in 0..2 {
+    expect seals(tab) == ["40 units", "main stem"] and tab.is_visible("Pin, 4 left")
+    expect gauges(tab) == "yellow 37 / 50, green 3 / 40"
+    reopen_workshop(tab)
+  }
+
+  expect told.any(it => it.contains("It came back without 1 pin, since a peg kept it out."))
+}
+
+test "a frond comes back with its pin beside another that's pinched" {
+  tab = open_with_full_fronds()
+  press_all(tab, "h x up up up up up p")
+  tab.click("Undo")
+  expect tab.is_visible("Pin, 3 left") and tab.count(css(".toast")) == 0
+  wait(4s)
+  expect seals(tab) == ["18 units", "pink frond 2"]
+  press_all(tab, "escape up up h")
+  expect report(tab) == "Patched yellow frond 1."
 }

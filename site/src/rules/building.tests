@@ -192,8 +192,7 @@ test "any building matches the model, and gives just the plant that its shape de
 }
 
 // The model of Undo remembers the whole fern as it was before each step. This gives the parts after
-// going back to one, or none if a peg forbids it. It leaves the pins of what comes back to the
-// test.
+// going back to one, or none if a peg forbids it. It leaves running out of pins to the test.
 fn modeled_undo(now: [Part], before: [Part]) -> List<Part>? {
   for part in now {
     if before.any(it => it.site == part.site) { continue }
@@ -208,7 +207,8 @@ fn modeled_undo(now: [Part], before: [Part]) -> List<Part>? {
 
     stem = now.first_where(it => it.site == Site { place: was.site.place }) else return was
     is_shut_out = stem.has_peg or stem.air[0] <= 2 + 3 * (was.site.bud else 0)
-    if is_shut_out { Part { ..was, air: was.air.map(_ => 0) } } else { was }
+    air = was.air.map(units => if is_shut_out { 0 } else { units })
+    Part { ..was, air, has_pin: was.has_pin and not stem.has_peg }
   })
 }
 

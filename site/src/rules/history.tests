@@ -45,3 +45,12 @@ test "the twenty newest steps are kept, and painting a stem its own color takes 
   for _ in 0..20 { fern = history.undo(fern).fern }
   expect fern.plant.coils[0].spring == :violet and history.steps.is_empty()
 }
+
+test "what comes back behind a peg has no pin, even if its stem has one" {
+  var history = History(), fern = full_fern()
+  pins = each([1][..], [0, 1][..], [1, 6][..])
+  for id in pins { fern.prick(id) }
+  fern = recorded(edit history, fern, building.snip(fern, 1))
+  fern.pinch(0)
+  expect history.undo(fern).fern.holes == pins.filter(id => id != 1)
+}

@@ -178,6 +178,11 @@ pub spec fn has_peg_within(fern: Fern, stem: Int) -> Bool {
   any peg in fern.pegs { stem <= peg < fern.plant.coils[stem].branch_end }
 }
 
+// The coil is pinched, and its branch has no pinhole.
+pub spec fn is_sealed(fern: Fern, id: Int) -> Bool {
+  fern.pegs.has(id) and not any hole in fern.holes { id <= hole < fern.plant.coils[id].branch_end }
+}
+
 // Each coil that isn't pinched off is curled right up, or as far as a peg lets it.
 pub spec fn has_snapped_back(fern: Fern) -> Bool {
   every id in 0..fern.air.size {

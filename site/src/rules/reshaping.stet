@@ -3,7 +3,7 @@
 part of fern
 
 // The coil that was `was` and is now `now` has the air, the peg and the pinhole that it had. If
-// it's pinched, its branch has the same count.
+// it's pinched, its branch has the same count, and no way to lose it that it didn't have.
 pub spec fn is_undisturbed(before: Fern, was: Int, after: Fern, now: Int) -> Bool {
   0 <= now < after.air.size
     and after.air[now] == before.air[was]
@@ -11,6 +11,7 @@ pub spec fn is_undisturbed(before: Fern, was: Int, after: Fern, now: Int) -> Boo
     and after.pegs.has(now) == before.pegs.has(was)
     and after.holes.has(now) == before.holes.has(was)
     and if before.pegs.has(was) { units_behind(after, now) == units_behind(before, was) }
+    and if laws.is_sealed(before, was) { laws.is_sealed(after, now) }
 }
 
 // It has gained coils from `at` on, with no peg in them, and no other coil has changed.

@@ -41,7 +41,7 @@ The brief left these to us:
 These must always hold:
 
 - The three rules of air hold for every fern that she can build or reopen.
-- No growing, painting, snipping, undoing or reload changes a sealed branch's count.
+- A sealed branch keeps its exact count until she releases it or pricks it herself, whatever she grows, paints, snips or undoes, and through a reload.
 - Nothing that she does to one fern changes another, or loses a finished trick.
 - Undo changes only the part that the step was about. Every other coil keeps its air, peg and pin.
 - Once every step is undone, the fern has the shape and colors that it had before them.
@@ -68,9 +68,10 @@ Undoing:
 Where that would break a rule of air, or the kit, the rule wins:
 
 - A snipped frond comes back empty if its stem has since rolled back over its bud (rule 1), or has been pinched (rule 3).
+- Behind a peg it comes back without its pin too (rule 3). The pin stays spare, and the page says that a peg kept it out.
 - What she grew can't be undone while it has a peg in it, or holds air behind one (rule 3). The page says so, and the step waits until she releases the peg.
-- As with a snip, any peg counts for those two, even one on a branch that has a pinhole.
-- There are still only four pins. What she snipped gets back as many as she has to spare, oldest first, and the page says if any are missing. A pin that comes back behind a peg leaks like any other.
+- As with a snip, any peg counts for those three, even one on a branch that has a pinhole.
+- There are still only four pins. What she snipped gets back as many as she has to spare, oldest first, and the page says if any are missing.
 
 Keeping:
 
@@ -96,10 +97,10 @@ Air moves one unit at a time, in ticks called beats.
 - **Pinholes.** Only an uncovered pinhole leaks, and it never lets its own coil down below halfway. It leaks until the coil is halfway, and takes only air that's beyond a pinhole. But if a peg props that coil open, it drains what it can of the air that the coil shares.
 - **Tricks.** A trick is done only if each frond is full, halfway or empty, as the trick asks, and no air could move by itself.
 - **Progress.** Recording a win marks that trick as done, keeps every earlier win, and marks no other.
-- **Building.** Growing, painting and snipping leave every other coil's air, peg and pin alone, and every pinched count. What's grown is empty, and paint colors just the stem, or the frond with its leaflets. A snip is refused just for a branch with a peg in it, air behind a peg, or the last stem. What's grown, where, and when growing is refused are only tested.
+- **Building.** Growing, painting and snipping leave every other coil's air, peg and pin alone, and every pinched count, and a sealed branch stays sealed. What's grown is empty, and paint colors just the stem, or the frond with its leaflets. A snip is refused just for a branch with a peg in it, air behind a peg, or the last stem. What's grown, where, and when growing is refused are only tested.
 - **Undo.** It takes back the newest of at most twenty steps. Only undoing a grow is ever refused, just when a snip would be, and the step then stays.
-  - At that moment, every other coil keeps its air, peg, pin and color, and every pinched branch keeps its count. But a pin that comes back behind a peg can then drain a branch that was sealed.
-  - A snipped branch comes back with exactly its air if its bud is uncovered and it isn't behind a peg, and otherwise empty. It gets back as many of its pins as are spare.
+  - At that moment, every other coil keeps its air, peg, pin and color, and every pinched branch keeps its count. A sealed branch stays sealed, so rule 3 goes on holding for it.
+  - A snipped branch comes back with exactly its air if its bud is uncovered and it isn't behind a peg, and otherwise empty. It gets back no pins behind a peg, and anywhere else as many as are spare.
   - That Undo gives back her shape and colors is only tested. Each change to a plant is proved to have an exact inverse, but not that the right one is recorded.
 - **Reopening.** A saved fern opens only if it keeps rule 1, has no coil overfull, and uses no more than eight pegs and four pins. It then has the saved pegs, pins and pinched-off air. That every fern she saves does open again, with the same shape, is only tested.
 - **Toots.** A weaker spring has a higher note.

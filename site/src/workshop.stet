@@ -122,16 +122,15 @@ pub fn undo() {
   // The count keeps two reports in a row from being the same, which a screen reader would skip.
   hand.announce("Took back {deed(step, before.plant, after.plant)}. {left} left.")
   :snip(cutting) = step else return
-  if after.branch_air(cutting.at) < cutting.branch.air.sum()
-      and not after.reaches_mouth(cutting.at) {
+  is_behind_peg = not after.reaches_mouth(cutting.at)
+  if is_behind_peg and after.branch_air(cutting.at) < cutting.branch.air.sum() {
     toasts.show("It came back empty, since a peg is keeping its stem's air.")
   }
 
   missing = before.holes.size + cutting.branch.holes.size - after.holes.size
   if missing > 0 {
-    toasts.show(
-      "It came back without {missing.with_noun("pin", "pins")}, since you had no more to spare."
-    )
+    why = if is_behind_peg { "a peg kept it out" } else { "you had no more to spare" }
+    toasts.show("It came back without {missing.with_noun("pin", "pins")}, since {why}.")
   }
 }
 

@@ -43,9 +43,11 @@ spec fn has_only_undone(before: Fern, after: Fern, step: Step) -> Bool {
     }
     :snip(cutting) => {
       Cutting { at, branch, .. } = cutting
-      may_have_air = laws.is_in_reach(after, at) and laws.chamber(after, at) == laws.mouthpiece
+      is_behind_peg = laws.chamber(after, at) != laws.mouthpiece
+      may_have_air = laws.is_in_reach(after, at) and not is_behind_peg
+      pins_back = if is_behind_peg { 0 } else { branch.holes.size }
       has_only_gained(before, after, at)
-        and after.holes.size == min(before.holes.size + branch.holes.size, 4)
+        and after.holes.size == min(before.holes.size + pins_back, 4)
         and every id, units in branch.air {
           after.air[at + id] == if may_have_air { units } else { 0 }
         }

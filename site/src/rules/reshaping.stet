@@ -117,29 +117,30 @@ pub fn Fern.cutting(self, id: Size) -> Cutting {
 }
 
 // Puts a cutting back, with as many of its pins as there are to spare. It has to come back empty if
-// its stem has rolled over its bud (rule 1), or if its air would add to a sealed count (rule 3).
+// its stem has rolled over its bud (rule 1). Behind a peg it gets neither air nor pins, which would
+// add to a sealed count or drain it (rule 3).
 pub fn Fern.rejoined(self, cutting: Cutting, spare_pins: Size) -> Fern {
   require cutting.at <= @air.size
   claim has_only_gained(self, result, cutting.at)
   claim result.air.size == @air.size + cutting.branch.air.size
 
-  spec may_have_air =
-    laws.is_in_reach(result, cutting.at) and chamber(result, cutting.at) == mouthpiece
+  spec is_behind_peg = chamber(result, cutting.at) != mouthpiece
+  spec may_have_air = laws.is_in_reach(result, cutting.at) and not is_behind_peg
   claim every id, units in cutting.branch.air {
     result.air[cutting.at + id] == if may_have_air { units } else { 0 }
   }
 
-  spec pins_back = min(cutting.branch.holes.size, spare_pins)
+  spec pins_back = if is_behind_peg { 0 } else { min(cutting.branch.holes.size, spare_pins) }
   claim result.holes.size == @holes.size + pins_back
   claim every hole in cutting.branch.holes[..pins_back] { result.holes.has(cutting.at + hole) }
 
   Cutting { parent, at, branch } = cutting
   grown = @grafted(parent, at, branch.plant)
-  has_air = grown.is_uncovered(at) and grown.reaches_mouth(at)
+  if not grown.reaches_mouth(at) { return grown }
   pins = branch.holes[..min(branch.holes.size, spare_pins)]
   Fern {
     ..grown,
-    air: if has_air { @air[..at] + branch.air + @air[at..] } else { grown.air },
+    air: if grown.is_uncovered(at) { @air[..at] + branch.air + @air[at..] } else { grown.air },
     holes: grown.holes + pins.map(hole => at + hole),
   }
 }

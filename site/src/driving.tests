@@ -1,5 +1,5 @@
 // Helpers that the page's tests share.
-import test_tabs { BrowserTab, css, open_tab, role, wait }
+import test_tabs { BrowserTab, css, open_blank_tab, open_tab, role, wait }
 import ./rules/shape { BudNumber, Place, Site, Stem, plant_of }
 import ./scene/geometry { Camera, Spot }
 import ./scene/outline { Outline }
@@ -13,6 +13,17 @@ pub fn open_page() -> BrowserTab {
   tab.set_frame_rate(4)
   tab.set_reduced_motion(true)
   tab.click("Start over")
+  tab
+}
+
+// The same, on a phone.
+pub fn open_phone() -> BrowserTab {
+  tab = open_blank_tab()
+  tab.add_touch_screen()
+  tab.resize(390, 664)
+  tab.visit("/")
+  tab.set_frame_rate(4)
+  tab.set_reduced_motion(true)
   tab
 }
 

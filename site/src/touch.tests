@@ -1,3 +1,4 @@
+import random
 import test_tabs { BrowserTab, css, wait }
 import ./driving { bud_place, gauges, is_blowing, open_phone, press_all, seals, tap_with }
 import ./rules/shape { BudNumber, Site }
@@ -78,4 +79,66 @@ test "a tap may slip a little, and a finger that's blowing may slide about" {
   expect frond_count(tab) == 10
   tap_with(tab, 2, "Undo", 20.0, 20.0)
   expect frond_count(tab) == 11 and is_blowing(tab)
+}
+
+// One finger's time on the fern, in turns.
+data Stay { finger: Int, from: Int, to: Int? = none, has_strayed: Bool = false }
+
+// In each turn a finger lands if it's up. Otherwise it's lifted, or slides along its frond. They're
+// drawn here and not as parameters, so that one page can try many.
+test "whatever three fingers do, just those that tap snip a frond" {
+  set_time_limit(120s)
+  is_blowing_too = each(false, true)
+  tab = open_with_twelve_fronds()
+
+  // They're level with each other, or the browser would take some of their moves for a scroll.
+  (middle, y) = frond_place(tab, 4)
+  places = [-20.0, 0.0, 70.0].map(offset => middle.round() + offset)
+  if is_blowing_too { tab.finger_down("Hold to blow", 20.0, 20.0, finger: 4) }
+  var dice = random.new(if is_blowing_too { 1 } else { 2 }), stays = List<Stay>()
+  for now in 0..72 {
+    finger = 1 + dice.below(3)
+    x = places[finger - 1]
+    at = stays.find_where(it => it.finger == finger and it.to is none) else {
+      tab.finger_down(fern, x, y, finger: finger)
+      stays.push(Stay { finger, from: now })
+      continue
+    }
+
+    if [0.0, 8.0, 16.0, 17.0, 30.0].get(dice.below(12)) is some(distance) {
+      tab.finger_move(fern, x - distance, y, finger: finger)
+      if distance > 16.0 { stays[at].has_strayed = true }
+      continue
+    }
+
+    tab.finger_up(finger: finger)
+    stays[at].to = now
+    is_tap = not stays.any(it => it.has_strayed and (it.to else now) > stays[at].from)
+    expect frond_count(tab) == if is_tap { 11 } else { 12 }
+    if is_tap { tab.press("z") }
+  }
+}
+
+test "a spread with one finger off the fern snips nothing, and the next tap does" {
+  tab = open_with_twelve_fronds()
+  (x, y) = frond_place(tab, 4)
+  tab.finger_down("Hold to blow", 20.0, 20.0)
+  tab.finger_down(css(".notes > p"), 20.0, 5.0, finger: 2)
+  tab.finger_down(fern, x, y, finger: 3)
+  tab.finger_move(css(".notes > p"), 80.0, 5.0, finger: 2)
+  for finger in [2, 3] { tab.finger_up(finger: finger) }
+  expect frond_count(tab) == 12
+  tap_with(tab, 2, fern, x, y)
+  expect frond_count(tab) == 11
+}
+
+test "a drag up the fern scrolls the page, and the next tap snips" {
+  tab = open_with_twelve_fronds()
+  (x, y) = frond_place(tab, 4)
+  tab.finger_down(fern, x, y)
+  tab.finger_move(fern, x, y - 60.0)
+  tab.finger_up()
+  expect frond_count(tab) == 12 and tab.bounding_box(fern).y < 0.0
+  tap_with(tab, 1, fern, x, y)
+  expect frond_count(tab) == 11
 }

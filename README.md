@@ -36,6 +36,11 @@ The brief left these to us:
 - A win's party lasts until that trick is started over, or another is chosen.
 - No peg's tag hides another.
 
+Fingers and keys:
+
+- A drag or a spread on the fern changes nothing. A finger that strays more than 16 pixels from where it landed isn't tapping, even if it comes back, and nor is another that's on the fern at the same time. Two fingers that both keep still each tap.
+- A finger that holds the yellow button may slide about, and she can still tap with another. That one presses a button as soon as it lands on it, so a drag that starts on a button then presses it too.
+
 ### My ferns
 
 These must always hold:
@@ -103,6 +108,7 @@ Air moves one unit at a time, in ticks called beats.
   - A snipped branch comes back with exactly its air if its bud is uncovered and it isn't behind a peg, and otherwise empty. It gets back no pins behind a peg, and anywhere else as many as are spare.
   - That Undo gives back her shape and colors is only tested. Each change to a plant is proved to have an exact inverse, but not that the right one is recorded.
 - **Reopening.** A saved fern opens only if it keeps rule 1, has no coil overfull, and uses no more than eight pegs and four pins. It then has the saved pegs, pins and pinched-off air. That every fern she saves does open again, with the same shape, is only tested.
+- **Taps.** No finger counts as tapping while one that has strayed is down. Telling that one has strayed is only tested.
 - **Toots.** A weaker spring has a higher note.
 - **One fern at a time.** Changing or removing a fern on the shelf leaves the others as they were. Saving her change, or erasing a fern, writes no other fern's storage (site/src/keeping.stet). The saves that the page makes by itself, and taking in another tab's changes, are only tested.
 
@@ -131,6 +137,7 @@ These gaps apply to all of them:
 - That a click on a peg, its tag or a pin's head picks that coil, on each species, and that the keys can take back every tool, on random plants.
 - That progress from the first version still opens, each trick keeps its saved name, and two tabs keep each other's wins. `stet check` also compares its type and its key with the record in saved/.
 - That each tab keeps its pose, and that the buttons leave the fern clear at 60 sizes of window.
+- That swipes and spreads change nothing, and that taps still do, on drawn gestures of up to three fingers.
 - The counts in the panel, the mouse, touch and the keys. Each button answers a second finger while the first is blowing, and none is pressed by a key that's blowing.
 
 The scenery, the child and the help's colors were only checked by eye. By `stet profile`, with no GPU, a frame of the largest fern that she can build takes 16 to 17 ms as it fills, and 15 ms once it's full. The garden's take 11 to 14 ms, and 13 ms. Those times are from before the outline swayed. On a slower, busier machine, that added 1 to 4 ms to the largest fern's 8 to 10 while it's curled up, and nothing that stood out from the noise as it fills or once it's full. None has been timed on a phone.

@@ -16,6 +16,7 @@ with Speaker = BrowserSpeaker {}
 view Page() {
   <main
     class="dark"
+    on.mount={touch.follow_fingers()}
     on.keydown={
       sound.wake()
       keys.press(event)

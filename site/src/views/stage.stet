@@ -14,6 +14,7 @@ import ../scene/geometry { Bounds, Camera }
 import ../scene/pose
 import ../show
 import ../sound
+import ../touch
 import ../workshop
 import ../world
 import ./program { Applause, Setback }
@@ -43,7 +44,7 @@ pub view Stage() {
       class.aiming={hand.target is not none or hand.site is not none}
       on.mount={await animate(element)}
       on.pointerdown={if not event.touch { use_tool(event) }}
-      on.pointerup={if event.touch { use_tool(event) }}
+      on.pointerup={if touch.ends_tap(event) { use_tool(event) }}
       on.mousedown={if @may_ask { event.prevent_default() }}
       on.touchend={if @may_ask { event.prevent_default() }}
       on.pointermove={if not event.touch { aim(event) }}
@@ -73,7 +74,7 @@ fn aim(event: PointerEvent) {
 }
 
 // This doesn't wait for a click, since a finger makes none while another is holding the breath.
-// A finger acts when it's lifted, so that one that scrolls the page does nothing.
+// A finger acts when it's lifted, since only then is it known to have been a tap.
 fn use_tool(event: PointerEvent) {
   if event.button != 0 { return }
   aim(event)

@@ -3,6 +3,7 @@ import ./driving {
   click_bud, click_stem, gauges, grow, is_blowing, open_workshop, press_all, reopen_workshop, seals,
   tap_with,
 }
+import ./rules/shape { Place }
 
 with test_tabs
 
@@ -223,4 +224,36 @@ test "a frond comes back with its pin beside another that's pinched" {
   expect seals(tab) == ["18 units", "pink frond 2"]
   press_all(tab, "escape up up h")
   expect report(tab) == "Patched yellow frond 1."
+}
+
+test "a snip leaves her fern's name, so Z undoes it and Space blows" {
+  tab = open_workshop()
+  grow(tab, "large", "yellow", 6)
+  tab.click("Snip")
+  tab.type("Name", "toots")
+  click_bud(tab, 6)
+  expect gauges(tab) == "green 0 / 40"
+  tab.press(each("z", "ctrl+z"))
+  expect gauges(tab) == "yellow 0 / 50, green 0 / 40"
+  tab.key_down("space")
+  expect is_blowing(tab) and tab.value("Name") == "toots"
+  tab.key_up("space")
+  reopen_workshop(tab)
+  expect tab.value("Name") == "toots"
+}
+
+test "the question about a stem waits for her answer, and doesn't put her back in the name" {
+  tab = open_workshop()
+  press_all(tab, "up up g n")
+  tab.click("Snip")
+  tab.type("Name", "toots")
+  wait(250ms)
+  click_stem(tab, [Place.middle, :left])
+  tab.press("ctrl+z")
+  wait(1s)
+  expect tab.is_focused("Keep it") and gauges(tab) == "yellow 0 / 74, green 0 / 40"
+  tab.click("Snip it")
+  expect gauges(tab) == "yellow 0 / 40"
+  tab.press("z")
+  expect gauges(tab) == "yellow 0 / 74, green 0 / 40" and tab.value("Name") == "toots"
 }

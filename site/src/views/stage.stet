@@ -76,6 +76,7 @@ fn aim(event: PointerEvent) {
 // This doesn't wait for a click, since a finger makes none while another is holding the breath.
 // A finger acts when it's lifted, since only then is it known to have been a tap.
 fn use_tool(event: PointerEvent) {
+  leave_name()
   if event.button != 0 { return }
   aim(event)
   match hand.held {
@@ -84,6 +85,12 @@ fn use_tool(event: PointerEvent) {
   }
 
   if event.touch { hand.aim_at(:nowhere) }
+}
+
+// The browser won't do this for a snip or a second finger. It has to come before any question, which
+// gives the focus back to wherever it was.
+fn leave_name() {
+  if document.active_element?.as<HTMLInputElement>() is some(field) { field.blur() }
 }
 
 fn animate(canvas: HTMLCanvasElement) {

@@ -1,5 +1,6 @@
-import test_tabs { css, role, wait }
-import ./driving { is_blowing, open_page, press_all, seals }
+import test_tabs { BrowserTab, css, role, wait }
+import ./driving { bud_place, gauges, is_blowing, open_page, open_workshop, press_all, seals }
+import ./rules/shape { Site }
 
 with test_tabs
 
@@ -100,4 +101,45 @@ test "a key that holds the breath presses no button, wherever a click moves the 
     expect tab.screen() == after_click
     tab.press("escape")
   }
+}
+
+// Grow is picked, and the mouse is by the blue frond's bud, but nearer to the yellow frond's tube.
+fn open_with_mouse_between_fronds(keys: Str) -> BrowserTab {
+  tab = open_workshop()
+  tab.resize(1280, 800)
+  press_all(tab, "s up up up g up up 3 g 4 {keys}")
+  wait(8250ms)
+  tab.point_at(css("#fern"), 502.0, 352.0)
+  expect tab.texts(css(".offer")) == ["Chosen: blue frond 2"]
+  tab
+}
+
+test "X and C act on the frond that the mouse has chosen, with Grow picked" {
+  (key, left) =
+    each(("x", "yellow 0 / 50, green 0 / 40"), ("c", "yellow 0 / 50, green 0 / 40, violet 0 / 50"))
+  tab = open_with_mouse_between_fronds("escape")
+  tab.press(key)
+  expect gauges(tab) == left
+}
+
+test "P and H act on the frond that the mouse has chosen, with Grow picked" {
+  (key, pinched, left) = each(
+    ("p", "50 units, blue frond 2", "yellow 50 / 50, green 40 / 40, blue 50 / 50"),
+    ("h", "", "yellow 50 / 50, green 40 / 40, blue 26 / 50"),
+  )
+  tab = open_with_mouse_between_fronds("k")
+  tab.press(key)
+  wait(6s)
+  expect seals(tab).join(", ") == pinched and gauges(tab) == left
+}
+
+test "X snips nothing with the halo on an empty bud, though a frond is within reach" {
+  tab = open_workshop()
+  press_all(tab, "s up up up g")
+  (x, y) = bud_place(tab, Site { place: :middle, bud: 3 })
+  tab.point_at(css("#fern"), x, y + 8.0)
+  expect tab.texts(css(".offer")) == ["Grow a large yellow frond on bud 4"]
+  tab.press("x")
+  expect gauges(tab) == "yellow 0 / 50, green 0 / 40"
+  expect tab.texts(css(".offer")) == ["Snip yellow frond 1"]
 }

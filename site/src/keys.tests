@@ -1,6 +1,13 @@
+import json
+import random
 import test_tabs { BrowserTab, css, role, wait }
-import ./driving { bud_place, gauges, is_blowing, open_page, open_workshop, press_all, seals }
-import ./rules/shape { Site }
+import ./driving {
+  bud_place, fern_keys, gauges, is_blowing, open_page, open_workshop, press_all, seals,
+}
+import ./rules/fern { Fern }
+import ./rules/keepsake { Keepsake }
+import ./rules/shape { Frond, Site, Stem, coil_at, name_at, plant_of }
+import ./scene/outline { Outline }
 
 with test_tabs
 
@@ -142,4 +149,51 @@ test "X snips nothing with the halo on an empty bud, though a frond is within re
   tab.press("x")
   expect gauges(tab) == "yellow 0 / 50, green 0 / 40"
   expect tab.texts(css(".offer")) == ["Snip yellow frond 1"]
+}
+
+// The peg on the top frond holds the stem open, so that every frond can be pinched or pricked.
+fn propped_fern() -> Keepsake {
+  fronds = [0, 1, 3, 4, 5, 8, 11].map(bud => Frond { bud, size: :large, spring: :blue })
+  var fern = Fern(plant_of([Stem { place: :middle, spring: :green, fronds }]))
+  while fern.blow() is not none {}
+  fern.pinch(coil_at(fern.plant, Site { place: :middle, bud: 11 }) else panic("it was grown"))
+  Keepsake("Propped", fern)
+}
+
+// The color of what grows there, and whether it has a peg and a pin.
+fn part_at(fern: Fern, site: Site) -> (Spring, Bool, Bool)? {
+  id = try coil_at(fern.plant, site)
+  (fern.plant.coils[id].spring, fern.pegs.has(id), fern.holes.has(id))
+}
+
+fn saved_fern(tab: BrowserTab, key: Str) -> Fern {
+  json.try_decode<Keepsake>(tab.stored(:local, key) else "")?.fern() else panic("it should open")
+}
+
+test "wherever the mouse is, and whichever tool is picked, a key changes just the chosen part" {
+  set_time_limit(120s)
+  tool = each("Grow", "Paint", "Snip", "Peg, 7 left", "Pin, 4 left")
+  tab = open_workshop()
+  (key, kept) = (fern_keys(tab)[0], json.encode(propped_fern()))
+  var dice = random.new(4)
+  for turn in 0..25 {
+    tab.store(:local, key, kept)
+    wait(250ms)
+    tab.click(tool)
+    (x, y) = bud_place(tab, Site { place: :middle, bud: dice.below(12) })
+    tab.point_at(css("#fern"), x + 70.0 * (dice.float() - 0.5), y + 40.0 * (dice.float() - 0.5))
+    (before, offer) = (saved_fern(tab, key), tab.texts(css(".offer")).join(""))
+    sites = Outline(before.plant).sites()
+    chosen = sites.filter(site => "{offer} ".contains(" {name_at(before.plant, site)} "))
+    pressed = ["g", "c", "x", "p", "h"][turn % 5]
+    tab.press(pressed)
+
+    after = saved_fern(tab, key)
+    expect sites.filter(site => part_at(after, site) != part_at(before, site))
+      == chosen.filter(site => match (pressed, part_at(before, site)) {
+        ("g", part) => part is none
+        ("x", some((_, has_peg, _))) => site.bud is not none and not has_peg
+        (_, part) => part is not none
+      })
+  }
 }

@@ -41,6 +41,7 @@ Fingers and keys:
 - A drag or a spread on the fern changes nothing. A finger that strays more than 16 pixels from where it landed isn't tapping, even if it comes back, and nor is another that's on the fern at the same time. Two fingers that both keep still each tap.
 - A finger that holds the yellow button may slide about, and she can still tap with another. That one presses a button as soon as it lands on it, so a drag that starts on a button then presses it too.
 - Once she clicks or taps the fern, with any tool, she has left its name, so Z undoes and Space blows.
+- G, C, X, P and H act on the part that had the halo when she pressed the key, whichever tool was picked, and on nothing if none had. They then leave their own tool picked, which may move the mouse's halo.
 
 ### My ferns
 
@@ -140,6 +141,7 @@ These gaps apply to all of them:
 - That each tab keeps its pose, and that the buttons leave the fern clear at 60 sizes of window.
 - That swipes and spreads change nothing, and that taps still do, on drawn gestures of up to three fingers.
 - That a click or a tap on the fern leaves its name, with each tool, by the mouse and by either finger.
+- That a key changes just the part that the page names as chosen, with each tool picked and the mouse at drawn places.
 - The counts in the panel, the mouse, touch and the keys. Each button answers a second finger while the first is blowing, and none is pressed by a key that's blowing.
 
 The scenery, the child and the help's colors were only checked by eye. By `stet profile`, with no GPU, a frame of the largest fern that she can build takes 16 to 17 ms as it fills, and 15 ms once it's full. The garden's take 11 to 14 ms, and 13 ms. Those times are from before the outline swayed. On a slower, busier machine, that added 1 to 4 ms to the largest fern's 8 to 10 while it's curled up, and nothing that stood out from the noise as it fills or once it's full. None has been timed on a phone.

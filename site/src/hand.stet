@@ -25,6 +25,7 @@ pub table Craft | label: Str {
 
 pub type Held = tool(Tool) | craft(Craft)
 
+// What a pointer aims at depends on this. So a key that changes it has to read the aim first.
 pub var held = Held.tool(:peg)
 var aim = Aim.nowhere
 
@@ -81,18 +82,21 @@ pub fn announce(news: Str) { @report = news }
 
 pub fn aim_at(next: Aim) { @aim = next }
 
+// The part of her own fern that has the halo, whatever is held.
+pub fn chosen_site() -> Site? { @site else @target.map(id => site_of(world.current.fern.plant, id)) }
+
 pub fn step_aim(is_forward: Bool) {
   if world.outline is some(outline) {
-    from = @site else @target.map(id => site_of(world.current.fern.plant, id))
-    @aim = :keys_on_outline(outline.next_site(from, is_forward))
+    @aim = :keys_on_outline(outline.next_site(chosen_site(), is_forward))
   } else if next_coil(world.current.fern, @target, is_forward) is some(id) {
     @aim = :keys(id)
   }
 }
 
 pub fn use_on_target(chosen: Tool) {
+  aimed = copy @target
   @held = :tool(chosen)
-  if @target is some(id) { use_on(chosen, id) }
+  if aimed is some(id) { use_on(chosen, id) }
 }
 
 pub fn use_on(chosen: Tool, id: Int) {

@@ -132,10 +132,12 @@ test "X and C act on the frond that the mouse has chosen, with Grow picked" {
 test "P and H act on the frond that the mouse has chosen, with Grow picked" {
   (key, pinched, left) = each(
     ("p", "50 units, blue frond 2", "yellow 50 / 50, green 40 / 40, blue 50 / 50"),
-    ("h", "", "yellow 50 / 50, green 40 / 40, blue 26 / 50"),
+    ("h", "", "yellow 50 / 50, green 40 / 40, blue 32 / 50"),
   )
   tab = open_with_mouse_between_fronds("k")
   tab.press(key)
+
+  // A pinhole in this fern lets out three units a second.
   wait(6s)
   expect seals(tab).join(", ") == pinched and gauges(tab) == left
 }

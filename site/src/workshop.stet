@@ -51,8 +51,9 @@ pub fn grow_stem() {
 }
 
 pub fn use_on_site(craft: Craft) {
+  aimed = hand.chosen_site()
   hand.pick_up(:craft(craft))
-  site = hand.site else return
+  site = aimed else return
   match craft {
     :grow => grow_frond(site)
     :paint => paint(site)

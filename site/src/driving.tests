@@ -7,8 +7,8 @@ import ./scene/pose
 import ./views/stage
 
 // The fern doesn't sway here, so a test can count on where each coil is.
-pub fn open_page() -> BrowserTab {
-  tab = open_tab("/")
+pub fn open_page(browser: Str = "tab") -> BrowserTab {
+  tab = open_tab("/", browser: browser)
   tab.resize(1100, 700)
   tab.set_frame_rate(4)
   tab.set_reduced_motion(true)

@@ -1,8 +1,10 @@
 import test_tabs { BrowserTab, becomes_true, css, wait }
 import ./driving {
-  build_and_seal, click_bud, fern_keys, gauges, grow, is_blowing, open_workshop, press_all,
-  reopen_workshop, seals,
+  build_and_seal, click_bud, fern_keys, gauges, grow, is_blowing, open_page, open_workshop,
+  press_all, readings, reopen_workshop, seals,
 }
+import ./rules/fern { Fern }
+import ./rules/shape { Frond, Stem, plant_of }
 
 with test_tabs
 
@@ -165,4 +167,83 @@ test "air that leaks by itself in another tab leaves her steps" {
   expect becomes_true(1s, () => gauges(tab).ends_with("green 3 / 40"))
   press_all(tab, "p z")
   expect gauges(tab) == "green 3 / 40"
+}
+
+// Two windows that show one fern. A browser tells each of the other's writes a moment late, and the
+// later write to a key wins. So here each has its own storage, and `exchange` carries them across.
+data Windows { first: BrowserTab, second: BrowserTab, agreed: Map<Text, Text> = Map() }
+
+fn storage_of(tab: BrowserTab) -> Map<Text, Text> {
+  Map.of(tab.stored_keys(:local), key => (key, tab.stored(:local, key) else ""))
+}
+
+// The first window's writes land last.
+fn Windows.exchange(edit self) {
+  (first, second) = (storage_of(@first), storage_of(@second))
+  for key in Set.of(@agreed.keys() + second.keys() + first.keys()) {
+    text = if first.get(key) == @agreed.get(key) { second.get(key) } else { first.get(key) }
+    if second.get(key) != text { @second.store(:local, key, text) }
+    if first.get(key) != text { @first.store(:local, key, text) }
+  }
+
+  @agreed = storage_of(@first)
+  wait(250ms)
+}
+
+// A pink stem has eleven large pink fronds, and a large yellow one on its top bud. The first window
+// has filled it, pinched the stem, pricked the yellow frond and stopped blowing.
+fn open_leaking_windows() -> Windows {
+  fronds = List.filled_by(12, bud => {
+    Frond { bud, size: :large, spring: if bud == 11 { :yellow } else { :pink } }
+  })
+
+  var fern = Fern(plant_of([Stem { place: :middle, spring: :pink, fronds }]))
+  while fern.blow() is not none {}
+  fern.pinch(0)
+  var windows = Windows { first: open_page(), second: open_page(browser: "second") }
+  windows.first.store(:local, "fern/1", json.encode(Keepsake("Leaky", fern)))
+  windows.exchange()
+  for tab in [windows.first, windows.second] { tab.click("My ferns") }
+  press_all(windows.first, "up down h")
+  windows.exchange()
+  windows
+}
+
+test "a stem that she grows outlasts the air that another window saves at that moment" {
+  var windows = open_leaking_windows()
+  Windows { first, second, .. } = copy windows
+  second.press("n")
+  wait(500ms)
+  for _ in 0..3 { windows.exchange() }
+  for tab in [first, second] { expect has_two_stems(tab) }
+  expect not second.is_disabled("Undo")
+
+  for tab in [first, second] { reopen_workshop(tab) }
+  windows.exchange()
+  for tab in [first, second] { expect has_two_stems(tab) }
+}
+
+// The new stem is yellow, like the pricked frond.
+fn has_two_stems(tab: BrowserTab) -> Bool { readings(tab)[0].ends_with("/ 90") }
+
+test "air that leaks in one window doesn't knock the breath out of another" {
+  (first, second) = (open_workshop(), open_workshop())
+  first.press("3")
+  first.click("Grow a stem")
+  press_all(first, "1 s up")
+  for _ in 0..13 { first.press("up") }
+  press_all(first, "up g k")
+  wait(8250ms)
+  press_all(first, "p h k")
+  wait(250ms)
+  second.press("k")
+  var blown = 0
+  for _ in 0..12 {
+    wait(250ms)
+    now = readings(second)[1].cut(' ').0.to_int() else panic("a gauge has no number")
+    expect now >= blown
+    blown = now
+  }
+
+  expect blown == 40 and seals(second)[0] != "50 units"
 }

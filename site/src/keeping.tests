@@ -247,3 +247,50 @@ test "air that leaks in one window doesn't knock the breath out of another" {
 
   expect blown == 40 and seals(second)[0] != "50 units"
 }
+
+// All that she has done to the fern that's open, which is everything but its air.
+fn her_work(tab: BrowserTab) -> List<Text> {
+  capacities = readings(tab).map(reading => Text(reading.cut('/').1 else ""))
+  [tab.value("Name")] + tab.texts(css(".gauges .name, .spare, .shelf button")) + capacities
+}
+
+test "whatever she does in one window outlasts the air that another saves at that moment" {
+  set_time_limit(120s)
+  deed = each("up up 3 c", "up p up x", "up up p", "up down h", "n n z", "Start over", "Name")
+  var windows = open_leaking_windows()
+  Windows { first, second, .. } = copy windows
+  before = her_work(second)
+  match deed {
+    "Start over" => second.click(deed)
+    "Name" => second.type(deed, "Mine")
+    else => press_all(second, deed)
+  }
+
+  (done, could_undo) = (her_work(second), second.is_enabled("Undo"))
+  wait(500ms)
+  expect done != before and storage_of(first) != windows.agreed
+  for _ in 0..2 { windows.exchange() }
+  expect her_work(second) == done and her_work(first) == done
+  expect second.is_enabled("Undo") == could_undo
+}
+
+test "a fern that she throws away isn't brought back by the air that another window saves" {
+  var windows = open_leaking_windows()
+  for step in ["Throw away", "Throw it away"] { windows.second.click(step) }
+  wait(500ms)
+  for _ in 0..2 { windows.exchange() }
+  for tab in [windows.first, windows.second] { expect not her_work(tab).has("Leaky") }
+}
+
+test "a change that can't be saved yet outlasts the air that another window saves" {
+  var windows = open_leaking_windows()
+  Windows { first, second, .. } = copy windows
+  second.set_storage_full(true)
+  second.press("n")
+  wait(250ms)
+  second.set_storage_full(false)
+  windows.exchange()
+  wait(500ms)
+  windows.exchange()
+  for tab in [first, second] { expect has_two_stems(tab) }
+}

@@ -50,6 +50,7 @@ These must always hold:
 - The three rules of air hold for every fern that she can build or reopen.
 - A sealed branch keeps its exact count until she releases it or pricks it herself, whatever she grows, paints, snips or undoes, and through a reload.
 - Nothing that she does to one fern changes another, or loses a finished trick.
+- Air that moves by itself in one window never takes away anything that she did in another.
 - Undo changes only the part that the step was about. Every other coil keeps its air, peg and pin.
 - Once every step is undone, the fern has the shape and colors that it had before them.
 
@@ -84,7 +85,8 @@ Keeping:
 
 - The shelf shows up to eight ferns, oldest first. Throwing one away asks first. The tab opens on the fern that she last used, or on a new one if she has none.
 - Each fern keeps its shape, name, pegs, pins and pinched-off air, with no Save button. The rest of its air is gone when it's reopened.
-- Two browser tabs keep each other's ferns. If both change the same one, the later change wins, whole, and shows in both. Air that settles or leaks by itself doesn't count as a change.
+- Two browser tabs keep each other's ferns. If both change the same one, the later change wins, whole, and shows in both. Air that settles or leaks by itself doesn't count as a change. The other tab takes it in behind the pegs, and keeps her breath and her steps.
+- That air is saved under a key of its own, `air/ID` beside `fern/ID`, and counts only until her next change. If it's damaged, the fern opens as it was at her last change.
 - If two tabs fill the shelf's last place at once, the newer fern waits out of sight until there's room.
 - If a fern can't be saved, or a saved one is damaged or breaks the rules, the page says so and carries on with the rest. A failed save is tried again. A damaged fern takes no place on the shelf, and stays in storage until she clears it away.
 
@@ -112,7 +114,8 @@ Air moves one unit at a time, in ticks called beats.
 - **Reopening.** A saved fern opens only if it keeps rule 1, has no coil overfull, and uses no more than eight pegs and four pins. It then has the saved pegs, pins and pinched-off air. That every fern she saves does open again, with the same shape, is only tested.
 - **Taps.** No finger counts as tapping while one that has strayed is down. Telling that one has strayed is only tested.
 - **Toots.** A weaker spring has a higher note.
-- **One fern at a time.** Changing or removing a fern on the shelf leaves the others as they were. Saving her change, or erasing a fern, writes no other fern's storage (site/src/keeping.stet). The saves that the page makes by itself, and taking in another tab's changes, are only tested.
+- **One fern at a time.** Changing or removing a fern on the shelf leaves the others as they were. Saving her change, or erasing a fern, writes no other fern's storage (site/src/keeping.stet). Trying a failed save again, and taking in another tab's changes, are only tested.
+- **Air that moves by itself.** The step that saves it writes only that fern's air key. Noting it on the shelf, or taking it in from another tab, leaves the fern's name, shape, pegs and pins alone, and doesn't start or stop the saving of a change of hers. On the stage it replaces just the air behind pegs. That the page takes these steps and no others during a leak, and ignores air from before her last change, is only tested.
 
 These gaps apply to all of them:
 
@@ -127,6 +130,7 @@ These gaps apply to all of them:
 - Undo, against a third model that remembers the whole fern before each step, on random runs that end by undoing everything.
 - Undo's eight cases on the page, with its keys, what a screen reader is told, when her steps are forgotten, and each place where a rule outranks it.
 - The cases 1 to 6 and 8 of My ferns on the page, along with a full store, two tabs that change one fern, and the questions that come before a snip or a throw. For case 7, the size of the largest fern, that it's in view, and both refusals.
+- That each kind of change in one window outlasts a leak that another saves at the same moment, with storage that hears of writes late.
 - When a frond toots, and that muting is remembered, with a fake speaker. Nobody has listened to the real one.
 - That trick 5 is called lost just when a known way to win it fails, after random play.
 - That a phone shows the fern, its buttons and each riddle together, and that eight tags on an open fern stay in view and apart.

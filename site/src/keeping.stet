@@ -2,17 +2,22 @@
 //
 // These are stored as plain texts, and not as `storage.records`, since a text is written at once
 // and so outlasts a reload that comes straight after a change.
+//
+// A browser has no lock on them, so any write may replace one that another tab has just made.
+// That's why only her changes go under a fern's key, and air that moves by itself has a key of its
+// own.
 import json
 import page { Storage }
 import storage
 import widgets/dialog
 import widgets/toasts
 import ./rules/building { play_with, seedling }
-import ./rules/keepsake { Keepsake, snapped_back }
-import ./rules/shelf { Shelf, name_in, room }
+import ./rules/keepsake { Keepsake, MovedAir, snapped_back }
+import ./rules/shelf { Entry, Shelf, name_in, room }
 import ./world
 
 const prefix = "fern/"
+const air_prefix = "air/"
 const last_used_key = "last-fern"
 
 pub var shelf = Shelf()
@@ -24,10 +29,11 @@ pub var open_id = ""
 var is_following = false
 
 pub live name: Text = @shelf.ferns.get(@open_id)?.keepsake.name else ""
-pub live has_unsaved = @shelf.ferns.any((_, entry) => not entry.is_saved)
+pub live has_unsaved = @shelf.ferns.any((_, entry) => entry.unsaved != :nothing)
 
 live is_showing = world.outline is not none
 live other_tabs = storage.watch(prefix, on.outside_change: read_storage())
+live other_tabs_air = storage.watch(air_prefix, on.outside_change: read_storage())
 
 pub const unsaved_notice = "This browser couldn't save your fern. You can go on playing, but a reload would lose your changes."
 
@@ -52,17 +58,24 @@ fn read_storage() {
 
   before = copy @shelf
   @shelf.take_in(texts)
+  for id, _ in texts {
+    if Storage.get(:local, "{air_prefix}{id}") is some(text) { @shelf.take_in_air(id, text) }
+  }
+
   for id, text in @shelf.damaged {
     if not before.damaged.has(id) { toasts.show(damage_notice(text), kind: :warning) }
   }
 
   if not @is_showing or @shelf.ferns.get(@open_id) == before.ferns.get(@open_id) { return }
   if @shelf.ferns.has(@open_id) {
-    if not @shelf.ferns[@open_id].keepsake.has_only_settled(before.ferns[@open_id].keepsake) {
+    kept = @shelf.ferns[@open_id].keepsake
+    if kept.has_only_settled(before.ferns[@open_id].keepsake) {
+      world.settle(kept.settle(world.current.fern))
+    } else {
       world.forget_steps()
+      put_on_stage(@open_id)
     }
 
-    put_on_stage(@open_id)
     @is_following = true
   } else {
     if not @shelf.damaged.has(@open_id) { toasts.show("That fern was thrown away in another tab.") }
@@ -127,9 +140,10 @@ pub fn throw_away(id: Text, title: Text) -> Bool {
 }
 
 fn erase(id: Str) {
-  claim before Storage.set(_, key, _) { key == "fern/{id}" }
+  claim before Storage.set(_, key, _) { key == "fern/{id}" or key == "air/{id}" }
 
   _ = Storage.set(:local, "{prefix}{id}", none)
+  _ = Storage.set(:local, "{air_prefix}{id}", none)
   @shelf.remove(id)
 }
 
@@ -153,15 +167,36 @@ fn keep_as(new_name: Str) {
 
 // A change of hers replaces whatever another tab saved for that fern.
 fn save(id: Str, keepsake: Keepsake) {
-  claim before Storage.set(_, key, _) { key == "fern/{id}" }
+  claim before Storage.set(_, key, _) { key == "fern/{id}" or key == "air/{id}" }
 
   was_failing = @has_unsaved
   @shelf.put(id, keepsake)
   text = json.encode(keepsake)
   if Storage.set(:local, "{prefix}{id}", text) {
-    @shelf.mark_saved(id, text)
+    finish_saving(id, text)
   } else if not was_failing {
     toasts.show(unsaved_notice, kind: :warning)
+  }
+}
+
+// The old air has to go, or it would count again if she put the fern back just as it once was.
+fn finish_saving(id: Str, text: Str) {
+  _ = Storage.set(:local, "{air_prefix}{id}", none)
+  @shelf.mark_saved(id, text)
+}
+
+fn save_air(id: Str, entry: Entry) {
+  claim before Storage.set(_, key, _) { key == "air/{id}" }
+
+  since = entry.stored else panic("only a fern that's saved has just its air to save")
+  text = json.encode(MovedAir { since, air: entry.keepsake.air })
+  if Storage.set(:local, "{air_prefix}{id}", text) { @shelf.mark_saved(id, since) }
+}
+
+fn save_again(id: Str, entry: Entry) {
+  text = json.encode(entry.keepsake)
+  if Storage.set_if_unchanged(:local, "{prefix}{id}", entry.stored, text) {
+    finish_saving(id, text)
   }
 }
 
@@ -171,19 +206,19 @@ pub fn catch_up() {
   was_failing = @has_unsaved
   fern = world.current.fern
   if @is_showing and not @is_following and @shelf.ferns[@open_id].keepsake.is_behind(fern) {
-    @shelf.put(@open_id, Keepsake(@name, fern))
+    @shelf.put_air(@open_id, fern.air)
   }
 
   if not @has_unsaved { return }
+  read_storage()
   for id, entry in copy @shelf.ferns {
-    if entry.is_saved { continue }
-    text = json.encode(entry.keepsake)
-    if Storage.set_if_unchanged(:local, "{prefix}{id}", entry.stored, text) {
-      @shelf.mark_saved(id, text)
+    match entry.unsaved {
+      :nothing => {}
+      :air => save_air(id, entry)
+      :change => save_again(id, entry)
     }
   }
 
-  if @has_unsaved { read_storage() }
   if @has_unsaved and not was_failing { toasts.show(unsaved_notice, kind: :warning) }
 }
 

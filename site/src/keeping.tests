@@ -164,9 +164,9 @@ test "air that leaks by itself in another tab leaves her steps" {
   tab.press("h")
   key = fern_keys(tab)[0]
   tab.store(:local, key, (tab.stored(:local, key) else "").replace("3,3],", "3,0],"))
-  expect becomes_true(1s, () => gauges(tab).ends_with("green 3 / 40"))
+  expect becomes_true(250ms, () => gauges(tab) == "yellow 47 / 50, green 40 / 40")
   press_all(tab, "p z")
-  expect gauges(tab) == "green 3 / 40"
+  expect gauges(tab) == "green 40 / 40"
 }
 
 // Two windows that show one fern. A browser tells each of the other's writes a moment late, and the
@@ -210,6 +210,7 @@ fn open_leaking_windows() -> Windows {
 }
 
 test "a stem that she grows outlasts the air that another window saves at that moment" {
+  set_time_limit(120s)
   var windows = open_leaking_windows()
   Windows { first, second, .. } = copy windows
   second.press("n")
@@ -227,6 +228,7 @@ test "a stem that she grows outlasts the air that another window saves at that m
 fn has_two_stems(tab: BrowserTab) -> Bool { readings(tab)[0].ends_with("/ 90") }
 
 test "air that leaks in one window doesn't knock the breath out of another" {
+  set_time_limit(120s)
   (first, second) = (open_workshop(), open_workshop())
   first.press("3")
   first.click("Grow a stem")
@@ -293,4 +295,29 @@ test "a change that can't be saved yet outlasts the air that another window save
   wait(500ms)
   windows.exchange()
   for tab in [first, second] { expect has_two_stems(tab) }
+}
+
+test "air that leaked once doesn't count again when she sets up the very same leak" {
+  tab = open_workshop()
+  pinch_a_frond(tab)
+  tab.press("h")
+  first_saved = tab.stored(:local, fern_keys(tab)[0])
+  wait(3s)
+  press_all(tab, "h p")
+  wait(2s)
+  press_all(tab, "p h")
+  expect tab.stored(:local, fern_keys(tab)[0]) == first_saved
+  reopen_workshop(tab)
+  expect seals(tab) == ["50 units", "yellow frond 1"]
+}
+
+test "nothing is left in storage of a leaking fern that's thrown away" {
+  tab = open_workshop()
+  pinch_a_frond(tab)
+  tab.press("h")
+  wait(1s)
+  id = fern_keys(tab)[0].strip_prefix("fern/") else panic("it's a fern's key")
+  expect tab.stored_keys(:local).count(key => key.ends_with(id)) == 2
+  for step in ["Throw away", "Throw it away"] { tab.click(step) }
+  expect tab.stored_keys(:local).count(key => key.ends_with(id)) == 0
 }

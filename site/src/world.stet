@@ -9,6 +9,7 @@ import ./scene/motion { Motion }
 import ./scene/outline { BudMark, Outline }
 import ./scene/pose
 import ./sound
+import ./rules/fern { Fern }
 
 pub var current = garden.welcome()
 pub var paper = Motion(@current.fern)
@@ -47,6 +48,9 @@ pub fn rebuild(rebuilt: Rebuilt) {
 pub fn undo() { reshape(@history.undo(@current.fern)) }
 
 pub fn forget_steps() { @history = History() }
+
+// Only the air is different, so the paper goes on moving as it was.
+pub fn settle(take fern: Fern) { lay_out(play_with(fern), true) }
 
 fn reshape(rebuilt: Rebuilt) {
   @paper.refit(rebuilt.fern, rebuilt.at)

@@ -17,6 +17,12 @@ pub data Keepsake {
 
 pub Keepsake is Json { is_saved = true }
 
+// A fern's air, once it has moved by itself. This is saved apart from the fern, and counts only while
+// `since` is still the text that's saved for that. So however late it's written, it undoes no change.
+pub data MovedAir { since: Text, air: List<Int> }
+
+pub MovedAir is Json { is_saved = true }
+
 pub fn Keepsake.new(name: Str, fern: Fern) -> Keepsake {
   claim result.name == name
   claim result.air == fern.air and result.pegs == fern.pegs and result.pins == fern.holes
@@ -52,6 +58,19 @@ pub fn Keepsake.is_behind(self, fern: Fern) -> Bool {
 // hers alters something else too, unless it's "Start over", which leaves no pegs.
 pub fn Keepsake.has_only_settled(self, earlier: Keepsake) -> Bool {
   not @pegs.is_empty() and self == Keepsake { ..earlier, air: @air }
+}
+
+// That fern, with the air behind its pegs as it is here. The breath that's in the rest of it stays.
+pub fn Keepsake.settle(self, fern: Fern) -> Fern {
+  require @air.size == fern.air.size
+  claim identical(result.plant, fern.plant)
+  claim result.pegs == fern.pegs and result.holes == fern.holes
+  claim every id, units in fern.air {
+    result.air[id] == if laws.chamber(fern, id) == laws.mouthpiece { units } else { @air[id] }
+  }
+
+  air = List.filled_by(@air.size, id => if fern.reaches_mouth(id) { fern.air[id] } else { @air[id] })
+  Fern.restored(fern.plant, air, fern.pegs, fern.holes) else panic("it has other pegs")
 }
 
 // Nobody blows into a fern on the shelf, so it comes back with only the air that its pegs hold.

@@ -1,15 +1,18 @@
 // A child's ferns, as one browser tab knows them. Each is stored by itself, under its own id, so
 // that another tab can change the others at the same time.
 import json { Json }
-import ./keepsake { Keepsake }
+import ./keepsake { Keepsake, MovedAir }
 
 pub const room = 8
+
+// What storage has yet to be given: a change of hers, or only air that has moved by itself.
+pub type Unsaved = nothing | air | change
 
 pub data Entry {
   keepsake: Keepsake,
   // The text that this tab last read or wrote for it, by which it knows another tab's change.
   stored: Text? = none,
-  is_saved: Bool = false,
+  unsaved: Unsaved = :change,
 }
 
 pub type Shelf {
@@ -28,15 +31,49 @@ spec fn differs_only_in(before: Shelf, after: Shelf, id: Str) -> Bool {
 
 pub fn Shelf.put(edit self, id: Str, take keepsake: Keepsake) {
   claim differs_only_in(old self, self, id)
-  claim @ferns.get(id) is some(entry) and identical(entry.keepsake, keepsake) and not entry.is_saved
+  claim @ferns.get(id) is some(entry)
+    and identical(entry.keepsake, keepsake)
+    and entry.unsaved == :change
 
   @ferns[id] = Entry { keepsake, stored: @ferns.get(id)?.stored }
+}
+
+// The fern has all that she gave it, and is waiting to save a change of hers just if it was before.
+spec fn has_only_moved_air(before: Shelf, after: Shelf, id: Str) -> Bool {
+  differs_only_in(before, after, id) and match (before.ferns.get(id), after.ferns.get(id)) {
+    (some(was), some(now)) => identical(now.keepsake, Keepsake {
+      ..was.keepsake,
+      air: now.keepsake.air,
+    }) and (now.unsaved == :change) == (was.unsaved == :change)
+    (was, now) => was is none and now is none
+  }
+}
+
+pub fn Shelf.put_air(edit self, id: Str, air: [Int]) {
+  claim has_only_moved_air(old self, self, id)
+
+  edit entry = @ferns.get(id) else return
+  entry.keepsake.air = air
+  if entry.unsaved == :nothing { entry.unsaved = :air }
+}
+
+// Takes in the air that's in storage now, unless it's damaged, or is from before her last change.
+pub fn Shelf.take_in_air(edit self, id: Str, text: Str) {
+  claim has_only_moved_air(old self, self, id)
+
+  edit entry = @ferns.get(id) else return
+  moved = json.try_decode<MovedAir>(text) else return
+  if entry.unsaved != :nothing or entry.stored != moved.since { return }
+  settled = Keepsake { ..entry.keepsake, air: moved.air }
+  if settled != entry.keepsake and settled.fern() is not none { entry.keepsake = settled }
 }
 
 pub fn Shelf.mark_saved(edit self, id: Str, text: Str) {
   claim differs_only_in(old self, self, id)
 
-  if edit @ferns.get(id) is some(entry) { (entry.stored, entry.is_saved) = (some(text), true) }
+  if edit @ferns.get(id) is some(entry) {
+    (entry.stored, entry.unsaved) = (some(text), Unsaved.nothing)
+  }
 }
 
 pub fn Shelf.remove(edit self, id: Str) {
@@ -54,7 +91,7 @@ pub fn Shelf.take_in(edit self, texts: Map<Text, Text>) {
   for id, text in texts {
     if @ferns.has(id) or @damaged.has(id) { continue }
     if json.try_decode<Keepsake>(text) is some(keepsake) and keepsake.fern() is not none {
-      @ferns[id] = Entry { keepsake, stored: text, is_saved: true }
+      @ferns[id] = Entry { keepsake, stored: text, unsaved: :nothing }
     } else {
       @damaged[id] = text
     }

@@ -22,7 +22,7 @@ test "a change that isn't saved yet is kept, unless another tab changes that ver
   for (id, name) in [("a", "Alf"), ("b", "Bob"), ("c", "Cy")] { shelf.put(id, named(name)) }
   shelf.take_in(storage_of([("a", "Al"), ("b", "Bea")]))
   expect shelf.names() == ["Alf", "Bea", "Cy"]
-  expect shelf.shown().filter(id => shelf.ferns[id].is_saved) == ["b"]
+  expect shelf.shown().filter(id => shelf.ferns[id].unsaved == :nothing) == ["b"]
 }
 
 test "a damaged fern takes no place on the shelf, and comes back if it's mended" {
@@ -40,4 +40,23 @@ test "a ninth fern waits until there's room, and a new name is one that's free" 
   expect shelf.names().last() == "Fern 8"
   shelf.remove("2")
   expect shelf.names().last() == "Fern 9" and shelf.unused_name() == "Fern 2"
+}
+
+fn moved_air(since: Str, units: Int) -> Text { json.encode(MovedAir { since, air: [units] }) }
+
+test "air that has moved counts only if it's sound, and follows her last change" {
+  var shelf = Shelf()
+  texts = storage_of([("a", "Al")])
+  shelf.take_in(texts)
+  for text in ["\{", moved_air(texts["a"], 41), moved_air(json.encode(named("Alf")), 7)] {
+    shelf.take_in_air("a", text)
+    expect shelf.ferns["a"].keepsake.air == [0]
+  }
+
+  // Browsers hold text like this, so it mustn't be changed to suit the code.
+  shelf.take_in_air("a", `{"since":` + json.encode(texts["a"]) + `,"air":[7]}`)
+  expect shelf.ferns["a"].keepsake.air == [7]
+  shelf.put("a", named("Alf"))
+  shelf.take_in_air("a", moved_air(texts["a"], 9))
+  expect shelf.ferns["a"].keepsake == named("Alf")
 }

@@ -83,7 +83,9 @@ pub fn announce(news: Str) { @report = news }
 pub fn aim_at(next: Aim) { @aim = next }
 
 // The part of her own fern that has the halo, whatever is held.
-pub fn chosen_site() -> Site? { @site else @target.map(id => site_of(world.current.fern.plant, id)) }
+pub fn chosen_site() -> Site? {
+  @site else @target.map(id => site_of(world.current.fern.plant, id))
+}
 
 pub fn step_aim(is_forward: Bool) {
   if world.outline is some(outline) {

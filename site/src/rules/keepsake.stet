@@ -17,8 +17,9 @@ pub data Keepsake {
 
 pub Keepsake is Json { is_saved = true }
 
-// A fern's air, once it has moved by itself. This is saved apart from the fern, and counts only while
-// `since` is still the text that's saved for that. So however late it's written, it undoes no change.
+// A fern's air, once it has moved by itself. This is saved apart from the fern, and counts only
+// while `since` is still the text that's saved for that. So however late it's written, it undoes no
+// change.
 pub data MovedAir { since: Text, air: List<Int> }
 
 pub MovedAir is Json { is_saved = true }
@@ -69,7 +70,12 @@ pub fn Keepsake.settle(self, fern: Fern) -> Fern {
     result.air[id] == if laws.chamber(fern, id) == laws.mouthpiece { units } else { @air[id] }
   }
 
-  air = List.filled_by(@air.size, id => if fern.reaches_mouth(id) { fern.air[id] } else { @air[id] })
+  air = List.filled_by(@air.size, id => if fern.reaches_mouth(id) {
+    fern.air[id]
+  } else {
+    @air[id]
+  })
+
   Fern.restored(fern.plant, air, fern.pegs, fern.holes) else panic("it has other pegs")
 }
 

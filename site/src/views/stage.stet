@@ -87,8 +87,8 @@ fn use_tool(event: PointerEvent) {
   if event.touch { hand.aim_at(:nowhere) }
 }
 
-// The browser won't do this for a snip or a second finger. It has to come before any question, which
-// gives the focus back to wherever it was.
+// The browser won't do this for a snip or a second finger. It has to come before any question,
+// which gives the focus back to wherever it was.
 fn leave_name() {
   if document.active_element?.as<HTMLInputElement>() is some(field) { field.blur() }
 }

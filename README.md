@@ -38,7 +38,7 @@ The brief left these to us:
 
 Fingers and keys:
 
-- A drag or a spread on the fern changes nothing. A finger that strays more than 16 pixels from where it landed isn't tapping, even if it comes back, and nor is another that's on the fern at the same time. Two fingers that both keep still each tap.
+- A finger's drag or a spread on the fern changes nothing, though a mouse or a pen acts as soon as it's pressed. A finger that strays more than 16 pixels from where it landed isn't tapping, even if it comes back, and nor is another that's on the fern at the same time. Two fingers that both keep still each tap.
 - A finger that holds the yellow button may slide about, and she can still tap with another. That one presses a button as soon as it lands on it, so a drag that starts on a button then presses it too.
 - Once she clicks or taps the fern, with any tool, she has left its name, so Z undoes and Space blows.
 - G, C, X, P and H act on the part that had the halo when she pressed the key, whichever tool was picked, and on nothing if none had. They then leave their own tool picked, which may move the mouse's halo.
@@ -112,7 +112,7 @@ Air moves one unit at a time, in ticks called beats.
   - A snipped branch comes back with exactly its air if its bud is uncovered and it isn't behind a peg, and otherwise empty. It gets back no pins behind a peg, and anywhere else as many as are spare.
   - That Undo gives back her shape and colors is only tested. Each change to a plant is proved to have an exact inverse, but not that the right one is recorded.
 - **Reopening.** A saved fern opens only if it keeps rule 1, has no coil overfull, and uses no more than eight pegs and four pins. It then has the saved pegs, pins and pinched-off air. That every fern she saves does open again, with the same shape, is only tested.
-- **Taps.** No finger counts as tapping while one that has strayed is down. Telling that one has strayed is only tested.
+- **Taps.** No finger is recorded as tapping while one that's recorded as having strayed is down. Telling that one has strayed, and acting only on a tap, are only tested.
 - **Toots.** A weaker spring has a higher note.
 - **One fern at a time.** Changing or removing a fern on the shelf leaves the others as they were. Saving her change, or erasing a fern, writes no other fern's storage (site/src/keeping.stet). Trying a failed save again, and taking in another tab's changes, are only tested.
 - **Air that moves by itself.** The step that saves it writes only that fern's air key. Noting it on the shelf, or taking it in from another tab, leaves the fern's name, shape, pegs and pins alone, and doesn't start or stop the saving of a change of hers. On the stage it replaces just the air behind pegs. That the page takes these steps and no others during a leak, and ignores air from before her last change, is only tested.

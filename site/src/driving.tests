@@ -6,6 +6,9 @@ import ./scene/outline { Outline }
 import ./scene/pose
 import ./views/stage
 
+// A breath fills any fern of hers in eight seconds, and these pages draw a frame every 250ms.
+pub const time_to_fill = 8s + 250ms
+
 // The fern doesn't sway here, so a test can count on where each coil is.
 pub fn open_page(browser: Str = "tab") -> BrowserTab {
   tab = open_tab("/", browser: browser)
@@ -16,18 +19,28 @@ pub fn open_page(browser: Str = "tab") -> BrowserTab {
   tab
 }
 
-// The same, on a phone.
-pub fn open_phone() -> BrowserTab {
+// The page as a touch screen of this size first shows it.
+pub fn open_phone(width: Int, height: Int) -> BrowserTab {
   tab = open_blank_tab()
   tab.add_touch_screen()
-  tab.resize(390, 664)
+  tab.resize(width, height)
   tab.visit("/")
   tab.set_frame_rate(4)
-  tab.set_reduced_motion(true)
   tab
 }
 
 pub fn readings(tab: BrowserTab) -> List<Text> { tab.texts(css(".gauges .reading")) }
+
+pub data Level { air: Int, capacity: Int }
+
+// The same as numbers, from the weakest spring to the stiffest.
+pub fn levels(tab: BrowserTab) -> List<Level> {
+  readings(tab).map(reading => {
+    [air, capacity] = reading.split_text(" / ").filter_map(number => number.to_int())
+      else panic("a gauge has two numbers")
+    Level { air, capacity }
+  })
+}
 
 pub fn is_blowing(tab: BrowserTab) -> Bool { tab.is_visible(css(".blow.held")) }
 
@@ -111,7 +124,7 @@ pub fn build_and_seal(tab: BrowserTab) {
   grow(tab, "large", "yellow", 6)
   grow(tab, "small", "pink", 3)
   tab.press("k")
-  wait(8250ms)
+  wait(time_to_fill)
   tab.click("Peg, 8 left")
   click_stem(tab)
   tab.press("k")

@@ -1,9 +1,9 @@
 import test_tabs { BrowserTab, becomes_true, css, wait }
 import ./driving {
-  build_and_seal, click_bud, fern_keys, gauges, grow, is_blowing, open_page, open_workshop,
-  press_all, readings, reopen_workshop, seals,
+  build_and_seal, click_bud, fern_keys, gauges, grow, is_blowing, levels, open_page, open_workshop,
+  press_all, reopen_workshop, seals, time_to_fill,
 }
-import ./rules/fern { Fern }
+import ./rules/samples { full_fern }
 import ./rules/shape { Frond, Stem, plant_of }
 
 with test_tabs
@@ -26,7 +26,7 @@ test "case 4: a fern keeps its name, its peg and its air through a reload that c
 // blowing.
 fn pinch_a_frond(tab: BrowserTab) {
   press_all(tab, "s up up g k")
-  wait(8250ms)
+  wait(time_to_fill)
   tab.press("p")
 }
 
@@ -197,8 +197,7 @@ fn open_leaking_windows() -> Windows {
     Frond { bud, size: :large, spring: if bud == 11 { :yellow } else { :pink } }
   })
 
-  var fern = Fern(plant_of([Stem { place: :middle, spring: :pink, fronds }]))
-  while fern.blow() is not none {}
+  var fern = full_fern(plant_of([Stem { place: :middle, spring: :pink, fronds }]))
   fern.pinch(0)
   var windows = Windows { first: open_page(), second: open_page(browser: "second") }
   windows.first.store(:local, "fern/1", json.encode(Keepsake("Leaky", fern)))
@@ -225,7 +224,7 @@ test "a stem that she grows outlasts the air that another window saves at that m
 }
 
 // The new stem is yellow, like the pricked frond.
-fn has_two_stems(tab: BrowserTab) -> Bool { readings(tab)[0].ends_with("/ 90") }
+fn has_two_stems(tab: BrowserTab) -> Bool { levels(tab)[0].capacity == 90 }
 
 test "air that leaks in one window doesn't knock the breath out of another" {
   set_time_limit(120s)
@@ -235,14 +234,14 @@ test "air that leaks in one window doesn't knock the breath out of another" {
   press_all(first, "1 s up")
   for _ in 0..13 { first.press("up") }
   press_all(first, "up g k")
-  wait(8250ms)
+  wait(time_to_fill)
   press_all(first, "p h k")
   wait(250ms)
   second.press("k")
   var blown = 0
   for _ in 0..12 {
     wait(250ms)
-    now = readings(second)[1].cut(' ').0.to_int() else panic("a gauge has no number")
+    now = levels(second)[1].air
     expect now >= blown
     blown = now
   }
@@ -252,7 +251,7 @@ test "air that leaks in one window doesn't knock the breath out of another" {
 
 // All that she has done to the fern that's open, which is everything but its air.
 fn her_work(tab: BrowserTab) -> List<Text> {
-  capacities = readings(tab).map(reading => Text(reading.cut('/').1 else ""))
+  capacities = levels(tab).map(level => "{level.capacity}")
   [tab.value("Name")] + tab.texts(css(".gauges .name, .spare, .shelf button")) + capacities
 }
 

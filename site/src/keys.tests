@@ -3,9 +3,11 @@ import random
 import test_tabs { BrowserTab, css, role, wait }
 import ./driving {
   bud_place, fern_keys, gauges, is_blowing, open_page, open_workshop, press_all, seals,
+  time_to_fill,
 }
 import ./rules/fern { Fern }
 import ./rules/keepsake { Keepsake }
+import ./rules/samples { full_fern }
 import ./rules/shape { Frond, Site, Stem, coil_at, name_at, plant_of }
 import ./scene/outline { Outline }
 
@@ -115,7 +117,7 @@ fn open_with_mouse_between_fronds(keys: Str) -> BrowserTab {
   tab = open_workshop()
   tab.resize(1280, 800)
   press_all(tab, "s up up up g up up 3 g 4 {keys}")
-  wait(8250ms)
+  wait(time_to_fill)
   tab.point_at(css("#fern"), 502.0, 352.0)
   expect tab.texts(css(".offer")) == ["Chosen: blue frond 2"]
   tab
@@ -156,8 +158,7 @@ test "X snips nothing with the halo on an empty bud, though a frond is within re
 // The peg on the top frond holds the stem open, so that every frond can be pinched or pricked.
 fn propped_fern() -> Keepsake {
   fronds = [0, 1, 3, 4, 5, 8, 11].map(bud => Frond { bud, size: :large, spring: :blue })
-  var fern = Fern(plant_of([Stem { place: :middle, spring: :green, fronds }]))
-  while fern.blow() is not none {}
+  var fern = full_fern(plant_of([Stem { place: :middle, spring: :green, fronds }]))
   fern.pinch(coil_at(fern.plant, Site { place: :middle, bud: 11 }) else panic("it was grown"))
   Keepsake("Propped", fern)
 }

@@ -1,14 +1,21 @@
 import random
 import test_tabs { BrowserTab, css, wait }
-import ./driving { bud_place, gauges, is_blowing, open_phone, press_all, seals, tap_with }
+import ./driving { bud_place, is_blowing, levels, open_phone, press_all, seals, tap_with }
 import ./rules/shape { BudNumber, Site }
 
 with test_tabs
 
 const fern = css("#fern")
 
+// The fern doesn't sway, so a test can count on where each coil is.
+fn open_still_phone() -> BrowserTab {
+  tab = open_phone(390, 664)
+  tab.set_reduced_motion(true)
+  tab
+}
+
 fn open_with_twelve_fronds() -> BrowserTab {
-  tab = open_phone()
+  tab = open_still_phone()
   tab.tap("My ferns")
   press_all(tab, "s up")
   for _ in 0..12 { press_all(tab, "up g") }
@@ -17,10 +24,8 @@ fn open_with_twelve_fronds() -> BrowserTab {
   tab
 }
 
-fn frond_count(tab: BrowserTab) -> Int {
-  capacity = gauges(tab).cut(',').0.cut_last(' ').1?.to_int() else panic("a gauge has no number")
-  capacity / 50
-}
+// Each is large, and they're all that's yellow.
+fn frond_count(tab: BrowserTab) -> Int { levels(tab)[0].capacity / 50 }
 
 fn frond_place(tab: BrowserTab, bud: BudNumber) -> (F64, F64) {
   bud_place(tab, Site { place: :middle, bud })
@@ -52,7 +57,7 @@ test "a swipe or a spread snips nothing" {
 }
 
 test "a swipe or a spread puts no peg on a fern in the garden" {
-  tab = open_phone()
+  tab = open_still_phone()
   for choice in ["Start over", "Keep blowing"] { tab.tap(choice) }
   tab.scroll_by(fern, 0.0, -1000.0)
   wait(11s)

@@ -1,7 +1,7 @@
-import test_tabs { BrowserTab, css, open_blank_tab, wait }
+import test_tabs { BrowserTab, css, wait }
 import ./driving {
-  click_bud, click_stem, gauges, grow, is_blowing, open_workshop, press_all, reopen_workshop, seals,
-  tap_with,
+  click_bud, click_stem, gauges, grow, is_blowing, open_phone, open_workshop, press_all,
+  reopen_workshop, seals, tap_with, time_to_fill,
 }
 import ./rules/shape { Place }
 
@@ -37,7 +37,7 @@ fn open_with_full_fronds() -> BrowserTab {
   grow(tab, "large", "yellow", 0)
   grow(tab, "small", "pink", 5)
   press_all(tab, "escape up up k")
-  wait(8250ms)
+  wait(time_to_fill)
   tab
 }
 
@@ -106,7 +106,7 @@ test "a frond comes back empty to a stem that has curled up, or has been pinched
   expect tab.is_visible("It came back empty, since a peg is keeping its stem's air.")
 
   tab.press("p")
-  wait(8250ms)
+  wait(time_to_fill)
   press_all(tab, "up x k")
   wait(4s)
   tab.press("z")
@@ -183,11 +183,7 @@ test "case 8: Z undoes nothing in her fern's name, the garden or a trick" {
 
 test "case 8: on a phone, a second finger presses Undo while the first is blowing" {
   (width, height) = each((390, 664), (800, 380))
-  tab = open_blank_tab()
-  tab.add_touch_screen()
-  tab.resize(width, height)
-  tab.visit("/")
-  tab.set_frame_rate(4)
+  tab = open_phone(width, height)
   for choice in ["My ferns", "Grow a stem", "Grow a stem"] { tab.tap(choice) }
   undo = tab.bounding_box("Undo")
   expect undo.x + undo.width <= F64(width) and undo.y + undo.height <= F64(height)
@@ -201,7 +197,7 @@ test "case 8: on a phone, a second finger presses Undo while the first is blowin
 test "a frond comes back behind a peg without its pin, so the sealed count stays" {
   tab = open_workshop()
   press_all(tab, "s up up g k")
-  wait(8250ms)
+  wait(time_to_fill)
   press_all(tab, "h x down p k")
   tab.click("Undo")
   told = tab.texts(css(".toast"))

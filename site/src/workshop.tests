@@ -1,7 +1,7 @@
-import test_tabs { BrowserTab, css, role, wait }
+import test_tabs { BrowserTab, css, wait }
 import ./driving {
-  bud_place, build_and_seal, click_bud, click_stem, seals, stem_place, gauges, grow, is_blowing,
-  open_page, open_workshop, press_all, readings, tap_with,
+  bud_place, build_and_seal, click_bud, click_stem, gauges, grow, is_blowing, open_page,
+  open_workshop, press_all, readings, seals, stem_place, tap_with, time_to_fill,
 }
 import ./rules/shape { Place }
 
@@ -16,7 +16,7 @@ test "case 1: pink gets nothing until the yellow frond and the green stem are fu
   expect gauges(tab) == "yellow 0 / 50, green 0 / 40, pink 0 / 18"
 
   tab.press("k")
-  for _ in 0..33 {
+  for _ in 0..time_to_fill.ms() / 250 {
     wait(250ms)
     now = readings(tab)
     expect now[2] == "0 / 18" or now[..2] == ["50 / 50", "40 / 40"]
@@ -178,7 +178,7 @@ test "case 6: with keys alone, a yellow frond on a top bud waits for its pink st
 
   // The top bud is uncovered by the stem's 36th unit.
   tab.press("k")
-  for _ in 0..33 {
+  for _ in 0..time_to_fill.ms() / 250 {
     wait(250ms)
     now = readings(tab)
     expect now[0] is "0 / 50" | "50 / 50" or now[1] == "36 / 40"
@@ -192,7 +192,7 @@ test "the keys grow a stem, pinch, prick and snip, and stay on their bud as othe
   press_all(tab, "3 n up up up x")
   expect tab.is_visible("Nothing grows on that bud yet.")
   press_all(tab, "g down g k")
-  wait(8250ms)
+  wait(time_to_fill)
   press_all(tab, "p up h")
   expect seals(tab) == ["34 units", "blue frond 1, middle stem"]
   expect tab.texts(css(".offer")) == ["Patch blue frond 2, middle stem"]

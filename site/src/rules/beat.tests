@@ -1,6 +1,6 @@
 // These hold random plants to the brief. They follow parents, and use none of the fern's helpers.
 import ./model { air_after_beat }
-import ./samples { Bud, Small, fern_of, small_plant, weak_frond }
+import ./samples { Bud, Small, fern_of, fill, small_plant, weak_frond }
 
 type Step = blow(Small) | rest(Small) | pinch(Small) | release(Small) | prick(Small) | patch(Small)
 
@@ -101,7 +101,7 @@ test "a full fern that's pinched and pricked all over keeps the rules" (
   steps: [Step; 6],
 ) {
   var fern = fern_of(buds)
-  while fern.blow() is not none {}
+  fill(edit fern)
   for id in pegs { take_step(edit fern, :pinch(id)) }
   for id in holes { take_step(edit fern, :prick(id)) }
   play_checked(edit fern, 60, false)

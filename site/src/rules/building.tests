@@ -1,13 +1,8 @@
 import ./beat { play_beat }
-import ./gauge { read_gauges }
 import ./history { History }
 import ./play { Tool }
-import ./samples { Small, largest_shape }
+import ./samples { Small, fill, gauges, largest_shape }
 import ./shape { BudNumber, FrondSize, site_of, stems_of }
-
-fn gauges(fern: Fern) -> Text {
-  read_gauges(fern).map(it => "{it.spring.name} {it.air}/{it.capacity}").join(", ")
-}
 
 fn with_frond(fern: Fern, bud: BudNumber, size: FrondSize, spring: Spring) -> Fern {
   grow_frond(fern, 0, Frond { bud, size, spring }).fern
@@ -27,7 +22,7 @@ test "the ticket's cases 1, 2, 3 and 5, with the fronds on any buds" {
   expect gauges(fern) == "yellow 0/50, green 0/40, pink 0/18"
   for _ in 0..90 { _ = fern.blow() }
   expect gauges(fern) == "yellow 50/50, green 40/40, pink 0/18"
-  while fern.blow() is not none {}
+  fill(edit fern)
 
   fern.pinch(0)
   fern = with_frond(fern, blue, :medium, :blue)

@@ -1,11 +1,10 @@
+import ./samples { full_fern }
 import ./shape { Frond, Stem, plant_of }
 
 // A full green stem, with a small yellow frond on each of its first five buds.
-fn full_fern() -> Fern {
+fn five_fronds() -> Fern {
   fronds = List.filled_by(5, bud => Frond { bud, size: :small, spring: :yellow })
-  var fern = Fern(plant_of([Stem { place: :middle, spring: :green, fronds }]))
-  while fern.blow() is not none {}
-  fern
+  full_fern(plant_of([Stem { place: :middle, spring: :green, fronds }]))
 }
 
 fn recorded(edit history: History, before: Fern, rebuilt: Rebuilt) -> Fern {
@@ -16,7 +15,7 @@ fn recorded(edit history: History, before: Fern, rebuilt: Rebuilt) -> Fern {
 test "what she grew waits for its peg, or its stem's, to be released" {
   (peg, refusal) = each((26, building.Refusal.has_peg), (0, building.Refusal.holds_sealed_air))
   var history = History()
-  before = full_fern()
+  before = five_fronds()
   grown = building.grow_frond(before, 0, Frond { bud: 9, size: :large, spring: :pink })
   var fern = recorded(edit history, before, grown)
   _ = fern.blow()
@@ -27,7 +26,7 @@ test "what she grew waits for its peg, or its stem's, to be released" {
 }
 
 test "a stem gets back only the pins that are spare, oldest first" {
-  var history = History(), fern = building.grow_stem(full_fern(), :blue).fern
+  var history = History(), fern = building.grow_stem(five_fronds(), :blue).fern
   for id in [11, 0, 6, 1] { fern.prick(id) }
   fern = recorded(edit history, fern, building.snip(fern, 0))
   fern.prick(0)
@@ -47,7 +46,7 @@ test "the twenty newest steps are kept, and painting a stem its own color takes 
 }
 
 test "what comes back behind a peg has no pin, even if its stem has one" {
-  var history = History(), fern = full_fern()
+  var history = History(), fern = five_fronds()
   pins = each([1][..], [0, 1][..], [1, 6][..])
   for id in pins { fern.prick(id) }
   fern = recorded(edit history, fern, building.snip(fern, 1))

@@ -1,6 +1,6 @@
 import ./building { play_with }
 import ./play { Tool }
-import ./samples { Small }
+import ./samples { Small, full_fern }
 import ./shape { Frond, Place, Site, coil_at }
 
 // Browsers hold text like this, so it mustn't be changed to suit the code. The small frond is full
@@ -38,9 +38,7 @@ test "a saved fern that's damaged, or breaks a rule, doesn't open" {
 }
 
 fn filled(stems: [Stem]) -> Keepsake {
-  var fern = Fern(plant_of(stems))
-  while fern.blow() is not none {}
-  Keepsake { name: "", stems, air: fern.air, pegs: [], pins: [] }
+  Keepsake { name: "", stems, air: full_fern(plant_of(stems)).air, pegs: [], pins: [] }
 }
 
 test "a saved fern that she couldn't have built doesn't open" {

@@ -1,4 +1,5 @@
 import ./fern { Fern }
+import ./gauge { read_gauges }
 import ./plant { Plant, Spring, Sprout }
 import ./shape { Frond, Place, Stem }
 
@@ -15,6 +16,22 @@ pub fn small_plant() -> Plant {
     Sprout { opening: 4, length: 6, spring: :green, sides: [tip] },
   ]
   Plant([Sprout { length: 8, spring: :blue, sides }])
+}
+
+// Blows until no coil has room.
+pub fn fill(edit fern: Fern) {
+  while fern.blow() is not none {}
+}
+
+pub fn full_fern(plant: Plant) -> Fern {
+  var fern = Fern(plant)
+  fill(edit fern)
+  fern
+}
+
+// Each gauge, as in "green 0/40".
+pub fn gauges(fern: Fern) -> Text {
+  read_gauges(fern).map(it => "{it.spring.name} {it.air}/{it.capacity}").join(", ")
 }
 
 pub type Small = Int where 0 <= it <= 11

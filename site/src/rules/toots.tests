@@ -1,5 +1,5 @@
 import ./beat { play_beat }
-import ./samples { small_plant, stem, weak_frond }
+import ./samples { full_fern, small_plant, stem, weak_frond }
 
 // Each toot, after how many beats it came.
 fn heard(edit fern: Fern, edit toots: Toots, beats: Int, is_blowing: Bool) -> List<Text> {
@@ -29,8 +29,7 @@ test "a frond that was full to begin with is quiet" {
 }
 
 test "a frond that a pinhole keeps nibbling at doesn't toot over and over" {
-  var fern = Fern(small_plant())
-  while fern.blow() is not none {}
+  var fern = full_fern(small_plant())
   fern.pinch(weak_frond)
   fern.prick(stem)
   var toots = Toots(fern)

@@ -13,7 +13,9 @@ test "a peg's tag reads the units in its whole branch" {
   expect [stem, weak_frond].map(id => tag_of(fern, tubes, id, 0.1).text) == ["19", "9"]
 }
 
-fn full_fern(which: Int) -> Fern {
+// The three species, and the largest fern that she can build. They're restored and not blown into,
+// which would be slow for so many inputs.
+fn big_open_fern(which: Int) -> Fern {
   plant = if which < 3 { garden.grow(which) } else { plant_of(largest_shape()) }
   air = plant.coils.map(coil => Int(coil.length))
   Fern.restored(plant, air, [], []) else panic("a full fern keeps the rules")
@@ -25,7 +27,7 @@ test "on a phone, eight tags are all in view and none hides another, however the
   steps: [u8; 8],
   is_upright: Bool,
 ) {
-  var fern = full_fern(which % 4)
+  var fern = big_open_fern(which % 4)
   tubes = open_pose(fern.plant)
   handles = List.filled_by(tubes.size, id => Int(id)).filter(id => not fern.plant.is_leaflet(id))
   for step in steps { fern.pinch(handles[(Int(start) + step % 12) % handles.size]) }

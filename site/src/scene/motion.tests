@@ -1,7 +1,7 @@
 import ../rules/beat { play_beat }
 import ../rules/garden
 import ../rules/plant { Plant, Sprout }
-import ../rules/samples { Bud, Small, fern_of, small_plant, stiff_frond, weak_frond }
+import ../rules/samples { Bud, Small, fern_of, full_fern, small_plant, stiff_frond, weak_frond }
 
 type Frame { is_blowing: Bool, beats: u8, milliseconds: u8 }
 type Use = pinch | release | prick | patch
@@ -100,8 +100,7 @@ test "only a pricked coil trembles, and not if the fern is calm" {
 }
 
 test "the paper stays with its own coils when a branch is snipped, or grown" {
-  var fern = Fern(small_plant())
-  while fern.blow() is not none {}
+  var fern = full_fern(small_plant())
   var motion = Motion(fern)
   fern = fern.pruned(stiff_frond)
   motion.refit(fern, stiff_frond)
@@ -113,8 +112,7 @@ test "the paper stays with its own coils when a branch is snipped, or grown" {
 }
 
 test "a cutting that's put back is drawn open at once, but never inside its stem's roll" {
-  var fern = Fern(small_plant())
-  while fern.blow() is not none {}
+  var fern = full_fern(small_plant())
   rest = fern.pruned(weak_frond)
   (drawn, unrolled) = each((rest, [8.0, 4.0, 6.0, 3.0]), (Fern(rest.plant), [0.0, 0.0, 0.0, 0.0]))
   var motion = Motion(drawn)

@@ -2,7 +2,7 @@ import math { pi }
 import ../rules/garden
 import ../rules/play { Kit, Play, Tool }
 import ../rules/samples {
-  Bud, Small, fern_of, largest_shape, small_plant, stem, stiff_frond, weak_frond,
+  Bud, Small, fern_of, fill, full_fern, largest_shape, small_plant, stem, stiff_frond, weak_frond,
 }
 import ../rules/shape { plant_of }
 import ./marks { pin_head, tag_of, tags_on }
@@ -10,8 +10,7 @@ import ./motion { Motion }
 import ./pose { open_pose }
 
 test "a spot on a leaflet picks its frond, and one in the sky picks nothing" {
-  var fern = Fern(garden.grow(0))
-  while fern.blow() is not none {}
+  var fern = full_fern(garden.grow(0))
   tubes = open_pose(fern.plant)
   expect fern.plant.coils[8].parent == 1
   expect coil_near(fern, tubes, tubes[8].at(1.0), 1.0, 0.15) == 1
@@ -20,8 +19,7 @@ test "a spot on a leaflet picks its frond, and one in the sky picks nothing" {
 }
 
 test "a peg is picked before the stem beside it" {
-  var fern = Fern(garden.grow(0))
-  while fern.blow() is not none {}
+  var fern = full_fern(garden.grow(0))
   tubes = open_pose(fern.plant)
   handles = tubes[1].peg_end()
   between = Spot { ..handles, x: handles.x + 1.5 }
@@ -37,7 +35,7 @@ test "the keys go round the coils that are uncovered" {
   expect next_coil(fern, stem, true) == stiff_frond
   expect next_coil(fern, stiff_frond, true) == stem
 
-  while fern.blow() is not none {}
+  fill(edit fern)
   expect next_coil(fern, stem, false) == weak_frond
 }
 
@@ -69,8 +67,7 @@ test "once round with the keys takes back every peg and pin, whatever the fern h
 
 // A garden fern that was filled, and has since let out this much of its air.
 fn sinking_fern(species: Size, percent: Int) -> Fern {
-  var fern = Fern(garden.grow(species))
-  while fern.blow() is not none {}
+  var fern = full_fern(garden.grow(species))
   for _ in 0..fern.plant.capacity() * percent / 100 { _ = fern.exhale() }
   fern
 }

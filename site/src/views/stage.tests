@@ -1,7 +1,9 @@
 // These read the canvas's pixels in the third trick, which has each kind of goal. The places were
 // read off a picture of the page.
-import test_tabs { BrowserTab, becomes_true, css, open_blank_tab, wait }
-import ../driving { bud_place, open_page, open_workshop, press_all, readings, seals }
+import test_tabs { BrowserTab, becomes_true, css, wait }
+import ../driving {
+  bud_place, levels, open_page, open_phone, open_workshop, press_all, readings, seals,
+}
 import ../rules/building { play_with }
 import ../rules/fern { Fern }
 import ../rules/garden
@@ -62,9 +64,7 @@ fn digits_on(tab: BrowserTab, tag: Pixel) -> Int {
   (right - left - 6) / 8
 }
 
-fn units_in_fern(tab: BrowserTab) -> Int {
-  readings(tab).sum(reading => reading.cut(' ').0.to_int() else panic("a gauge has no number"))
-}
+fn units_in_fern(tab: BrowserTab) -> Int { levels(tab).sum(level => level.air) }
 
 // Starts over, and pinches the stem once the fern has just this much air.
 fn seal_in(tab: BrowserTab, units: Int) {
@@ -209,11 +209,7 @@ fn is_on_screen(tab: BrowserTab, selector: Str, width: Int, height: Int) -> Bool
 test "a phone shows a large fern, its buttons and any riddle together" {
   set_time_limit(120s)
   (width, height) = each((800, 380), (390, 664))
-  tab = open_blank_tab()
-  tab.add_touch_screen()
-  tab.resize(width, height)
-  tab.visit("/")
-  tab.set_frame_rate(4)
+  tab = open_phone(width, height)
   (stage, dock) = (tab.bounding_box(css("#fern")), tab.bounding_box(css(".dock")))
   expect stage.width >= 390.0 and stage.height >= 360.0 and dock.height < F64(height) / 5.0
   expect is_on_screen(tab, "#fern, .dock button, [role=tab]", width, height)

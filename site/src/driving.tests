@@ -119,7 +119,8 @@ pub fn click_stem(tab: BrowserTab, stems: [Place] = [Place.middle]) {
   click_at(tab, x, y)
 }
 
-// Leaves the fern at the end of the ticket's case 2, but before it has come to rest.
+// Fills a green stem with a large yellow frond and a small pink one, and seals in those 108 units.
+// It then grows an empty blue frond behind the peg, and returns before any air has moved into it.
 pub fn build_and_seal(tab: BrowserTab) {
   grow(tab, "large", "yellow", 6)
   grow(tab, "small", "pink", 3)
@@ -139,4 +140,12 @@ pub fn reopen_workshop(tab: BrowserTab) {
 // The keys that her ferns are stored under, oldest first.
 pub fn fern_keys(tab: BrowserTab) -> List<Text> {
   tab.stored_keys(:local).filter(key => key.starts_with("fern/")).sorted()
+}
+
+// This reads the top of her only fern's picture, on the shelf.
+pub fn picture_has_pink(tab: BrowserTab) -> Bool {
+  any x in 30..45 {
+    seen = tab.color_at(css(".shelf canvas"), F64(x), 12.0)
+    seen.a > 100 and seen.r > seen.g + 40
+  }
 }

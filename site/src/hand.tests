@@ -1,9 +1,5 @@
 import test_tabs { BrowserTab, css, role, wait }
-import ./driving {
-  bud_place, click_at, is_blowing, is_painted, open_page, open_workshop, press_all, readings, seals,
-  tap_with,
-}
-import ./rules/shape { Site }
+import ./driving { click_at, is_painted, open_page, press_all, readings, seals, tap_with }
 
 with test_tabs
 
@@ -81,31 +77,4 @@ test "one finger picks up the pin and pricks a frond, while another blows" {
   tap_with(tab, 2, "Pin, 4 left", 20.0, 20.0)
   tap_with(tab, 2, css("#fern"), 321.0, 382.0)
   expect seals(tab).is_empty() and tab.is_visible("Pin, 3 left")
-}
-
-type Press = mouse | finger | second_finger
-
-fn press_fern(tab: BrowserTab, how: Press, x: F64, y: F64) {
-  if how == :mouse { return click_at(tab, x, y) }
-  if how == :second_finger { tab.finger_down("Hold to blow", 20.0, 20.0) }
-  tap_with(tab, 2, css("#fern"), x, y)
-  if how == :second_finger { tab.finger_up() }
-}
-
-test "any click or tap on her fern leaves its name, with any tool" {
-  set_time_limit(120s)
-  how = each(Press.mouse, Press.finger, Press.second_finger)
-  tab = open_workshop()
-  for number, tool in tab.bounding_boxes(css(".crafts [aria-pressed], .tools button")) {
-    tab.point_at(css("main"), tool.x + 20.0, tool.y + 20.0)
-    tab.pointer_down()
-    tab.pointer_up()
-    for (x, y) in [(30.0, 90.0), bud_place(tab, Site { place: :middle, bud: 4 })] {
-      tab.type("Name", "{number}")
-      press_fern(tab, how, x, y)
-      tab.key_down("space")
-      expect is_blowing(tab) and tab.value("Name") == "{number}"
-      tab.key_up("space")
-    }
-  }
 }

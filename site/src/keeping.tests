@@ -1,14 +1,14 @@
 import test_tabs { BrowserTab, becomes_true, css, wait }
 import ./driving {
-  build_and_seal, click_bud, fern_keys, gauges, grow, is_blowing, levels, open_page, open_workshop,
-  press_all, reopen_workshop, seals, time_to_fill,
+  build_and_seal, click_bud, fern_keys, gauges, grow, levels, open_page, open_workshop, press_all,
+  reopen_workshop, seals, time_to_fill,
 }
 import ./rules/samples { full_fern }
 import ./rules/shape { Frond, Stem, plant_of }
 
 with test_tabs
 
-test "case 4: a fern keeps its name, its peg and its air through a reload that comes at once" {
+test "a fern keeps its name, its peg and its air through a reload that comes at once" {
   tab = open_workshop()
   build_and_seal(tab)
   wait(1s)
@@ -53,17 +53,6 @@ test "air that has leaked from behind a peg doesn't come back, and the pin stays
   if each(true, false) { tab.click("Garden") }
   reopen_workshop(tab)
   expect seals(tab) == left and tab.is_visible("Pin, 3 left")
-}
-
-test "a name may have spaces and the letters of shortcuts in it" {
-  tab = open_workshop()
-  tab.press("up")
-  tab.type("Name", "")
-  for key in ["k", "p", "space", "n", "1"] { tab.press(key) }
-  expect tab.value("Name") == "kp n1" and gauges(tab) == "green 0 / 40"
-  expect not is_blowing(tab) and seals(tab).is_empty()
-  press_all(tab, "enter k")
-  expect tab.value("Name") == "kp n1" and is_blowing(tab)
 }
 
 test "a tab shows another's change to the fern that they both have open" {

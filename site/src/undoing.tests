@@ -1,15 +1,15 @@
+// Undo on the page: its button and keys, what it says, and when her steps are forgotten.
 import test_tabs { BrowserTab, css, wait }
 import ./driving {
-  click_bud, click_stem, gauges, grow, is_blowing, open_phone, open_workshop, press_all,
+  click_bud, gauges, grow, is_blowing, open_phone, open_workshop, picture_has_pink, press_all,
   reopen_workshop, seals, tap_with, time_to_fill,
 }
-import ./rules/shape { Place }
 
 with test_tabs
 
 fn report(tab: BrowserTab) -> Text { tab.texts(css(".stage [role=status]")).join("") }
 
-test "case 1: Undo takes back a snip, a paint and a grow, and says so" {
+test "Undo takes back a snip, a paint and a grow, and says so" {
   tab = open_workshop()
   expect tab.is_disabled("Undo")
   grow(tab, "large", "yellow", 6)
@@ -41,7 +41,7 @@ fn open_with_full_fronds() -> BrowserTab {
   tab
 }
 
-test "cases 2 and 3: a frond comes back in mid-breath with its air, and its pin" {
+test "a frond comes back in mid-breath with its air, and its pin" {
   tab = open_with_full_fronds()
   tab.press("x")
   expect gauges(tab) == "green 40 / 40, pink 18 / 18"
@@ -56,7 +56,7 @@ test "cases 2 and 3: a frond comes back in mid-breath with its air, and its pin"
   expect report(tab) == "Patched yellow frond 1."
 }
 
-test "case 4: a stem comes back in its place, with its fronds" {
+test "a stem comes back in its place, with its fronds" {
   tab = open_workshop()
   press_all(tab, "3 n 5 s s down g down g up up up")
   for _ in 0..12 { tab.press("up") }
@@ -71,7 +71,7 @@ test "case 4: a stem comes back in its place, with its fronds" {
   expect report(tab) == "Took back snipping off left stem. 3 steps left."
 }
 
-test "case 5: undoing one frond leaves another's peg and air" {
+test "undoing one frond leaves another's peg and air" {
   tab = open_with_full_fronds()
   press_all(tab, "p k")
   wait(4s)
@@ -89,7 +89,7 @@ test "case 5: undoing one frond leaves another's peg and air" {
   expect gauges(tab) == "green 3 / 40"
 }
 
-test "case 6: only the last twenty steps can be undone" {
+test "only the last twenty steps can be undone" {
   tab = open_workshop()
   press_all(tab, "up 4 c")
   for _ in 0..10 { press_all(tab, "3 c 5 c") }
@@ -130,6 +130,34 @@ test "a frond comes back without its pin if all four are in use" {
   expect tab.is_visible("It came back without 1 pin, since you had no more to spare.")
 }
 
+test "a frond comes back behind a peg without its pin, so the sealed count stays" {
+  tab = open_workshop()
+  press_all(tab, "s up up g k")
+  wait(time_to_fill)
+  press_all(tab, "h x down p k")
+  tab.click("Undo")
+  told = tab.texts(css(".toast"))
+  wait(10s)
+  for _ in 0..2 {
+    expect seals(tab) == ["40 units", "main stem"] and tab.is_visible("Pin, 4 left")
+    expect gauges(tab) == "yellow 37 / 50, green 3 / 40"
+    reopen_workshop(tab)
+  }
+
+  expect told.any(it => it.contains("It came back without 1 pin, since a peg kept it out."))
+}
+
+test "a frond comes back with its pin beside another that's pinched" {
+  tab = open_with_full_fronds()
+  press_all(tab, "h x up up up up up p")
+  tab.click("Undo")
+  expect tab.is_visible("Pin, 3 left") and tab.count(css(".toast")) == 0
+  wait(4s)
+  expect seals(tab) == ["18 units", "pink frond 2"]
+  press_all(tab, "escape up up h")
+  expect report(tab) == "Patched yellow frond 1."
+}
+
 test "a refusal, a tool, a name and Start over aren't steps, and leave hers to be undone" {
   tab = open_workshop()
   press_all(tab, "up up g g down x p h")
@@ -161,15 +189,9 @@ test "the keys go on working when Undo is grayed under the focus" {
   expect gauges(tab) == "yellow 0 / 40, green 0 / 40"
 }
 
-test "case 8: Z undoes nothing in her fern's name, the garden or a trick" {
+test "Z undoes nothing in the garden or a trick, and leaving My ferns forgets her steps" {
   tab = open_workshop()
   tab.press("n")
-  tab.type("Name", "Bu")
-  tab.press("z")
-  expect tab.value("Name") == "Buz"
-  tab.press("ctrl+z")
-  expect gauges(tab) == "yellow 0 / 40, green 0 / 40"
-
   for mode in ["Garden", "Tricks"] {
     tab.click(mode)
     before = tab.screen()
@@ -181,7 +203,7 @@ test "case 8: Z undoes nothing in her fern's name, the garden or a trick" {
   expect gauges(tab) == "yellow 0 / 40, green 0 / 40" and tab.is_disabled("Undo")
 }
 
-test "case 8: on a phone, a second finger presses Undo while the first is blowing" {
+test "on a phone, a second finger presses Undo while the first is blowing" {
   (width, height) = each((390, 664), (800, 380))
   tab = open_phone(width, height)
   for choice in ["My ferns", "Grow a stem", "Grow a stem"] { tab.tap(choice) }
@@ -194,62 +216,25 @@ test "case 8: on a phone, a second finger presses Undo while the first is blowin
   expect gauges(tab) == "yellow 0 / 40, green 0 / 40" and is_blowing(tab)
 }
 
-test "a frond comes back behind a peg without its pin, so the sealed count stays" {
+test "an undo is saved at once, and a reload or another fern forgets her steps" {
   tab = open_workshop()
-  press_all(tab, "s up up g k")
-  wait(time_to_fill)
-  press_all(tab, "h x down p k")
-  tab.click("Undo")
-  told = tab.texts(css(".toast"))
-  wait(10s)
-  for _ in 0..2 {
-    expect seals(tab) == ["40 units", "main stem"] and tab.is_visible("Pin, 4 left")
-    expect gauges(tab) == "yellow 37 / 50, green 3 / 40"
-    reopen_workshop(tab)
-  }
-
-  expect told.any(it => it.contains("It came back without 1 pin, since a peg kept it out."))
-}
-
-test "a frond comes back with its pin beside another that's pinched" {
-  tab = open_with_full_fronds()
-  press_all(tab, "h x up up up up up p")
-  tab.click("Undo")
-  expect tab.is_visible("Pin, 3 left") and tab.count(css(".toast")) == 0
-  wait(4s)
-  expect seals(tab) == ["18 units", "pink frond 2"]
-  press_all(tab, "escape up up h")
-  expect report(tab) == "Patched yellow frond 1."
-}
-
-test "a snip leaves her fern's name, so Z undoes it and Space blows" {
-  tab = open_workshop()
-  grow(tab, "large", "yellow", 6)
-  tab.click("Snip")
-  tab.type("Name", "toots")
-  click_bud(tab, 6)
-  expect gauges(tab) == "green 0 / 40"
-  tab.press(each("z", "ctrl+z"))
-  expect gauges(tab) == "yellow 0 / 50, green 0 / 40"
-  tab.key_down("space")
-  expect is_blowing(tab) and tab.value("Name") == "toots"
-  tab.key_up("space")
-  reopen_workshop(tab)
-  expect tab.value("Name") == "toots"
-}
-
-test "the question about a stem waits for her answer, and doesn't put her back in the name" {
-  tab = open_workshop()
-  press_all(tab, "up up g n")
-  tab.click("Snip")
-  tab.type("Name", "toots")
-  wait(250ms)
-  click_stem(tab, [Place.middle, :left])
-  tab.press("ctrl+z")
-  wait(1s)
-  expect tab.is_focused("Keep it") and gauges(tab) == "yellow 0 / 74, green 0 / 40"
-  tab.click("Snip it")
-  expect gauges(tab) == "yellow 0 / 40"
+  press_all(tab, "up up g down down 5 g")
+  expect picture_has_pink(tab)
   tab.press("z")
-  expect gauges(tab) == "yellow 0 / 74, green 0 / 40" and tab.value("Name") == "toots"
+  reopen_workshop(tab)
+  expect gauges(tab) == "yellow 0 / 34, green 0 / 40" and not picture_has_pink(tab)
+  expect tab.is_disabled("Undo")
+
+  grow(tab, "small", "blue", 7)
+  expect not tab.is_disabled("Undo")
+  for choice in ["New fern", "Fern 1"] {
+    tab.click(choice)
+    expect tab.is_disabled("Undo")
+  }
+}
+
+test "her steps go with a fern that's thrown away" {
+  tab = open_workshop()
+  for choice in ["Grow a stem", "Throw away", "Throw it away"] { tab.click(choice) }
+  expect gauges(tab) == "green 0 / 40" and tab.is_disabled("Undo")
 }

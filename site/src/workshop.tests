@@ -7,7 +7,7 @@ import ./rules/shape { Place }
 
 with test_tabs
 
-test "case 1: pink gets nothing until the yellow frond and the green stem are full" {
+test "pink gets nothing until the yellow frond and the green stem are full" {
   tab = open_workshop()
   expect gauges(tab) == "green 0 / 40"
   expect tab.is_visible("Peg, 8 left") and tab.is_visible("Pin, 4 left")
@@ -63,7 +63,7 @@ fn rest_with_108_sealed(tab: BrowserTab) {
   }
 }
 
-test "cases 2, 3 and 5: growing, painting and snipping behind a peg keep its count" {
+test "growing, painting and snipping behind a peg keep its count" {
   tab = open_workshop()
   build_and_seal(tab)
   rest_with_108_sealed(tab)
@@ -168,7 +168,7 @@ test "the tap that snips a stem doesn't go on to the question that appears under
   expect tab.is_focused("Keep it") and gauges(tab) == "yellow 0 / 58, green 0 / 40"
 }
 
-test "case 6: with keys alone, a yellow frond on a top bud waits for its pink stem" {
+test "with keys alone, a yellow frond on a top bud waits for its pink stem" {
   tab = open_page()
   tab.press_in("Garden", "end")
   press_all(tab, "up 5 c down 1 s")

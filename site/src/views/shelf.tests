@@ -1,5 +1,7 @@
 import test_tabs { BrowserTab, css, wait }
-import ../driving { fern_keys, gauges, grow, open_workshop, press_all, reopen_workshop, seals }
+import ../driving {
+  fern_keys, gauges, grow, open_workshop, picture_has_pink, press_all, reopen_workshop, seals,
+}
 
 with test_tabs
 
@@ -58,21 +60,14 @@ test "throwing the only fern away leaves a new one, in both tabs" {
   for tab in [first, second] { expect gauges(tab) == "green 0 / 40" }
 }
 
-fn has_pink(tab: BrowserTab) -> Bool {
-  any x in 30..45 {
-    seen = tab.color_at(css(".shelf canvas"), F64(x), 12.0)
-    seen.a > 100 and seen.r > seen.g + 40
-  }
-}
-
 test "a fern's picture follows what she builds" {
   tab = open_workshop()
-  expect not has_pink(tab)
+  expect not picture_has_pink(tab)
   press_all(tab, "up 5 c")
-  expect has_pink(tab)
+  expect picture_has_pink(tab)
 }
 
-test "case 8: two tabs keep each other's ferns, and one that breaks a rule spoils nothing else" {
+test "two tabs keep each other's ferns, and one that breaks a rule spoils nothing else" {
   (first, second) = (open_workshop(), open_workshop())
   first.store(:local, "tricks-done", `["hold"]`)
   start_fern(first, "Ann's")
@@ -107,27 +102,4 @@ test "a fern that another tab adds to a full shelf waits for room, and isn't los
   expect names(tab).size == 8 and tab.is_visible("1 more fern is waiting for room on the shelf.")
   for step in ["Throw away", "Throw it away"] { tab.click(step) }
   expect names(tab).size == 8 and tab.count(css(".notice")) == 0
-}
-
-test "Undo's case 7: an undo is saved at once, and a reload or another fern forgets her steps" {
-  tab = open_workshop()
-  press_all(tab, "up up g down down 5 g")
-  expect has_pink(tab)
-  tab.press("z")
-  reopen_workshop(tab)
-  expect gauges(tab) == "yellow 0 / 34, green 0 / 40" and not has_pink(tab)
-  expect tab.is_disabled("Undo")
-
-  grow(tab, "small", "blue", 7)
-  expect not tab.is_disabled("Undo")
-  for choice in ["New fern", "Fern 1"] {
-    tab.click(choice)
-    expect tab.is_disabled("Undo")
-  }
-}
-
-test "her steps go with a fern that's thrown away" {
-  tab = open_workshop()
-  for choice in ["Grow a stem", "Throw away", "Throw it away"] { tab.click(choice) }
-  expect gauges(tab) == "green 0 / 40" and tab.is_disabled("Undo")
 }

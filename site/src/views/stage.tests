@@ -1,5 +1,5 @@
-// These read the canvas's pixels in the third trick, which has each kind of goal. The places were
-// read off a picture of the page.
+// What the stage paints, read back from its canvases' pixels, and then how it's laid out in windows
+// of many sizes.
 import test_tabs { BrowserTab, becomes_true, css, wait }
 import ../driving {
   bud_place, levels, open_page, open_phone, open_workshop, press_all, readings, seals,
@@ -16,6 +16,8 @@ with test_tabs
 
 data Pixel { x: Int, y: Int }
 
+// These places are in the third trick, which has each kind of goal. They were read off a picture of
+// the page.
 const tip_star = Pixel { x: 183, y: 188 }
 const halfway_star = Pixel { x: 499, y: 189 }
 const sleeper = Pixel { x: 306, y: 124 }
@@ -168,6 +170,63 @@ test "a peg's tag gains a digit just when its branch's count does" {
   }
 }
 
+test "the aim's halo is a solid, bright line" {
+  tab = open_trick()
+  wait(250ms)
+  across_stem = Pixel { x: 370, y: 400 }
+  expect not row_through(tab, across_stem).has("#ffe97a")
+  tab.press("up")
+  wait(250ms)
+  expect row_through(tab, across_stem).has("#ffe97a")
+}
+
+// The left of the sky, where no trick's fern reaches.
+fn is_sky_decorated(tab: BrowserTab) -> Bool {
+  any row in 0..24 { color(tab, Pixel { x: 95, y: 150 + 12 * row }) != "clear" }
+}
+
+test "a win fills the sky with a party, until she starts over" {
+  tab = open_trick()
+  tab.click("Trick 5")
+  wait(250ms)
+  expect not is_sky_decorated(tab)
+  press_all(tab, "up up up p up p")
+  wait(2s)
+  expect is_sky_decorated(tab)
+  tab.click("Start over")
+  wait(250ms)
+  expect not is_sky_decorated(tab)
+}
+
+// Halfway between the first of these that's true and the last.
+fn middle_of(row: [Bool]) -> F64 {
+  first = row.find(true) else panic("the row has none")
+  F64(first + (row.find_last_where(it => it) else first)) / 2.0
+}
+
+test "her outline and the aim's halo sway with her fern, whether it's curled up or open" {
+  set_time_limit(120s)
+  tab = open_workshop()
+  tab.set_reduced_motion(false)
+  tab.click("Peg, 8 left")
+  (x, y) = bud_place(tab, Site { place: :middle, bud: 11 })
+  press_all(tab, each("up", "up k"))
+  wait(11750ms)
+  var middles = List<F64>()
+
+  // The breeze goes from one side to the other in this time.
+  for _ in 0..2 {
+    wait(3500ms)
+    row = List.filled_by(70, i => tab.color_at(css("#fern"), x - 62.0 + F64(i), y - 12.0))
+    halo = middle_of(row.map(it => it.a > 50 and it.r > it.g + 10))
+    stem = middle_of(row.map(it => it.a > 50 and it.g > it.r + 20))
+    expect (halo - stem).abs() <= 1.5
+    middles.push(stem)
+  }
+
+  expect (middles[0] - middles[1]).abs() > 6.0
+}
+
 test "the buttons don't hide the fern's foot in a low window" {
   tab = open_page()
   tab.resize(932, 430)
@@ -227,7 +286,7 @@ test "a phone shows a large fern, its buttons and any riddle together" {
   expect not tab.overflows_horizontally(css("html, aside, .dock"))
 }
 
-test "case 7: the largest fern is all in view when it's fully open, however it sways" {
+test "the largest fern is all in view when it's fully open, however it sways" {
   (width, height) = each((928.0, 800.0), (480.0, 380.0), (390.0, 368.0))
   view = Camera(largest_room(), width, height).in_view()
   var play = play_with(Fern(plant_of(largest_shape())))
@@ -243,63 +302,6 @@ test "case 7: the largest fern is all in view when it's fully open, however it s
   }
 
   expect play.fern.air.sum() == 1920
-}
-
-test "the aim's halo is a solid, bright line" {
-  tab = open_trick()
-  wait(250ms)
-  across_stem = Pixel { x: 370, y: 400 }
-  expect not row_through(tab, across_stem).has("#ffe97a")
-  tab.press("up")
-  wait(250ms)
-  expect row_through(tab, across_stem).has("#ffe97a")
-}
-
-// The left of the sky, where no trick's fern reaches.
-fn is_sky_decorated(tab: BrowserTab) -> Bool {
-  any row in 0..24 { color(tab, Pixel { x: 95, y: 150 + 12 * row }) != "clear" }
-}
-
-test "a win fills the sky with a party, until she starts over" {
-  tab = open_trick()
-  tab.click("Trick 5")
-  wait(250ms)
-  expect not is_sky_decorated(tab)
-  press_all(tab, "up up up p up p")
-  wait(2s)
-  expect is_sky_decorated(tab)
-  tab.click("Start over")
-  wait(250ms)
-  expect not is_sky_decorated(tab)
-}
-
-// Halfway between the first of these that's true and the last.
-fn middle_of(row: [Bool]) -> F64 {
-  first = row.find(true) else panic("the row has none")
-  F64(first + (row.find_last_where(it => it) else first)) / 2.0
-}
-
-test "her outline and the aim's halo sway with her fern, whether it's curled up or open" {
-  set_time_limit(120s)
-  tab = open_workshop()
-  tab.set_reduced_motion(false)
-  tab.click("Peg, 8 left")
-  (x, y) = bud_place(tab, Site { place: :middle, bud: 11 })
-  press_all(tab, each("up", "up k"))
-  wait(11750ms)
-  var middles = List<F64>()
-
-  // The breeze goes from one side to the other in this time.
-  for _ in 0..2 {
-    wait(3500ms)
-    row = List.filled_by(70, i => tab.color_at(css("#fern"), x - 62.0 + F64(i), y - 12.0))
-    halo = middle_of(row.map(it => it.a > 50 and it.r > it.g + 10))
-    stem = middle_of(row.map(it => it.a > 50 and it.g > it.r + 20))
-    expect (halo - stem).abs() <= 1.5
-    middles.push(stem)
-  }
-
-  expect (middles[0] - middles[1]).abs() > 6.0
 }
 
 test "on a phone, the moon is clear of the mute button" {

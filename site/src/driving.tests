@@ -149,3 +149,11 @@ pub fn picture_has_pink(tab: BrowserTab) -> Bool {
     seen.a > 100 and seen.r > seen.g + 40
   }
 }
+
+// Leaves a full large frond pinched on the first bud, and the keys aimed at it. She's still
+// blowing.
+pub fn pinch_a_frond(tab: BrowserTab) {
+  press_all(tab, "s up up g k")
+  wait(time_to_fill)
+  tab.press("p")
+}

@@ -1,5 +1,5 @@
 import test_tabs { BrowserTab, css, role, wait }
-import ./driving { click_at, is_painted, open_page, press_all, readings, seals, tap_with }
+import ./driving { click_at, is_painted, open_page, press_all, readings, seals }
 
 with test_tabs
 
@@ -42,17 +42,6 @@ test "a pricked frond sinks halfway, and opens again when it's patched" {
   expect readings(tab)[..3] == ["198 / 198", "726 / 726", "384 / 384"]
 }
 
-test "one finger pinches while another blows, and a scroll or a tap on the sky does nothing" {
-  tab = open_page()
-  tab.finger_down("Hold to blow", 20.0, 20.0)
-  wait(3s)
-  for (x, y) in [(100.0, 150.0), (321.0, 382.0)] { tap_with(tab, 2, css("#fern"), x, y) }
-
-  tab.finger_down(css("#fern"), 420.0, 390.0, finger: 2)
-  tab.cancel_touch()
-  expect seals(tab) == ["66 units", "blue frond 1, middle stem"]
-}
-
 test "a click on a pin's head takes that pin out, though it lies over another frond" {
   tab = open_full_fern()
   press_all(tab, "up h")
@@ -68,13 +57,4 @@ test "a click on a peg's count releases that peg, though it lies over another fr
   wait(1s)
   click_at(tab, 335.0, 322.0)
   expect seals(tab) == ["66 units", "blue frond 2, middle stem"]
-}
-
-test "one finger picks up the pin and pricks a frond, while another blows" {
-  tab = open_page()
-  tab.finger_down("Hold to blow", 20.0, 20.0)
-  wait(3s)
-  tap_with(tab, 2, "Pin, 4 left", 20.0, 20.0)
-  tap_with(tab, 2, css("#fern"), 321.0, 382.0)
-  expect seals(tab).is_empty() and tab.is_visible("Pin, 3 left")
 }

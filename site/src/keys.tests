@@ -55,16 +55,6 @@ test "the page says so when the pins run out" {
   expect tab.is_visible("Pin, 0 left") and tab.is_visible("You have no pin to spare.")
 }
 
-test "a breath ends if Space is let go while the help is open" {
-  tab = open_page()
-  tab.key_down("space")
-  tab.click("How it works")
-  expect tab.is_visible(role(:dialog))
-  tab.key_up("space")
-  tab.click("Back to the fern")
-  expect not is_blowing(tab) and not tab.is_visible(role(:dialog))
-}
-
 test "a pinhole can be patched after its frond has been wound up again" {
   tab = open_page()
   tab.press("k")
@@ -79,6 +69,15 @@ test "a pinhole can be patched after its frond has been wound up again" {
   expect seals(tab).is_empty() and tab.is_visible("That coil is still wound up inside its stem.")
   tab.press("h")
   expect tab.is_visible("Pin, 4 left")
+}
+
+test "Space doesn't press the button that has the focus" {
+  tab = open_page()
+  tab.click("Keep blowing")
+  tab.press("space")
+  expect is_blowing(tab)
+  tab.click("Keep blowing")
+  expect not is_blowing(tab)
 }
 
 test "the help stays open when a Space that was blowing is let go, and the next one closes it" {

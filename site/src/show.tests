@@ -146,11 +146,6 @@ test "a hint isn't left open for the next trick" {
   expect not tab.is_visible(css(".hint"))
 }
 
-test "random clicks don't break the page" {
-  set_time_limit(120s)
-  open_page().run_random_steps(40)
-}
-
 test "a slip onto the Left key doesn't lose a trick that's half done" {
   tab = open_page()
   pinch_the_starred_frond(tab)

@@ -1,6 +1,8 @@
 import random
 import test_tabs { BrowserTab, css, wait }
-import ./driving { bud_place, is_blowing, levels, open_phone, press_all, seals, tap_with }
+import ./driving {
+  bud_place, is_blowing, levels, open_page, open_phone, press_all, seals, tap_with,
+}
 import ./rules/shape { BudNumber, Site }
 
 with test_tabs
@@ -146,4 +148,58 @@ test "a drag up the fern scrolls the page, and the next tap snips" {
   expect frond_count(tab) == 12 and tab.bounding_box(fern).y < 0.0
   tap_with(tab, 1, fern, x, y)
   expect frond_count(tab) == 11
+}
+
+test "one finger pinches while another blows, and a scroll or a tap on the sky does nothing" {
+  tab = open_page()
+  tab.finger_down("Hold to blow", 20.0, 20.0)
+  wait(3s)
+  for (x, y) in [(100.0, 150.0), (321.0, 382.0)] { tap_with(tab, 2, css("#fern"), x, y) }
+
+  tab.finger_down(css("#fern"), 420.0, 390.0, finger: 2)
+  tab.cancel_touch()
+  expect seals(tab) == ["66 units", "blue frond 1, middle stem"]
+}
+
+test "one finger picks up the pin and pricks a frond, while another blows" {
+  tab = open_page()
+  tab.finger_down("Hold to blow", 20.0, 20.0)
+  wait(3s)
+  tap_with(tab, 2, "Pin, 4 left", 20.0, 20.0)
+  tap_with(tab, 2, css("#fern"), 321.0, 382.0)
+  expect seals(tab).is_empty() and tab.is_visible("Pin, 3 left")
+}
+
+test "each button does for a second finger what it does for the mouse, during a breath" {
+  set_time_limit(180s)
+  (mode, buttons) = each(
+    ("Garden", "button:not(.blow)"),
+    ("Tricks", ".notes button"),
+    ("My ferns", ".crafts button"),
+  )
+  tab = open_page()
+  reopen(tab, mode)
+  for box in tab.bounding_boxes(css(buttons)) {
+    (x, y) = (box.x + box.width / 2.0, box.y + box.height / 2.0)
+    tab.key_down("space")
+    tab.point_at(css("main"), x, y)
+    tab.pointer_down()
+    tab.pointer_up()
+    tab.key_up("space")
+    after_click = tab.screen()
+
+    reopen(tab, mode)
+    tab.finger_down("Hold to blow", 20.0, 20.0)
+    tap_with(tab, 2, css("main"), x, y)
+    tab.finger_up()
+    expect tab.screen() == after_click
+    reopen(tab, mode)
+  }
+}
+
+// The mute button and her ferns would outlast the reload, and each try has to start the same.
+fn reopen(tab: BrowserTab, mode: Str) {
+  for key in tab.stored_keys(:local) { tab.store(:local, key, none, is_heard: false) }
+  tab.reload()
+  tab.click(mode)
 }

@@ -157,3 +157,6 @@ pub fn pinch_a_frond(tab: BrowserTab) {
   wait(time_to_fill)
   tab.press("p")
 }
+
+// What a screen reader was last told.
+pub fn report(tab: BrowserTab) -> Text { tab.texts(css(".stage [role=status]")).join("") }

@@ -2,7 +2,7 @@
 import test_tabs { css, wait }
 import ./driving {
   build_and_seal, click_bud, fern_keys, gauges, grow, open_workshop, pinch_a_frond, press_all,
-  reopen_workshop, seals,
+  reopen_workshop, seals, time_to_fill,
 }
 
 with test_tabs
@@ -34,6 +34,24 @@ test "only the air that a peg holds comes back, after a change of tab or a reloa
   expect gauges(tab) == "yellow 0 / 50, green 0 / 40" and seals(tab).is_empty()
 }
 
+test "a ninth peg is refused, and the other eight keep their air through a reload" {
+  tab = open_workshop()
+  press_all(tab, "s up")
+  for _ in 0..9 { press_all(tab, "up g") }
+  press_all(tab, "k escape up")
+  wait(time_to_fill)
+  for _ in 0..9 { press_all(tab, "up p") }
+  expect tab.is_visible("You have no peg to spare.")
+
+  tab.press("k")
+  wait(2s)
+  for _ in 0..2 {
+    expect gauges(tab) == "yellow 400 / 450, green 24 / 40"
+    expect seals(tab) == [1, 2, 3, 4, 5, 6, 7, 8].flat_map(n => ["50 units", "yellow frond {n}"])
+    reopen_workshop(tab)
+  }
+}
+
 test "air that has leaked from behind a peg doesn't come back, and the pin stays" {
   tab = open_workshop()
   pinch_a_frond(tab)
@@ -44,6 +62,28 @@ test "air that has leaked from behind a peg doesn't come back, and the pin stays
   if each(true, false) { tab.click("Garden") }
   reopen_workshop(tab)
   expect seals(tab) == left and tab.is_visible("Pin, 3 left")
+}
+
+test "if the air that leaked is damaged, the fern opens as it was at her last change" {
+  set_time_limit(120s)
+  tab = open_workshop()
+  pinch_a_frond(tab)
+  press_all(tab, "k h")
+
+  // A pinhole in this fern lets out nine units in two seconds.
+  wait(6s)
+  expect seals(tab) == ["25 units", "yellow frond 1"]
+  reopen_workshop(tab)
+  expect seals(tab) == ["25 units", "yellow frond 1"]
+
+  tab.click("Garden")
+  air_key = fern_keys(tab)[0].replace("fern/", "air/")
+  expect tab.stored(:local, air_key) is not none
+  tab.store(:local, air_key, "\{")
+  reopen_workshop(tab)
+  expect seals(tab) == ["50 units", "yellow frond 1"] and tab.count(css(".toast, .notice")) == 0
+  wait(6s)
+  expect seals(tab) == ["25 units", "yellow frond 1"]
 }
 
 test "a fern that can't be saved says so, stays in play, and is saved once there's room" {

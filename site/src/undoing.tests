@@ -2,12 +2,10 @@
 import test_tabs { BrowserTab, css, wait }
 import ./driving {
   click_bud, gauges, grow, is_blowing, open_phone, open_workshop, picture_has_pink, press_all,
-  reopen_workshop, seals, tap_with, time_to_fill,
+  reopen_workshop, report, seals, tap_with, time_to_fill,
 }
 
 with test_tabs
-
-fn report(tab: BrowserTab) -> Text { tab.texts(css(".stage [role=status]")).join("") }
 
 test "Undo takes back a snip, a paint and a grow, and says so" {
   tab = open_workshop()
@@ -71,6 +69,21 @@ test "a stem comes back in its place, with its fronds" {
   expect report(tab) == "Took back snipping off left stem. 3 steps left."
 }
 
+test "a new stem takes a snipped one's place, and Undo gives that place back" {
+  tab = open_workshop()
+  press_all(tab, "3 n 5 n up x")
+  expect gauges(tab) == "blue 0 / 40, pink 0 / 40"
+  press_all(tab, "1 n")
+  expect report(tab) == "Grew middle stem."
+  expect gauges(tab) == "yellow 0 / 40, blue 0 / 40, pink 0 / 40"
+
+  tab.click("Undo")
+  expect gauges(tab) == "blue 0 / 40, pink 0 / 40"
+  tab.click("Undo")
+  expect gauges(tab) == "green 0 / 40, blue 0 / 40, pink 0 / 40"
+  expect report(tab) == "Took back snipping off middle stem. 2 steps left."
+}
+
 test "undoing one frond leaves another's peg and air" {
   tab = open_with_full_fronds()
   press_all(tab, "p k")
@@ -128,6 +141,29 @@ test "a frond comes back without its pin if all four are in use" {
   expect gauges(tab) == "yellow 50 / 50, green 40 / 40, pink 18 / 98"
     and tab.is_visible("Pin, 0 left")
   expect tab.is_visible("It came back without 1 pin, since you had no more to spare.")
+}
+
+test "a stem's fronds get back only the pins that are spare, oldest first" {
+  tab = open_workshop()
+  press_all(tab, "s up up g up g up g 3 n")
+  for _ in 0..10 { tab.press("up") }
+  press_all(tab, "up g up g k")
+  wait(time_to_fill)
+  expect gauges(tab) == "yellow 150 / 150, green 40 / 40, blue 140 / 140"
+
+  press_all(tab, "escape up up h up h up h escape up x")
+  tab.click("Snip it")
+  press_all(tab, "escape up h up h up h")
+  expect tab.is_visible("Pin, 1 left")
+  tab.click("Undo")
+  expect tab.is_visible("Pin, 0 left")
+  expect tab.is_visible("It came back without 2 pins, since you had no more to spare.")
+
+  press_all(tab, "escape up")
+  for offer in ["Patch yellow frond 1", "Prick yellow frond 2", "Prick yellow frond 3"] {
+    tab.press("up")
+    expect tab.texts(css(".offer")) == ["{offer}, middle stem"]
+  }
 }
 
 test "a frond comes back behind a peg without its pin, so the sealed count stays" {

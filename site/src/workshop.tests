@@ -1,7 +1,7 @@
-import test_tabs { BrowserTab, css, wait }
+import test_tabs { BrowserTab, css, role, wait }
 import ./driving {
   bud_place, build_and_seal, click_bud, click_stem, gauges, grow, is_blowing, open_page,
-  open_workshop, press_all, readings, seals, stem_place, tap_with, time_to_fill,
+  open_workshop, press_all, readings, report, seals, stem_place, tap_with, time_to_fill,
 }
 import ./rules/shape { Place }
 
@@ -207,4 +207,42 @@ test "the building keys do nothing in the garden" {
   before = gauges(tab)
   press_all(tab, "up n g 1 c x")
   expect gauges(tab) == before and tab.texts(css(".offer")) == ["Pinch middle stem"]
+}
+
+// The craft, the color and the size that are picked.
+fn picked(tab: BrowserTab) -> Text {
+  names = Craft.all.map(it => Text(it.label))
+    + Spring.all.map(it => Text(it.name))
+    + FrondSize.all.map(it => Text(it.name))
+  names.filter(name => tab.attribute(role(:button, name), "aria-pressed") == "true").join(" ")
+}
+
+test "a color picks Paint unless Grow is picked, a size picks Grow, and neither changes the fern" {
+  tab = open_workshop()
+  expect picked(tab) == "Grow yellow medium"
+  for (key, shown) in [
+    ("3", "Grow blue medium"),
+    ("s", "Grow blue large"),
+    ("s", "Grow blue small"),
+    ("x", "Snip blue small"),
+    ("5", "Paint pink small"),
+    ("s", "Grow pink medium"),
+  ] {
+    tab.press(key)
+    expect picked(tab) == shown
+  }
+
+  expect gauges(tab) == "green 0 / 40" and tab.is_disabled("Undo")
+}
+
+test "a frond grows only on a bud, and Escape leaves nothing chosen to snip" {
+  tab = open_workshop()
+  press_all(tab, "up g")
+  expect tab.is_visible("A frond needs a bud to grow on.") and gauges(tab) == "green 0 / 40"
+  tab.press("up")
+  expect tab.texts(css(".offer")) == ["Grow a medium yellow frond on bud 1"]
+  tab.press("g")
+  expect gauges(tab) == "yellow 0 / 34, green 0 / 40"
+  press_all(tab, "escape x")
+  expect gauges(tab) == "yellow 0 / 34, green 0 / 40" and report(tab) == "Grew yellow frond 1."
 }

@@ -94,6 +94,17 @@ test "two tabs keep each other's ferns, and one that breaks a rule spoils nothin
   expect first.is_visible("Trick 1, done")
 }
 
+test "a damaged fern whose name can't be read, and a fern with a blank name, are still spoken of" {
+  tab = open_workshop()
+  tab.store(:local, "fern/1", "\{", is_heard: false)
+  tab.reload()
+  expect tab.is_visible("We couldn't open one of your ferns, because what was saved is damaged.")
+  tab.click("My ferns")
+  tab.type("Name", " ")
+  tab.click("Throw away")
+  expect tab.is_visible("Throw away the fern with no name?")
+}
+
 test "a fern that another tab adds to a full shelf waits for room, and isn't lost" {
   tab = open_workshop()
   text = tab.stored(:local, fern_keys(tab)[0])

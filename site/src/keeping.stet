@@ -12,7 +12,7 @@ import storage
 import widgets/dialog
 import widgets/toasts
 import ./rules/building { play_with, seedling }
-import ./rules/keepsake { Keepsake, MovedAir, snapped_back }
+import ./rules/keepsake { Keepsake, MovedAir, snapped_back, with_pinched_air }
 import ./rules/shelf { Entry, Shelf, name_in, room }
 import ./world
 
@@ -70,7 +70,7 @@ fn read_storage() {
   if @shelf.ferns.has(@open_id) {
     kept = @shelf.ferns[@open_id].keepsake
     if kept.has_only_settled(before.ferns[@open_id].keepsake) {
-      world.settle(kept.settle(world.current.fern))
+      world.replace_air(with_pinched_air(world.current.fern, kept))
     } else {
       world.forget_steps()
       put_on_stage(@open_id)
@@ -188,9 +188,9 @@ fn finish_saving(id: Str, text: Str) {
 fn save_air(id: Str, entry: Entry) {
   claim before Storage.set(_, key, _) { key == "air/{id}" }
 
-  since = entry.stored else panic("only a fern that's saved has just its air to save")
-  text = json.encode(MovedAir { since, air: entry.keepsake.air })
-  if Storage.set(:local, "{air_prefix}{id}", text) { @shelf.mark_saved(id, since) }
+  fern_text = entry.stored else panic("only a fern that's saved has just its air to save")
+  text = json.encode(MovedAir { fern_text, air: entry.keepsake.air })
+  if Storage.set(:local, "{air_prefix}{id}", text) { @shelf.mark_saved(id, fern_text) }
 }
 
 fn save_again(id: Str, entry: Entry) {
@@ -205,7 +205,7 @@ fn save_again(id: Str, entry: Entry) {
 pub fn catch_up() {
   was_failing = @has_unsaved
   fern = world.current.fern
-  if @is_showing and not @is_following and @shelf.ferns[@open_id].keepsake.is_behind(fern) {
+  if @is_showing and not @is_following and @shelf.ferns[@open_id].keepsake.is_out_of_date(fern) {
     @shelf.put_air(@open_id, fern.air)
   }
 

@@ -50,7 +50,7 @@ pub fn undo() { reshape(@history.undo(@current.fern)) }
 pub fn forget_steps() { @history = History() }
 
 // Only the air is different, so the paper goes on moving as it was.
-pub fn settle(take fern: Fern) { lay_out(play_with(fern), true) }
+pub fn replace_air(take fern: Fern) { lay_out(play_with(fern), true) }
 
 fn reshape(rebuilt: Rebuilt) {
   @paper.refit(rebuilt.fern, rebuilt.at)

@@ -18,11 +18,14 @@ pub data Keepsake {
 pub Keepsake is Json { is_saved = true }
 
 // A fern's air, once it has moved by itself. This is saved apart from the fern, and counts only
-// while `since` is still the text that's saved for that. So however late it's written, it undoes no
+// while `fern_text` is still what's saved for that. So however late it's written, it undoes no
 // change.
-pub data MovedAir { since: Text, air: List<Int> }
+pub data MovedAir { fern_text: Text, air: List<Int> }
 
-pub MovedAir is Json { is_saved = true }
+pub MovedAir is Json {
+  is_saved = true
+  fern_text as "since"
+}
 
 pub fn Keepsake.new(name: Str, fern: Fern) -> Keepsake {
   claim result.name == name
@@ -48,7 +51,7 @@ pub fn Keepsake.fern(self) -> Fern? {
 }
 
 // Whether air has settled or leaked behind a peg since this was made of that fern.
-pub fn Keepsake.is_behind(self, fern: Fern) -> Bool {
+pub fn Keepsake.is_out_of_date(self, fern: Fern) -> Bool {
   fern.pegs.any(peg => {
     end = fern.plant.coils[peg].branch_end
     @air[peg..end] != fern.air[peg..end]
@@ -61,19 +64,17 @@ pub fn Keepsake.has_only_settled(self, earlier: Keepsake) -> Bool {
   not @pegs.is_empty() and self == Keepsake { ..earlier, air: @air }
 }
 
-// That fern, with the air behind its pegs as it is here. The breath that's in the rest of it stays.
-pub fn Keepsake.settle(self, fern: Fern) -> Fern {
-  require @air.size == fern.air.size
+// That fern, with the air behind its pegs as it was kept. The breath in the rest of it stays.
+pub fn with_pinched_air(fern: Fern, kept: Keepsake) -> Fern {
+  require kept.air.size == fern.air.size
   claim identical(result.plant, fern.plant)
   claim result.pegs == fern.pegs and result.holes == fern.holes
   claim every id, units in fern.air {
-    result.air[id] == if laws.chamber(fern, id) == laws.mouthpiece { units } else { @air[id] }
+    result.air[id] == if laws.chamber(fern, id) == laws.mouthpiece { units } else { kept.air[id] }
   }
 
-  air = List.filled_by(@air.size, id => if fern.reaches_mouth(id) {
-    fern.air[id]
-  } else {
-    @air[id]
+  air = List.filled_by(kept.air.size, id => {
+    if fern.reaches_mouth(id) { fern.air[id] } else { kept.air[id] }
   })
 
   Fern.restored(fern.plant, air, fern.pegs, fern.holes) else panic("it has other pegs")

@@ -63,7 +63,7 @@ pub fn Shelf.take_in_air(edit self, id: Str, text: Str) {
 
   edit entry = @ferns.get(id) else return
   moved = json.try_decode<MovedAir>(text) else return
-  if entry.unsaved != :nothing or entry.stored != moved.since { return }
+  if entry.unsaved != :nothing or entry.stored != moved.fern_text { return }
   settled = Keepsake { ..entry.keepsake, air: moved.air }
   if settled != entry.keepsake and settled.fern() is not none { entry.keepsake = settled }
 }

@@ -42,7 +42,9 @@ test "a ninth fern waits until there's room, and a new name is one that's free" 
   expect shelf.names().last() == "Fern 9" and shelf.unused_name() == "Fern 2"
 }
 
-fn moved_air(since: Str, units: Int) -> Text { json.encode(MovedAir { since, air: [units] }) }
+fn moved_air(fern_text: Str, units: Int) -> Text {
+  json.encode(MovedAir { fern_text, air: [units] })
+}
 
 test "air that has moved counts only if it's sound, and follows her last change" {
   var shelf = Shelf()

@@ -58,12 +58,6 @@ pub fn Keepsake.is_out_of_date(self, fern: Fern) -> Bool {
   })
 }
 
-// Whether all that's different from an earlier save is air that has moved by itself. A change of
-// hers alters something else too, unless it's "Start over", which leaves no pegs.
-pub fn Keepsake.has_only_settled(self, earlier: Keepsake) -> Bool {
-  not @pegs.is_empty() and self == Keepsake { ..earlier, air: @air }
-}
-
 // That fern, with the air behind its pegs as it was kept. The breath in the rest of it stays.
 pub fn with_pinched_air(fern: Fern, kept: Keepsake) -> Fern {
   require kept.air.size == fern.air.size

@@ -98,6 +98,23 @@ pub fn Shelf.take_in(edit self, texts: Map<Text, Text>) {
   }
 }
 
+// What has happened to a fern in another tab.
+pub type News = moved_air | changed | damaged | thrown_away
+
+// What this shelf has taken in about that fern, if anything, since it was the earlier one.
+//
+// The air's own key stops a leak from writing over her change, but can't tell the two apart here.
+// A fern's key is also written with nothing new but its air, as when she paints a part the color
+// that it has, or by a tab with an older page. So this compares the ferns themselves. Any real
+// change alters more than the air, unless it's "Start over", which leaves no pegs.
+pub fn Shelf.news_of(self, id: Str, earlier: Shelf) -> News? {
+  if @ferns.get(id) == earlier.ferns.get(id) { return none }
+  entry = @ferns.get(id) else return if @damaged.has(id) { :damaged } else { :thrown_away }
+  (was, now) = (earlier.ferns[id].keepsake, entry.keepsake)
+  has_only_other_air = now == Keepsake { ..was, air: now.air }
+  if has_only_other_air and not now.pegs.is_empty() { :moved_air } else { :changed }
+}
+
 // The ids of the oldest ferns, in order. If two tabs fill the last place at once, the newer fern
 // waits out of sight until there's room.
 pub fn Shelf.shown(self) -> List<Text> {

@@ -62,3 +62,32 @@ test "air that has moved counts only if it's sound, and follows her last change"
   shelf.take_in_air("a", moved_air(texts["a"], 9))
   expect shelf.ferns["a"].keepsake == named("Alf")
 }
+
+// A bare stem that has this much air, and perhaps a peg.
+fn stem_text(units: Int, pegs: [Int]) -> Text {
+  json.encode(Keepsake { ..named("Al"), air: [units], pegs })
+}
+
+// The news of a fern that was stored as one text, and is now another.
+fn news_between(was: Text, now: Text?) -> News? {
+  var shelf = Shelf(), texts = Map<Text, Text>()
+  texts["a"] = was
+  shelf.take_in(texts)
+  earlier = copy shelf
+  if now is some(text) { texts["a"] = text } else { texts.clear() }
+  shelf.take_in(texts)
+  shelf.news_of("a", earlier)
+}
+
+test "other air behind the same pegs isn't a change, but anything else is" {
+  pinched = stem_text(30, [0])
+  expect news_between(pinched, pinched) is none
+  expect news_between(pinched, stem_text(25, [0])) == :moved_air
+  expect news_between(pinched, stem_text(30, [])) == :changed
+  expect news_between(pinched, pinched.replace("Al", "Alf")) == :changed
+  expect news_between(pinched, "\{") == :damaged
+  expect news_between(pinched, none) == :thrown_away
+
+  // She has pressed "Start over".
+  expect news_between(stem_text(30, []), stem_text(0, [])) == :changed
+}

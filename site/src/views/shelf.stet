@@ -6,6 +6,7 @@ import ../paint/blowers { paint_fern }
 import ../paint/brush { prepare }
 import ../rules/shape { Stem, plant_of }
 import ../rules/shelf { room }
+import ../saving
 import ../scene/geometry { Bounds, Camera }
 import ../scene/pose
 import ../show
@@ -18,16 +19,16 @@ pub view Nameplate() {
     autocomplete="off"
     value={keeping.name}
     on.keydown.enter.prevent={Window.focus_match(".shelf [aria-current=true]", 0)}
-    on.input={keeping.rename(value)}
+    on.input={keeping.keep(new_name: value)}
   />
 }
 
 pub view Shelf() {
-  waiting = keeping.shelf.ferns.size - room
+  waiting = saving.shelf.ferns.size - room
 
   <ul class="shelf" aria-label="Shelf">
-    for id in keeping.shelf.shown() {
-      kept = keeping.shelf.ferns[id].keepsake
+    for id in saving.shelf.shown() {
+      kept = saving.shelf.ferns[id].keepsake
       <li>
         <button aria-current={id == keeping.open_id} on.click={show.open_fern(id)}>
           <Picture key={kept.stems} stems={kept.stems}/>
@@ -47,8 +48,8 @@ pub view Shelf() {
       "{waiting.with_noun("more fern is", "more ferns are")} waiting for room on the shelf."
     </p>
   }
-  if keeping.has_unsaved { <p class="notice">{keeping.unsaved_notice}</p> }
-  for id, text in keeping.shelf.damaged key id {
+  if saving.has_unsaved { <p class="notice">{keeping.unsaved_notice}</p> }
+  for id, text in saving.shelf.damaged key id {
     <div class="notice">
       <p>{keeping.damage_notice(text)}</p>
       <button class="small" on.click={_ = await keeping.throw_away(id, "the damaged fern")}>

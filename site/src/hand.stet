@@ -4,7 +4,7 @@ import ./keeping
 import ./rules/play { Tool }
 import ./rules/shape { Site, coil_at, site_of }
 import ./scene/geometry { Spot }
-import ./scene/outline { bud_near }
+import ./scene/outline { bud_near, next_site }
 import ./scene/picking { can_choose, coil_near, next_coil, part_near }
 import ./world
 
@@ -40,9 +40,9 @@ pub live target: Int? = aimed_coil()
 pub live offer: Text? = tool_offer()
 
 fn aimed_site() -> Site? {
-  outline = try world.outline
+  if not world.is_her_own { return none }
   match (@aim, @held) {
-    (:keys_on_outline(site), _) => outline.sites().first_where(it => it == site)
+    (:keys_on_outline(site), _) => world.sites.first_where(it => it == site)
     (:pointer(spot, reach, _), :craft(:grow)) => bud_near(world.buds, spot, reach)
     (:pointer(spot, reach, pixel), :craft(_)) => {
       fern = world.current.fern
@@ -88,8 +88,8 @@ pub fn chosen_site() -> Site? {
 }
 
 pub fn step_aim(is_forward: Bool) {
-  if world.outline is some(outline) {
-    @aim = :keys_on_outline(outline.next_site(chosen_site(), is_forward))
+  if world.is_her_own {
+    @aim = :keys_on_outline(next_site(world.sites, chosen_site(), is_forward))
   } else if next_coil(world.current.fern, @target, is_forward) is some(id) {
     @aim = :keys(id)
   }

@@ -3,7 +3,7 @@ import page
 import storage
 import widgets/dialog
 import widgets/toasts
-import ./rules/building { play_with, seedling }
+import ./rules/building { seedling }
 import ./rules/keepsake { Keepsake, snapped_back, with_pinched_air }
 import ./rules/shelf { News, Shelf, name_in, room }
 import ./saving
@@ -17,7 +17,6 @@ var is_following = false
 
 pub live name: Text = saving.shelf.ferns.get(@open_id)?.keepsake.name else ""
 
-live is_showing = world.outline is not none
 live other_tabs = storage.watch(saving.fern_prefix, on.outside_change: refresh())
 live other_tabs_air = storage.watch(saving.air_prefix, on.outside_change: refresh())
 
@@ -38,7 +37,7 @@ fn refresh() {
   before = copy saving.shelf
   saving.read()
   warn_of_new_damage(before)
-  if @is_showing and saving.shelf.news_of(@open_id, before) is some(news) { follow(news) }
+  if world.is_her_own and saving.shelf.news_of(@open_id, before) is some(news) { follow(news) }
 }
 
 fn warn_of_new_damage(before: Shelf) {
@@ -69,7 +68,7 @@ fn follow(news: News) {
 fn put_on_stage(id: Str) {
   fern = saving.shelf.ferns[id].keepsake.fern() else panic("the shelf has only ferns that open")
   @open_id = id
-  world.begin(play_with(snapped_back(fern)), true)
+  world.begin_her_own(snapped_back(fern))
   world.forget_steps()
 }
 
@@ -119,7 +118,7 @@ pub fn throw_away(id: Text, title: Text) -> Bool {
 
   if not is_sure { return false }
   saving.erase(id)
-  if @is_showing and id == @open_id { open_any() }
+  if world.is_her_own and id == @open_id { open_any() }
   true
 }
 
@@ -132,7 +131,7 @@ fn add_seedling() -> Text {
 
 // Call this after she changes whichever fern is on the stage, or types its name.
 pub fn keep(new_name: Str? = none) {
-  if not @is_showing { return }
+  if not world.is_her_own { return }
   warn_if_unsaved(() => {
     saving.save_change(@open_id, Keepsake(new_name else @name, world.current.fern))
   })
@@ -152,7 +151,7 @@ pub fn catch_up() {
 }
 
 fn has_air_to_save() -> Bool {
-  @is_showing
+  world.is_her_own
     and not @is_following
     and saving.shelf.ferns[@open_id].keepsake.is_out_of_date(world.current.fern)
 }
@@ -165,7 +164,7 @@ fn warn_if_unsaved(save: fn()) {
 }
 
 task catch_up_often {
-  run while @is_showing or saving.has_unsaved
+  run while world.is_her_own or saving.has_unsaved
 
   loop {
     await sleep(500ms)

@@ -50,7 +50,7 @@ pub const building_commands: List<Command<Shortcut>> = [
   Command { id: :spring(:pink), label: "Pick pink", keys: "5" },
 ]
 
-live working = if world.outline is none { commands } else { commands + building_commands }
+live working = if world.is_her_own { commands + building_commands } else { commands }
 
 var listener = shortcuts.Listener()
 

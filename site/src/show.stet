@@ -4,7 +4,6 @@ import widgets/toasts
 import ./breath
 import ./hand
 import ./keeping
-import ./rules/building { play_with }
 import ./rules/fern { Fern }
 import ./rules/garden
 import ./rules/play { Play }
@@ -39,10 +38,11 @@ pub live has_lost = @mode == :tricks and not @has_won and @trick.is_lost(world.c
 
 pub fn switch_to(chosen: Mode) {
   if chosen == @mode { return }
-  if @mode == :own { keeping.catch_up() } else { @set_aside[@mode] = world.current }
+  if world.is_her_own { keeping.catch_up() } else { @set_aside[@mode] = world.current }
   @mode = chosen
   if @set_aside.swap_remove(chosen) is some(play) {
-    put_on_show(play)
+    world.begin(play)
+    begin_afresh()
   } else if chosen == :own {
     keeping.open_last()
     begin_afresh()
@@ -91,24 +91,24 @@ pub fn choose(chosen: Trick) {
 }
 
 pub fn start_over() {
-  if @mode == :tricks { @seconds_since_win = none }
-  put_on_show(match @mode {
-    :garden => garden.start(@fern_number)
-    :tricks => @trick.start()
-    :own => play_with(Fern(world.current.fern.plant))
-  })
+  match @mode {
+    :garden => world.begin(garden.start(@fern_number))
+    :tricks => {
+      @seconds_since_win = none
+      world.begin(@trick.start())
+    }
+    :own => {
+      world.begin_her_own(Fern(world.current.fern.plant))
+      keeping.keep()
+    }
+  }
 
-  keeping.keep()
-}
-
-fn put_on_show(take play: Play) {
-  world.begin(play, @mode == :own)
   begin_afresh()
 }
 
 fn begin_afresh() {
   hand.aim_at(:nowhere)
-  hand.pick_up(if @mode == :own { :craft(:grow) } else { :tool(:peg) })
+  hand.pick_up(if world.is_her_own { :craft(:grow) } else { :tool(:peg) })
   breath.start_over(@mode != :tricks or @trick.has_breath())
 }
 

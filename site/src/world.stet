@@ -1,15 +1,16 @@
 // The fern that's on the stage now.
 import ./breath
 import ./rules/building { Rebuilt, play_with }
+import ./rules/fern { Fern }
 import ./rules/garden
 import ./rules/history { History }
 import ./rules/play { Outcome, Play, Tool }
+import ./rules/shape { Site }
 import ./rules/toots { Toots }
 import ./scene/motion { Motion }
 import ./scene/outline { BudMark, Outline }
-import ./scene/pose
+import ./scene/pose { Tube }
 import ./sound
-import ./rules/fern { Fern }
 
 pub var current = garden.welcome()
 pub var paper = Motion(@current.fern)
@@ -19,7 +20,16 @@ var toots = Toots(@current.fern)
 pub var open_tubes = pose.open_pose(@current.fern.plant)
 
 // Only a child's own fern has one.
-pub var outline: Outline? = none
+var outline: Outline? = none
+
+// Whether the fern is one of her own, which she can build on and which is saved.
+pub live is_her_own = @outline is not none
+
+// The stems and buds that she can choose.
+pub live sites: List<Site> = @outline?.sites() else []
+
+// The most that has to be in view, which for her own fern includes all that she could grow.
+pub live fullest_tubes: List<Tube> = @outline?.fullest else @open_tubes
 
 // What she has built since she opened it.
 pub var history = History()
@@ -34,9 +44,16 @@ pub live tubes = pose.pose(@current.fern.plant, @stances)
 pub live outline_tubes = pose.swaying_open_pose(@current.fern.plant, @stances)
 pub live buds: List<BudMark> = @outline?.buds_on(@current.fern.plant, @outline_tubes) else []
 
-pub fn begin(take next: Play, is_her_own: Bool) {
+// Begins a fern from the garden, or a trick.
+pub fn begin(take next: Play) {
   @paper = Motion(next.fern)
-  lay_out(next, is_her_own)
+  @outline = none
+  lay_out(next)
+}
+
+pub fn begin_her_own(take fern: Fern) {
+  @paper = Motion(fern)
+  lay_out_her_own(fern)
 }
 
 pub fn rebuild(rebuilt: Rebuilt) {
@@ -50,16 +67,20 @@ pub fn undo() { reshape(@history.undo(@current.fern)) }
 pub fn forget_steps() { @history = History() }
 
 // Only the air is different, so the paper goes on moving as it was.
-pub fn replace_air(take fern: Fern) { lay_out(play_with(fern), true) }
+pub fn replace_air(take fern: Fern) { lay_out_her_own(fern) }
 
 fn reshape(rebuilt: Rebuilt) {
   @paper.refit(rebuilt.fern, rebuilt.at)
-  lay_out(play_with(rebuilt.fern), true)
+  lay_out_her_own(rebuilt.fern)
 }
 
-fn lay_out(take next: Play, is_her_own: Bool) {
+fn lay_out_her_own(take fern: Fern) {
+  @outline = Outline(fern.plant)
+  lay_out(play_with(fern))
+}
+
+fn lay_out(take next: Play) {
   @open_tubes = pose.open_pose(next.fern.plant)
-  @outline = if is_her_own { Outline(next.fern.plant) } else { none }
   @toots = Toots(next.fern)
   @current = next
 }

@@ -72,8 +72,7 @@ pub fn Outline.sites(self) -> List<Site> {
 }
 
 // The site to choose after this one, or before it, going round at the ends.
-pub fn Outline.next_site(self, from: Site?, is_forward: Bool) -> Site {
-  sites = @sites()
+pub fn next_site(sites: [Site], from: Site?, is_forward: Bool) -> Site {
   at = sites.find_where(site => site == from) else (if is_forward { -1 } else { 0 })
   sites[(at + (if is_forward { 1 } else { -1 })).floor_mod(sites.size)]
 }

@@ -24,11 +24,11 @@ test "a bud is marked where its frond grows, and a click there picks it" {
 }
 
 test "the keys go round every stem and every bud, both ways" {
-  outline = Outline(plant_of(largest_shape()))
+  sites = Outline(plant_of(largest_shape())).sites()
   is_forward = each(true, false)
   var seen = List<Site>()
-  for _ in 0..39 { seen.push(outline.next_site(seen.last(), is_forward)) }
-  expect Set.of(seen).size == 39 and outline.next_site(seen.last(), is_forward) == seen[0]
+  for _ in 0..39 { seen.push(next_site(sites, seen.last(), is_forward)) }
+  expect Set.of(seen).size == 39 and next_site(sites, seen.last(), is_forward) == seen[0]
   expect seen[0]
     == if is_forward { Site { place: :middle } } else { Site { place: :right, bud: 11 } }
 }

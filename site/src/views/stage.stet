@@ -25,7 +25,7 @@ const longest_frame = 0.25
 // The rock and the child are always in view.
 pub const ground = Bounds { left: -32.0, top: -40.0, right: 32.0, bottom: 19.0 }
 
-live bounds = pose.room_for(world.outline?.fullest else world.open_tubes, ground)
+live bounds = pose.room_for(world.fullest_tubes, ground)
 
 var camera = Camera(ground, 1.0, 1.0)
 
@@ -123,7 +123,7 @@ fn paint_frame(pen: Pen) {
     paint_aim(pen, (if hand.site is none { world.tubes } else { world.outline_tubes })[id..end])
   }
 
-  if world.outline is not none {
+  if world.is_her_own {
     paint_outline(pen, fern.plant, world.outline_tubes, world.tubes, world.buds)
   }
 
@@ -141,7 +141,7 @@ fn paint_frame(pen: Pen) {
 }
 
 fn paint_buds(pen: Pen) {
-  if world.outline is none { return }
+  if not world.is_her_own { return }
   if world.buds.first_where(mark => mark.is_empty and mark.site == hand.site) is some(mark) {
     paint_bud_aim(pen, mark)
   }

@@ -1,6 +1,5 @@
-// The tool that someone holds, and the coil that they're aiming it at.
-import widgets/toasts
-import ./keeping
+// What she holds, where she aims it, and what that chooses.
+import ./rules/plant { Plant }
 import ./rules/play { Tool }
 import ./rules/shape { Site, coil_at, site_of }
 import ./scene/geometry { Spot }
@@ -25,93 +24,62 @@ pub table Craft | label: Str {
 
 pub type Held = tool(Tool) | craft(Craft)
 
-// What a pointer aims at depends on this. So a key that changes it has to read the aim first.
+// What has the halo. Only her own fern has an outline, where a part that's wound up can be chosen.
+pub type Choice = drawn(coil: Int) | outlined(coil: Int) | empty_bud(Site)
+
+pub fn Choice.coil(self) -> Int? {
+  match self {
+    :drawn(coil) | :outlined(coil) => coil
+    :empty_bud(_) => none
+  }
+}
+
+// This is only for her own fern.
+pub fn Choice.site(self, plant: Plant) -> Site {
+  match self {
+    :drawn(coil) | :outlined(coil) => site_of(plant, coil)
+    :empty_bud(site) => site
+  }
+}
+
 pub var held = Held.tool(:peg)
 var aim = Aim.nowhere
 
 // What the last use of a tool did, for screen readers.
 pub var report = ""
 
-// The stem or the bud that's aimed at in her own fern, which may still be wound up.
-pub live site: Site? = aimed_site()
-pub live target: Int? = aimed_coil()
+pub live chosen: Choice? = choice_now()
 
-// What the tool would do if it were used now.
-pub live offer: Text? = tool_offer()
-
-fn aimed_site() -> Site? {
-  if not world.is_her_own { return none }
-  match (@aim, @held) {
-    (:keys_on_outline(site), _) => world.sites.first_where(it => it == site)
-    (:pointer(spot, reach, _), :craft(:grow)) => bud_near(world.buds, spot, reach)
-    (:pointer(spot, reach, pixel), :craft(_)) => {
-      fern = world.current.fern
-      site_of(fern.plant, try part_near(fern, world.tubes, world.outline_tubes, spot, reach, pixel))
-    }
-    else => none
-  }
-}
-
-fn aimed_coil() -> Int? {
+fn choice_now() -> Choice? {
   fern = world.current.fern
-  if @site is some(site) { return coil_at(fern.plant, site) }
-  if @held is :craft(_) { return none }
-  match @aim {
-    :nowhere | :keys_on_outline(_) => none
-    :pointer(spot, reach, pixel) => coil_near(fern, world.tubes, spot, reach, pixel)
-    :keys(coil) => if can_choose(fern, coil) { coil } else { none }
+  match (@aim, @held) {
+    (:nowhere, _) => none
+    (:keys(coil), _) => if can_choose(fern, coil) { :drawn(coil) } else { none }
+    (:keys_on_outline(site), _) => if world.sites.has(site) { choice_at(site) } else { none }
+    (:pointer(spot, reach, pixel), :tool(_)) =>
+      :drawn(try coil_near(fern, world.tubes, spot, reach, pixel))
+    (:pointer(spot, reach, _), :craft(:grow)) => choice_at(try bud_near(world.buds, spot, reach))
+    (:pointer(spot, reach, pixel), :craft(_)) =>
+      :outlined(try part_near(fern, world.tubes, world.outline_tubes, spot, reach, pixel))
   }
 }
 
-fn tool_offer() -> Text? {
-  :tool(tool) = @held else return none
-  id = try @target
-  "{verb(tool, world.current.is_applied(tool, id))} {world.current.fern.plant.name_of(id)}"
+fn choice_at(site: Site) -> Choice {
+  coil = coil_at(world.current.fern.plant, site) else return :empty_bud(site)
+  :outlined(coil)
 }
 
-table verb(tool: Tool, is_applied: Bool) -> Str {
-  :peg | false => "Pinch"
-  :peg | true  => "Release"
-  :pin | false => "Prick"
-  :pin | true  => "Patch"
-}
-
-pub fn pick_up(chosen: Held) { @held = chosen }
+pub fn pick_up(next: Held) { @held = next }
 
 pub fn announce(news: Str) { @report = news }
 
 pub fn aim_at(next: Aim) { @aim = next }
 
-// The part of her own fern that has the halo, whatever is held.
-pub fn chosen_site() -> Site? {
-  @site else @target.map(id => site_of(world.current.fern.plant, id))
-}
-
 pub fn step_aim(is_forward: Bool) {
+  fern = world.current.fern
   if world.is_her_own {
-    @aim = :keys_on_outline(next_site(world.sites, chosen_site(), is_forward))
-  } else if next_coil(world.current.fern, @target, is_forward) is some(id) {
+    @aim = :keys_on_outline(next_site(world.sites, @chosen?.site(fern.plant), is_forward))
+  } else if next_coil(fern, @chosen?.coil(), is_forward) is some(id) {
     @aim = :keys(id)
-  }
-}
-
-pub fn use_on_target(chosen: Tool) {
-  aimed = copy @target
-  @held = :tool(chosen)
-  if aimed is some(id) { use_on(chosen, id) }
-}
-
-pub fn use_on(chosen: Tool, id: Int) {
-  outcome = world.apply(chosen, id)
-  if outcome is not :still_covered | :none_left { keeping.keep() }
-  name = world.current.fern.plant.name_of(id)
-  units = world.current.fern.branch_air(id).with_noun("unit", "units")
-  match outcome {
-    :pinched => @report = "Pinched {name}, with {units} of air."
-    :released => @report = "Released {name}."
-    :pricked => @report = "Pricked {name}."
-    :patched => @report = "Patched {name}."
-    :still_covered => toasts.show("That coil is still wound up inside its stem.")
-    :none_left => toasts.show("You have no {chosen.name} to spare.")
   }
 }

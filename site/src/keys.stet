@@ -4,6 +4,7 @@ import ./breath
 import ./hand { Craft }
 import ./rules/plant { Spring }
 import ./sound
+import ./using
 import ./workshop
 import ./world
 
@@ -87,13 +88,13 @@ fn run(shortcut: Shortcut) {
   match shortcut {
     :next_coil => hand.step_aim(true)
     :previous_coil => hand.step_aim(false)
-    :peg => hand.use_on_target(:peg)
-    :pin => hand.use_on_target(:pin)
+    :peg => using.use(:tool(:peg))
+    :pin => using.use(:tool(:pin))
     :drop_aim => hand.aim_at(:nowhere)
     :keep_blowing => breath.toggle_latch()
     :mute => sound.toggle_mute()
     :help => show_help(true)
-    :craft(craft) => workshop.use_on_site(craft)
+    :craft(craft) => using.use(:craft(craft))
     :grow_stem => workshop.grow_stem()
     :undo => workshop.undo()
     :spring(spring) => workshop.pick_spring(spring)

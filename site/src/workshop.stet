@@ -1,7 +1,7 @@
 // Building a fern: the color and the size that are picked, and what each craft does.
 import widgets/dialog
 import widgets/toasts
-import ./hand { Craft }
+import ./hand { Choice, Craft }
 import ./keeping
 import ./rules/building { Rebuilt }
 import ./rules/history { Step }
@@ -14,16 +14,14 @@ const nothing_there = "Nothing grows on that bud yet."
 pub var spring = Spring.yellow
 pub var size = FrondSize.medium
 
-// What the craft that's in hand would do if it were used now.
-pub live offer: Text? = offer_now()
-
-fn offer_now() -> Text? {
-  site = try hand.site
-  name = name_at(world.current.fern.plant, site)
-  match (hand.held, hand.target is not none) {
-    (:craft(:grow), false) => "Grow a {@size.name} {@spring.name} frond on {name}"
-    (:craft(:paint), true) => "Paint {name} {@spring.name}"
-    (:craft(:snip), true) => "Snip {name}"
+// What the craft that's in hand would do there, or else just what's chosen.
+pub fn offer_for(choice: Choice) -> Text {
+  plant = world.current.fern.plant
+  name = name_at(plant, choice.site(plant))
+  match (hand.held, choice) {
+    (:craft(:grow), :empty_bud(_)) => "Grow a {@size.name} {@spring.name} frond on {name}"
+    (:craft(:paint), :outlined(_)) => "Paint {name} {@spring.name}"
+    (:craft(:snip), :outlined(_)) => "Snip {name}"
     else => "Chosen: {name}"
   }
 }
@@ -50,10 +48,7 @@ pub fn grow_stem() {
   finish(grown, "Grew {grown.fern.plant.name_of(grown.at)}.")
 }
 
-pub fn use_on_site(craft: Craft) {
-  aimed = hand.chosen_site()
-  hand.pick_up(:craft(craft))
-  site = aimed else return
+pub fn use_craft(craft: Craft, site: Site) {
   match craft {
     :grow => grow_frond(site)
     :paint => paint(site)

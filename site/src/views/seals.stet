@@ -1,4 +1,4 @@
-import ../hand
+import ../using
 import ../world
 
 pub view Seals() {
@@ -18,7 +18,7 @@ pub view Seals() {
             if fern.is_pricked_within(id) { <em>" with a pinhole"</em> }
             <small>{name}</small>
           </div>
-          <button class="small" aria-label="Release {name}" on.click={hand.use_on(:peg, id)}>
+          <button class="small" aria-label="Release {name}" on.click={using.use_tool(:peg, id)}>
             "Release"
           </button>
         </li>

@@ -15,6 +15,7 @@ import ../scene/pose
 import ../show
 import ../sound
 import ../touch
+import ../using
 import ../workshop
 import ../world
 import ./program { Applause, Setback }
@@ -41,7 +42,7 @@ pub view Stage() {
       id="fern"
       role="img"
       aria-label="A fern made of party blowers"
-      class.aiming={hand.target is not none or hand.site is not none}
+      class.aiming={hand.chosen is not none}
       on.mount={await animate(element)}
       on.pointerdown={if not event.touch { use_tool(event) }}
       on.pointerup={if touch.ends_tap(event) { use_tool(event) }}
@@ -59,7 +60,7 @@ pub view Stage() {
       <Icon name={if sound.is_muted { icons.volume_x } else { icons.volume_2 }}/>
     </button>
     <p class="offer" aria-live="polite">
-      if (hand.offer else workshop.offer) is some(offer) { <span>{offer}</span> }
+      if using.offer is some(offer) { <span>{offer}</span> }
     </p>
     <div class="verdict" aria-live="polite">
       if show.has_won { <Applause/> } else if show.has_lost { <Setback/> }
@@ -79,11 +80,7 @@ fn use_tool(event: PointerEvent) {
   leave_name()
   if event.button != 0 { return }
   aim(event)
-  match hand.held {
-    :tool(tool) => hand.use_on_target(tool)
-    :craft(craft) => workshop.use_on_site(craft)
-  }
-
+  using.use(hand.held)
   if event.touch { hand.aim_at(:nowhere) }
 }
 
@@ -118,9 +115,9 @@ fn paint_frame(pen: Pen) {
   fern = world.current.fern
   seconds = if world.is_calm { 0.0 } else { world.paper.seconds }
   prepare(pen, @camera)
-  if hand.target is some(id) {
-    end = fern.plant.coils[id].branch_end
-    paint_aim(pen, (if hand.site is none { world.tubes } else { world.outline_tubes })[id..end])
+  if hand.chosen?.coil() is some(id) {
+    tubes = if hand.chosen is some(:outlined(_)) { world.outline_tubes } else { world.tubes }
+    paint_aim(pen, tubes[id..fern.plant.coils[id].branch_end])
   }
 
   if world.is_her_own {
@@ -142,8 +139,8 @@ fn paint_frame(pen: Pen) {
 
 fn paint_buds(pen: Pen) {
   if not world.is_her_own { return }
-  if world.buds.first_where(mark => mark.is_empty and mark.site == hand.site) is some(mark) {
-    paint_bud_aim(pen, mark)
+  if hand.chosen is some(:empty_bud(site)) {
+    paint_bud_aim(pen, world.buds.first_where(mark => mark.site == site) else panic("no such bud"))
   }
 
   if hand.held == :craft(:grow) { paint_empty_buds(pen, world.buds, workshop.spring) }

@@ -2,8 +2,8 @@ import icons { Icon }
 import widgets/dialog
 import widgets/toasts
 import ./keys
+import ./pointer
 import ./sound { BrowserSpeaker, Speaker }
-import ./touch
 import ./views/dock { Dock }
 import ./views/gauges { Gauges }
 import ./views/help { Help }
@@ -16,7 +16,7 @@ with Speaker = BrowserSpeaker {}
 view Page() {
   <main
     class="dark"
-    on.mount={touch.follow_fingers()}
+    on.mount={pointer.follow_fingers()}
     on.keydown={
       sound.wake()
       keys.press(event)
@@ -24,7 +24,7 @@ view Page() {
     on.keyup={keys.lift(event)}
     on.pointerdown={
       sound.wake()
-      touch.press_button(event)
+      pointer.press_button(event)
     }
     on.pointerup={sound.wake()}
   >

@@ -10,11 +10,11 @@ import ../paint/sketch { paint_bud_aim, paint_empty_buds, paint_outline }
 import ../paint/party { paint_party, party_snapshot }
 import ../paint/scenery { paint_scenery, paint_stones }
 import ../paint/tools { paint_aim, paint_tools }
+import ../pointer
 import ../scene/geometry { Bounds, Camera }
 import ../scene/pose
 import ../show
 import ../sound
-import ../touch
 import ../using
 import ../workshop
 import ../world
@@ -30,10 +30,6 @@ live bounds = pose.room_for(world.fullest_tubes, ground)
 
 var camera = Camera(ground, 1.0, 1.0)
 
-// A snip may put a question under the pointer, and the rest of that click mustn't answer it, or
-// take the focus from it.
-live may_ask = hand.held == :craft(:snip)
-
 // The scenery has a canvas of its own, so that it's painted only when the camera moves.
 pub view Stage() {
   <div class="stage">
@@ -44,11 +40,11 @@ pub view Stage() {
       aria-label="A fern made of party blowers"
       class.aiming={hand.chosen is not none}
       on.mount={await animate(element)}
-      on.pointerdown={if not event.touch { use_tool(event) }}
-      on.pointerup={if touch.ends_tap(event) { use_tool(event) }}
-      on.mousedown={if @may_ask { event.prevent_default() }}
-      on.touchend={if @may_ask { event.prevent_default() }}
-      on.pointermove={if not event.touch { aim(event) }}
+      on.pointerdown={pointer.press_fern(event, @camera)}
+      on.pointerup={pointer.lift_from_fern(event, @camera)}
+      on.mousedown={if pointer.may_ask { event.prevent_default() }}
+      on.touchend={if pointer.may_ask { event.prevent_default() }}
+      on.pointermove={pointer.move_over_fern(event, @camera)}
       on.pointerleave={hand.aim_at(:nowhere)}
     ></canvas>
     <button
@@ -67,27 +63,6 @@ pub view Stage() {
     </div>
     <p class="sr-only" role="status">{hand.report}</p>
   </div>
-}
-
-fn aim(event: PointerEvent) {
-  reach = (if event.touch { 22.0 } else { 16.0 }) * @camera.pixel()
-  hand.aim_at(:pointer(@camera.spot_at(event.x, event.y), reach, @camera.pixel()))
-}
-
-// This doesn't wait for a click, since a finger makes none while another is holding the breath.
-// A finger acts when it's lifted, since only then is it known to have been a tap.
-fn use_tool(event: PointerEvent) {
-  leave_name()
-  if event.button != 0 { return }
-  aim(event)
-  using.use(hand.held)
-  if event.touch { hand.aim_at(:nowhere) }
-}
-
-// The browser won't do this for a snip or a second finger. It has to come before any question,
-// which gives the focus back to wherever it was.
-fn leave_name() {
-  if document.active_element?.as<HTMLInputElement>() is some(field) { field.blur() }
 }
 
 fn animate(canvas: HTMLCanvasElement) {

@@ -1,4 +1,5 @@
 // What she holds, where she aims it, and what that chooses.
+import ./rules/building { Craft }
 import ./rules/plant { Plant }
 import ./rules/play { Tool }
 import ./rules/shape { Site, coil_at, site_of }
@@ -14,13 +15,6 @@ pub type Aim =
   | pointer(spot: Spot, reach: F64, pixel: F64)
   | keys(coil: Int)
   | keys_on_outline(Site)
-
-// These change a fern's shape, so they're only for a child's own.
-pub table Craft | label: Str {
-  grow          | "Grow"
-  paint         | "Paint"
-  snip          | "Snip"
-}
 
 pub type Held = tool(Tool) | craft(Craft)
 

@@ -1,7 +1,8 @@
 // The keyboard.
 import widgets/shortcuts { Command }
 import ./breath
-import ./hand { Craft }
+import ./hand
+import ./rules/building { Craft }
 import ./rules/plant { Spring }
 import ./sound
 import ./using

@@ -1,9 +1,10 @@
 // Building a fern: the color and the size that are picked, and what each craft does.
 import widgets/dialog
 import widgets/toasts
-import ./hand { Choice, Craft }
+import ./hand { Choice }
 import ./keeping
-import ./rules/building { Rebuilt }
+import ./rules/building { Craft, Rebuilt }
+import ./rules/fern { LeftOut }
 import ./rules/history { Step }
 import ./rules/plant { Plant, Spring }
 import ./rules/shape { Frond, FrondSize, Site, coil_at, name_at }
@@ -106,27 +107,28 @@ action snip(site: Site) {
 
 pub fn undo() {
   step = copy world.history.steps.last() else return
-  before = copy world.current.fern
-  world.undo() catch refusal {
-    return toasts.show("Can't undo {deed(step, before.plant, before.plant)} yet. {refusal.reason}")
+  before = copy world.current.fern.plant
+  left_out = world.undo() catch refusal {
+    return toasts.show("Can't undo {deed(step, before, before)} yet. {refusal.reason}")
   }
 
   keeping.keep()
-  after = world.current.fern
   left = world.history.steps.size.with_noun("step", "steps")
 
   // The count keeps two reports in a row from being the same, which a screen reader would skip.
-  hand.announce("Took back {deed(step, before.plant, after.plant)}. {left} left.")
-  :snip(cutting) = step else return
-  is_behind_peg = not after.reaches_mouth(cutting.at)
-  if is_behind_peg and after.branch_air(cutting.at) < cutting.branch.air.sum() {
+  hand.announce("Took back {deed(step, before, world.current.fern.plant)}. {left} left.")
+  explain(left_out)
+}
+
+fn explain(left_out: LeftOut) {
+  LeftOut { air, pins, is_behind_peg } = left_out
+  if is_behind_peg and air > 0 {
     toasts.show("It came back empty, since a peg is keeping its stem's air.")
   }
 
-  missing = before.holes.size + cutting.branch.holes.size - after.holes.size
-  if missing > 0 {
+  if pins > 0 {
     why = if is_behind_peg { "a peg kept it out" } else { "you had no more to spare" }
-    toasts.show("It came back without {missing.with_noun("pin", "pins")}, since {why}.")
+    toasts.show("It came back without {pins.with_noun("pin", "pins")}, since {why}.")
   }
 }
 

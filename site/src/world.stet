@@ -1,7 +1,7 @@
 // The fern that's on the stage now.
 import ./breath
 import ./rules/building { Rebuilt, play_with }
-import ./rules/fern { Fern }
+import ./rules/fern { Fern, LeftOut }
 import ./rules/garden
 import ./rules/history { History }
 import ./rules/play { Outcome, Play, Tool }
@@ -58,20 +58,24 @@ pub fn begin_her_own(take fern: Fern) {
 
 pub fn rebuild(rebuilt: Rebuilt) {
   @history.record(@current.fern, rebuilt)
-  reshape(rebuilt)
+  reshape(rebuilt.fern, rebuilt.at)
 }
 
 // Fails if a peg is in the way.
-pub fn undo() { reshape(@history.undo(@current.fern)) }
+pub fn undo() -> LeftOut {
+  undone = @history.undo(@current.fern)
+  reshape(undone.fern, undone.at)
+  undone.left_out
+}
 
 pub fn forget_steps() { @history = History() }
 
 // Only the air is different, so the paper goes on moving as it was.
 pub fn replace_air(take fern: Fern) { lay_out_her_own(fern) }
 
-fn reshape(rebuilt: Rebuilt) {
-  @paper.refit(rebuilt.fern, rebuilt.at)
-  lay_out_her_own(rebuilt.fern)
+fn reshape(fern: Fern, at: Size) {
+  @paper.refit(fern, at)
+  lay_out_her_own(fern)
 }
 
 fn lay_out_her_own(take fern: Fern) {

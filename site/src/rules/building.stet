@@ -8,6 +8,13 @@ import ./shape { Frond, Place, Site, Stem, coil_at, opening_of, plant_of }
 
 const seconds_to_fill = 8.0
 
+// These change a fern's shape, so they're only for a child's own.
+pub table Craft | label: Str {
+  grow          | "Grow"
+  paint         | "Paint"
+  snip          | "Snip"
+}
+
 pub table Refusal  | reason: Str {
   no_room_for_stem | "There's only room for three stems."
   bud_taken        | "That bud has a frond already."
@@ -25,8 +32,8 @@ pub fn play_with(take fern: Fern) -> Play {
   Play(fern, garden.kit, seconds_to_fill)
 }
 
-// A fern after a change, and the number of the first coil that the change was made to.
-pub data Rebuilt { fern: Fern, at: Size }
+// A fern after a change, what the change was, and the number of the first coil that it was made to.
+pub data Rebuilt { fern: Fern, craft: Craft, at: Size }
 
 pub fn grow_stem(fern: Fern, spring: Spring) -> Rebuilt {
   claim if succeeds { has_only_grown(fern, result.fern, result.at) }
@@ -36,7 +43,7 @@ pub fn grow_stem(fern: Fern, spring: Spring) -> Rebuilt {
     else fail Refusal.no_room_for_stem
   at = plant.coils.find_where(coil => coil.parent is none and coil.opening > Int(place))
     else plant.coils.size
-  Rebuilt { fern: fern.grafted(none, at, plant_of([Stem { place, spring }])), at }
+  Rebuilt { fern: fern.grafted(none, at, plant_of([Stem { place, spring }])), craft: :grow, at }
 }
 
 pub fn grow_frond(fern: Fern, stem: Size, frond: Frond) -> Rebuilt {
@@ -46,11 +53,11 @@ pub fn grow_frond(fern: Fern, stem: Size, frond: Frond) -> Rebuilt {
   if coils.any(coil => coil.parent == stem and coil.opening == opening) { fail Refusal.bud_taken }
   at = coils.find_where(coil => coil.parent == stem and coil.opening > opening)
     else coils[stem].branch_end
-  Rebuilt { fern: fern.grafted(stem, at, Plant([frond.sprout()])), at }
+  Rebuilt { fern: fern.grafted(stem, at, Plant([frond.sprout()])), craft: :grow, at }
 }
 
 pub fn paint(fern: Fern, id: Size, spring: Spring) -> Rebuilt {
-  Rebuilt { fern: fern.painted(id, spring), at: id }
+  Rebuilt { fern: fern.painted(id, spring), craft: :paint, at: id }
 }
 
 pub fn snip(fern: Fern, id: Size) -> Rebuilt {
@@ -63,5 +70,5 @@ pub fn snip(fern: Fern, id: Size) -> Rebuilt {
   if fern.plant.coils[id].parent is none and fern.plant.stem_count() == 1 { fail Refusal.last_stem }
   if fern.is_pinched_within(id) { fail Refusal.has_peg }
   if not fern.reaches_mouth(id) and fern.branch_air(id) > 0 { fail Refusal.holds_sealed_air }
-  Rebuilt { fern: fern.pruned(id), at: id }
+  Rebuilt { fern: fern.pruned(id), craft: :snip, at: id }
 }

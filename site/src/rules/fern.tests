@@ -217,7 +217,7 @@ test "any branch that's cut off and put straight back leaves the fern as it was"
   blow_in(edit fern, breaths % 48)
   fern.prick(pricked % fern.air.size)
   id = pick % fern.air.size
-  expect fern.pruned(id).rejoined(fern.cutting(id), 1) == fern
+  expect fern.pruned(id).rejoined(fern.cutting(id), 1) == Rejoined { fern, left_out: LeftOut {} }
 }
 
 test "a cutting comes back empty if its bud is covered, or its stem is pinched" {
@@ -225,11 +225,11 @@ test "a cutting comes back empty if its bud is covered, or its stem is pinched" 
   cutting = fern.cutting(weak_frond)
   var rest = fern.pruned(weak_frond)
   while rest.air[stem] > 5 { _ = rest.exhale() }
-  expect rest.rejoined(cutting, 0).air == [5, 0, 6, 3]
+  expect rest.rejoined(cutting, 0).fern.air == [5, 0, 6, 3]
 
   var pinched = copy rest
   pinched.pinch(stem)
-  expect pinched.rejoined(cutting, 0).air == [5, 0, 0, 0]
+  expect pinched.rejoined(cutting, 0).fern.air == [5, 0, 0, 0]
   _ = rest.exhale()
-  expect rest.rejoined(cutting, 0).air == [4, 0, 0, 0]
+  expect rest.rejoined(cutting, 0).fern.air == [4, 0, 0, 0]
 }

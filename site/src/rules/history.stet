@@ -1,6 +1,8 @@
 // The steps that a child can take back, and how each is undone.
 import ./building { Rebuilt }
-import ./fern { Cutting, Fern, has_only_gained, has_only_lost, is_undisturbed, units_behind }
+import ./fern {
+  Cutting, Fern, LeftOut, has_only_gained, has_only_lost, is_undisturbed, units_behind,
+}
 import ./garden
 import ./laws
 import ./plant { Spring }
@@ -11,22 +13,30 @@ const most_steps = 20
 pub type Step = grow(at: Size) | paint(at: Size, was: Spring) | snip(Cutting)
 
 // It's none for painting something the color that it has.
-fn step_between(before: Fern, rebuilt: Rebuilt) -> Step? {
-  Rebuilt { fern, at } = rebuilt
-  if fern.air.size > before.air.size { return :grow(at) }
-  if fern.air.size < before.air.size { return :snip(before.cutting(at)) }
-  was = before.plant.coils[at].spring
-  if fern.plant.coils[at].spring == was { none } else { :paint(at, was) }
+fn step_of(before: Fern, rebuilt: Rebuilt) -> Step? {
+  Rebuilt { fern, craft, at } = rebuilt
+  match craft {
+    :grow => :grow(at)
+    :paint => {
+      was = before.plant.coils[at].spring
+      if fern.plant.coils[at].spring == was { none } else { :paint(at, was) }
+    }
+    :snip => :snip(before.cutting(at))
+  }
 }
 
+// A fern after an Undo, and the number of the first coil that was changed. Only what she snipped
+// can have anything left out.
+pub data Undone { fern: Fern, at: Size, left_out: LeftOut = LeftOut {} }
+
 // What she grew goes as if it were snipped, so it's refused while a peg is keeping it or its air.
-fn take_back(fern: Fern, step: Step) -> Rebuilt {
+fn take_back(fern: Fern, step: Step) -> Undone {
   match step {
-    :grow(at) => building.snip(fern, at)
-    :paint(at, was) => building.paint(fern, at, was)
-    :snip(cutting) => Rebuilt {
-      fern: fern.rejoined(cutting, garden.kit.pins - fern.holes.size),
-      at: cutting.at,
+    :grow(at) => Undone { fern: building.snip(fern, at).fern, at }
+    :paint(at, was) => Undone { fern: building.paint(fern, at, was).fern, at }
+    :snip(cutting) => {
+      back = fern.rejoined(cutting, garden.kit.pins - fern.holes.size)
+      Undone { fern: back.fern, at: cutting.at, left_out: back.left_out }
     }
   }
 }
@@ -67,19 +77,19 @@ pub type History { pub readonly steps: List<Step> = [] }
 pub fn History.new() -> History { History {} }
 
 pub fn History.record(edit self, before: Fern, rebuilt: Rebuilt) {
-  claim match step_between(before, rebuilt) {
+  claim match step_of(before, rebuilt) {
     some(step) =>
       identical(@steps, (old @steps)[(if old @steps.size == 20 { 1 } else { 0 })..] + [step])
     none => identical(self, old self)
   }
 
-  step = step_between(before, rebuilt) else return
+  step = step_of(before, rebuilt) else return
   if @steps.size == most_steps { _ = @steps.remove(0) }
   @steps.push(step)
 }
 
 // Takes back the newest step. One that's refused stays, to be tried again.
-pub fn History.undo(edit self, fern: Fern) -> Rebuilt {
+pub fn History.undo(edit self, fern: Fern) -> Undone {
   require not @steps.is_empty() and fern.holes.size <= garden.kit.pins
   spec step = (old @steps)[old @steps.size - 1]
   claim identical(@steps, (old @steps)[..old @steps.size - (if fails { 0 } else { 1 })])

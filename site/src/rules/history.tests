@@ -33,7 +33,8 @@ test "a stem gets back only the pins that are spare, oldest first" {
   for id in [11, 0, 6, 1] { fern.prick(id) }
   fern = recorded(edit history, fern, building.snip(fern, 0))
   fern.prick(0)
-  expect history.undo(fern).fern.holes == [26, 11, 0, 6]
+  undone = history.undo(fern)
+  expect undone.fern.holes == [26, 11, 0, 6] and undone.left_out == LeftOut { pins: 1 }
 }
 
 test "the twenty newest steps are kept, and painting a stem its own color takes no place" {
@@ -54,7 +55,9 @@ test "what comes back behind a peg has no pin, even if its stem has one" {
   for id in pins { fern.prick(id) }
   fern = recorded(edit history, fern, building.snip(fern, 1))
   fern.pinch(0)
-  expect history.undo(fern).fern.holes == pins.filter(id => id != 1)
+  undone = history.undo(fern)
+  expect undone.fern.holes == pins.filter(id => id != 1)
+  expect undone.left_out == LeftOut { air: 18, pins: 1, is_behind_peg: true }
 }
 
 // The model of Undo remembers the whole fern as it was before each step. This gives the parts after

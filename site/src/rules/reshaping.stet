@@ -116,33 +116,51 @@ pub fn Fern.cutting(self, id: Size) -> Cutting {
   Cutting { parent: coil.parent, at: id, branch }
 }
 
+// The units and the pins that a cutting came back without. Behind a peg, that's all of them.
+pub data LeftOut { air: Int = 0, pins: Int = 0, is_behind_peg: Bool = false }
+
+pub data Rejoined { fern: Fern, left_out: LeftOut }
+
 // Puts a cutting back, with as many of its pins as there are to spare. It has to come back empty if
 // its stem has rolled over its bud (rule 1). Behind a peg it gets neither air nor pins, which would
 // add to a sealed count or drain it (rule 3).
-pub fn Fern.rejoined(self, cutting: Cutting, spare_pins: Size) -> Fern {
+pub fn Fern.rejoined(self, cutting: Cutting, spare_pins: Size) -> Rejoined {
   require cutting.at <= @air.size
-  claim has_only_gained(self, result, cutting.at)
-  claim result.air.size == @air.size + cutting.branch.air.size
+  claim has_only_gained(self, result.fern, cutting.at)
+  claim result.fern.air.size == @air.size + cutting.branch.air.size
 
-  spec is_behind_peg = chamber(result, cutting.at) != mouthpiece
-  spec may_have_air = laws.is_in_reach(result, cutting.at) and not is_behind_peg
+  spec is_behind_peg = chamber(result.fern, cutting.at) != mouthpiece
+  spec may_have_air = laws.is_in_reach(result.fern, cutting.at) and not is_behind_peg
   claim every id, units in cutting.branch.air {
-    result.air[cutting.at + id] == if may_have_air { units } else { 0 }
+    result.fern.air[cutting.at + id] == if may_have_air { units } else { 0 }
   }
 
   spec pins_back = if is_behind_peg { 0 } else { min(cutting.branch.holes.size, spare_pins) }
-  claim result.holes.size == @holes.size + pins_back
-  claim every hole in cutting.branch.holes[..pins_back] { result.holes.has(cutting.at + hole) }
+  claim result.fern.holes.size == @holes.size + pins_back
+  claim every hole in cutting.branch.holes[..pins_back] { result.fern.holes.has(cutting.at + hole) }
+
+  // It tells just what it left out.
+  claim result.left_out.is_behind_peg == is_behind_peg
+  claim result.left_out.air == if may_have_air { 0 } else { cutting.branch.air.sum() }
+  claim result.left_out.pins == cutting.branch.holes.size - pins_back
 
   Cutting { parent, at, branch } = cutting
   grown = @grafted(parent, at, branch.plant)
-  if not grown.reaches_mouth(at) { return grown }
+  if not grown.reaches_mouth(at) {
+    left_out = LeftOut { air: branch.air.sum(), pins: branch.holes.size, is_behind_peg: true }
+    return Rejoined { fern: grown, left_out }
+  }
+
+  gets_air = grown.is_uncovered(at)
   pins = branch.holes[..min(branch.holes.size, spare_pins)]
-  Fern {
+  fern = Fern {
     ..grown,
-    air: if grown.is_uncovered(at) { @air[..at] + branch.air + @air[at..] } else { grown.air },
+    air: if gets_air { @air[..at] + branch.air + @air[at..] } else { grown.air },
     holes: grown.holes + pins.map(hole => at + hole),
   }
+
+  air_left_out = if gets_air { 0 } else { branch.air.sum() }
+  Rejoined { fern, left_out: LeftOut { air: air_left_out, pins: branch.holes.size - pins.size } }
 }
 
 pub fn Fern.painted(self, id: Int, spring: Spring) -> Fern {

@@ -116,6 +116,6 @@ test "a cutting that's put back is drawn open at once, but never inside its stem
   rest = fern.pruned(weak_frond)
   (drawn, unrolled) = each((rest, [8.0, 4.0, 6.0, 3.0]), (Fern(rest.plant), [0.0, 0.0, 0.0, 0.0]))
   var motion = Motion(drawn)
-  motion.refit(rest.rejoined(fern.cutting(weak_frond), 0), weak_frond)
+  motion.refit(rest.rejoined(fern.cutting(weak_frond), 0).fern, weak_frond)
   expect motion.stances(fern, true).map(it => it.unrolled) == unrolled
 }

@@ -1,7 +1,8 @@
 // The buttons that a child builds with.
 import icons { Icon }
-import ../hand { Craft }
+import ../hand
 import ../paint/blowers { dye_of }
+import ../rules/building { Craft }
 import ../rules/plant { Spring }
 import ../rules/shape { FrondSize }
 import ../workshop

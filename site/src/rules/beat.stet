@@ -1,5 +1,5 @@
 // Time passes in beats. In each one, a unit goes in or out at the mouthpiece, and the rest settles.
-import ./fern { Fern, units_behind }
+import ./fern { Fern }
 import ./laws
 
 // A pinhole is narrower than the mouthpiece, so it loses a unit only once in this many beats.
@@ -7,7 +7,7 @@ pub const beats_per_leak = 6
 
 // Plays the beat that has this number, and returns whether any air moved.
 pub fn play_beat(edit fern: Fern, number: Int, is_blowing: Bool) -> Bool {
-  claim has_kept_sealed_air(old fern, fern)
+  claim laws.keeps_plant_and_tools(old fern, fern) and laws.keeps_sealed_air(old fern, fern)
   claim result or identical(fern, old fern)
 
   // A unit passes the mouthpiece whenever one can, and only a pinhole loses any more.
@@ -26,7 +26,7 @@ pub fn play_beat(edit fern: Fern, number: Int, is_blowing: Bool) -> Bool {
 
   var has_moved = (if is_blowing { fern.blow() } else { fern.exhale() }) is not none
   for at, peg in copy fern.pegs {
-    invariant has_kept_sealed_air(old fern, fern)
+    invariant laws.keeps_plant_and_tools(old fern, fern) and laws.keeps_sealed_air(old fern, fern)
     invariant has_moved
       or every done in fern.pegs[..at] { laws.is_settled(fern, laws.chamber(fern, done)) }
 
@@ -41,16 +41,4 @@ pub fn play_beat(edit fern: Fern, number: Int, is_blowing: Bool) -> Bool {
   }
 
   has_moved
-}
-
-// Only air has moved, and each pinched branch that has no pinhole has exactly the units that it
-// had.
-pub spec fn has_kept_sealed_air(before: Fern, after: Fern) -> Bool {
-  identical(after.plant, before.plant)
-    and after.pegs == before.pegs
-    and after.holes == before.holes
-    and every peg in before.pegs {
-      is_pricked = any hole in before.holes { before.plant.is_within(hole, peg) }
-      is_pricked or units_behind(after, peg) == units_behind(before, peg)
-    }
 }

@@ -1,5 +1,5 @@
 // What a child can do to the shape of her own fern, and when she can't.
-import ./fern { Fern, has_only_grown, has_only_lost, units_behind }
+import ./fern { Fern, has_only_grown, has_only_lost }
 import ./garden
 import ./laws
 import ./plant { Plant, Spring }
@@ -15,12 +15,12 @@ pub table Craft | label: Str {
   snip          | "Snip"
 }
 
-pub table Refusal  | reason: Str {
-  no_room_for_stem | "There's only room for three stems."
-  bud_taken        | "That bud has a frond already."
-  has_peg          | "That has a peg in it. Release the peg first."
-  holds_sealed_air | "That frond is holding air behind a peg. Release the peg first."
-  last_stem        | "A fern needs at least one stem."
+pub table Refusal   | reason: Str {
+  no_room_for_stem  | "There's only room for three stems."
+  bud_taken         | "That bud has a frond already."
+  has_peg           | "That has a peg in it. Release the peg first."
+  holds_pinched_air | "That frond is holding air behind a peg. Release the peg first."
+  last_stem         | "A fern needs at least one stem."
 }
 
 pub fn seedling() -> Fern { Fern(plant_of([Stem { place: :middle, spring: :green }])) }
@@ -62,13 +62,11 @@ pub fn paint(fern: Fern, id: Size, spring: Spring) -> Rebuilt {
 
 pub fn snip(fern: Fern, id: Size) -> Rebuilt {
   require id < fern.air.size
-  spec holds_sealed_air = laws.chamber(fern, id) != laws.mouthpiece and units_behind(fern, id) > 0
-  spec is_last_stem = fern.plant.coils[id].parent is none and fern.plant.stem_count() == 1
-  claim fails == (laws.has_peg_within(fern, id) or holds_sealed_air or is_last_stem)
+  claim fails == laws.must_stay(fern, id)
   claim if succeeds { result.at == id and has_only_lost(fern, result.fern, id) }
 
   if fern.plant.coils[id].parent is none and fern.plant.stem_count() == 1 { fail Refusal.last_stem }
   if fern.is_pinched_within(id) { fail Refusal.has_peg }
-  if not fern.reaches_mouth(id) and fern.branch_air(id) > 0 { fail Refusal.holds_sealed_air }
+  if not fern.reaches_mouth(id) and fern.branch_air(id) > 0 { fail Refusal.holds_pinched_air }
   Rebuilt { fern: fern.pruned(id), craft: :snip, at: id }
 }

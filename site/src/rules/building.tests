@@ -33,7 +33,7 @@ test "growing, painting and snipping behind a peg keep its count, with the frond
   rest(edit fern, 108)
   expect gauges(fern) == "green 40/40, blue 34/34, violet 34/50, pink 0/18"
 
-  expect snip(fern, on_bud(fern, yellow)) fails :holds_sealed_air
+  expect snip(fern, on_bud(fern, yellow)) fails :holds_pinched_air
   fern = snip(fern, on_bud(fern, pink)).fern
   expect fern.branch_air(0) == 108
   fern.prick(on_bud(fern, yellow))

@@ -1,6 +1,7 @@
 // The air in a plant. It moves one whole unit at a time, and only the methods here can move it.
 import ./laws {
-  chamber, could_open, is_beyond_hole, is_next_to_open, mouthpiece, opens_weakest_first, strength,
+  chamber, could_open, is_beyond_hole, is_next_to_open, keeps_pinched_air, mouthpiece,
+  opens_weakest_first, strength, units_behind,
 }
 import ./plant { Plant, Spring, renumbered }
 import ./ranking { lowest }
@@ -32,7 +33,7 @@ pub type Fern {
   claim every method {
     identical(@plant, old @plant) and opens_weakest_first(old self, self)
   }
-  claim every method except [leak] { keeps_sealed_air(old self, self) }
+  claim every method except [leak] { keeps_pinched_air(old self, self) }
   claim every method except [release] {
     every peg in old @pegs { @pegs.has(peg) }
   }
@@ -156,18 +157,9 @@ fn Fern.stiffest(self, is_candidate: fn(Int) -> Bool) -> Int? {
   lowest(@air.size, is_candidate, id => -@pressure(id))
 }
 
-// Every branch that was sealed still has exactly the units that it had.
-spec fn keeps_sealed_air(before: Fern, after: Fern) -> Bool {
-  every peg in before.pegs { units_behind(after, peg) == units_behind(before, peg) }
-}
-
-pub spec fn units_behind(fern: Fern, peg: Int) -> Int {
-  fern.air[peg..fern.plant.coils[peg].branch_end].sum()
-}
-
 // Blows in one unit, and returns the coil that took it, if any had room.
 pub fn Fern.blow(edit self) -> Int? {
-  claim opens_weakest_first(old self, self) and keeps_sealed_air(old self, self)
+  claim opens_weakest_first(old self, self) and keeps_pinched_air(old self, self)
   claim @air.sum() == old @air.sum() + (if result is none { 0 } else { 1 })
   claim match result {
     some(id) => laws.changes_one_coil(old self, self, id, 1) and chamber(self, id) == mouthpiece
@@ -183,7 +175,7 @@ pub fn Fern.blow(edit self) -> Int? {
 
 // Lets one unit out of the mouthpiece, and returns the coil that gave it up, if any could.
 pub fn Fern.exhale(edit self) -> Int? {
-  claim opens_weakest_first(old self, self) and keeps_sealed_air(old self, self)
+  claim opens_weakest_first(old self, self) and keeps_pinched_air(old self, self)
   claim @air.sum() == old @air.sum() - (if result is none { 0 } else { 1 })
   claim match result {
     some(id) => laws.changes_one_coil(old self, self, id, -1) and chamber(self, id) == mouthpiece
@@ -205,7 +197,7 @@ pub fn Fern.exhale(edit self) -> Int? {
 // Behind a peg, a stiff spring squeezes one unit into a weaker one. Returns whether any moved.
 pub fn Fern.settle(edit self, peg: Int) -> Bool {
   require 0 <= peg < @air.size
-  claim opens_weakest_first(old self, self) and keeps_sealed_air(old self, self)
+  claim opens_weakest_first(old self, self) and keeps_pinched_air(old self, self)
   claim @air.sum() == old @air.sum()
   claim result or (laws.is_settled(self, chamber(self, peg)) and identical(self, old self))
   claim if result {

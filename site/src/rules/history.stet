@@ -1,8 +1,6 @@
 // The steps that a child can take back, and how each is undone.
 import ./building { Rebuilt }
-import ./fern {
-  Cutting, Fern, LeftOut, has_only_gained, has_only_lost, is_undisturbed, units_behind,
-}
+import ./fern { Cutting, Fern, LeftOut, has_only_gained, has_only_lost, is_undisturbed }
 import ./garden
 import ./laws
 import ./plant { Spring }
@@ -65,11 +63,6 @@ spec fn has_only_undone(before: Fern, after: Fern, step: Step) -> Bool {
   }
 }
 
-spec fn is_kept_by_a_peg(fern: Fern, id: Int) -> Bool {
-  laws.has_peg_within(fern, id)
-    or (laws.chamber(fern, id) != laws.mouthpiece and units_behind(fern, id) > 0)
-}
-
 // The newest step is last.
 pub type History { pub readonly steps: List<Step> = [] }
   claim @steps.size <= 20
@@ -97,10 +90,7 @@ pub fn History.undo(edit self, fern: Fern) -> Undone {
     has_only_undone(fern, result.fern, step) and result.fern.holes.size <= 4
   }
 
-  claim fails
-    == (step is :grow(at)
-      and (is_kept_by_a_peg(fern, at)
-        or (fern.plant.coils[at].parent is none and fern.plant.stem_count() == 1)))
+  claim fails == (step is :grow(at) and laws.must_stay(fern, at))
 
   undone = take_back(fern, @steps[@steps.size - 1])
   _ = @steps.pop()

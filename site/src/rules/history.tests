@@ -16,7 +16,7 @@ fn recorded(edit history: History, before: Fern, rebuilt: Rebuilt) -> Fern {
 }
 
 test "what she grew waits for its peg, or its stem's, to be released" {
-  (peg, refusal) = each((26, building.Refusal.has_peg), (0, building.Refusal.holds_sealed_air))
+  (peg, refusal) = each((26, building.Refusal.has_peg), (0, building.Refusal.holds_pinched_air))
   var history = History()
   before = five_fronds()
   grown = building.grow_frond(before, 0, Frond { bud: 9, size: :large, spring: :pink })
@@ -84,7 +84,7 @@ fn modeled_undo(now: [Part], before: [Part]) -> List<Part>? {
 fn check_undo(edit play: Play, edit history: History, edit past: List<List<Part>>) {
   now = parts_of(play.fern)
   expected = modeled_undo(now, past[past.size - 1]) else {
-    expect history.undo(play.fern) fails :has_peg | :holds_sealed_air
+    expect history.undo(play.fern) fails :has_peg | :holds_pinched_air
     return
   }
 

@@ -1,6 +1,6 @@
 // One of a child's ferns, as it's saved in her browser.
 import json { Json }
-import ./fern { Fern, units_behind }
+import ./fern { Fern }
 import ./garden
 import ./laws
 import ./shape { Stem, is_buildable, plant_of, stems_of }
@@ -78,7 +78,7 @@ pub fn with_pinched_air(fern: Fern, kept: Keepsake) -> Fern {
 pub fn snapped_back(fern: Fern) -> Fern {
   claim identical(result.plant, fern.plant)
   claim result.pegs == fern.pegs and result.holes == fern.holes
-  claim every peg in fern.pegs { units_behind(result, peg) == units_behind(fern, peg) }
+  claim laws.keeps_pinched_air(fern, result)
   claim every id, units in fern.air {
     laws.chamber(fern, id) == laws.mouthpiece or result.air[id] == units
   }

@@ -178,9 +178,39 @@ pub spec fn has_peg_within(fern: Fern, stem: Int) -> Bool {
   any peg in fern.pegs { stem <= peg < fern.plant.coils[stem].branch_end }
 }
 
-// The coil is pinched, and its branch has no pinhole.
+// The units in a coil and in all that grows from it.
+pub spec fn units_behind(fern: Fern, peg: Int) -> Int {
+  fern.air[peg..fern.plant.coils[peg].branch_end].sum()
+}
+
+// A branch is pinched if it has a peg at its foot. It's sealed only if it also has no pinhole.
 pub spec fn is_sealed(fern: Fern, id: Int) -> Bool {
   fern.pegs.has(id) and not any hole in fern.holes { id <= hole < fern.plant.coils[id].branch_end }
+}
+
+// Rule 3: each branch that was sealed has exactly the units that it had.
+pub spec fn keeps_sealed_air(before: Fern, after: Fern) -> Bool {
+  every peg in before.pegs {
+    if is_sealed(before, peg) { units_behind(after, peg) == units_behind(before, peg) }
+  }
+}
+
+// So does each that was pinched, even with a pinhole. Only a leak falls short of this.
+pub spec fn keeps_pinched_air(before: Fern, after: Fern) -> Bool {
+  every peg in before.pegs { units_behind(after, peg) == units_behind(before, peg) }
+}
+
+pub spec fn keeps_plant_and_tools(before: Fern, after: Fern) -> Bool {
+  identical(after.plant, before.plant) and after.pegs == before.pegs and after.holes == before.holes
+}
+
+// Whether the branch can't be taken off: it has a peg in it, holds air behind one, or is the last
+// stem.
+pub spec fn must_stay(fern: Fern, id: Int) -> Bool {
+  coils = fern.plant.coils
+  holds_pinched_air = chamber(fern, id) != mouthpiece and units_behind(fern, id) > 0
+  is_last_stem = coils[id].parent is none and coils.count(coil => coil.parent is none) == 1
+  has_peg_within(fern, id) or holds_pinched_air or is_last_stem
 }
 
 // Each coil that isn't pinched off is curled right up, or as far as a peg lets it.

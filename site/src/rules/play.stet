@@ -1,5 +1,5 @@
 // A fern that's being played with, in real time.
-import ./beat { beats_per_leak, has_kept_sealed_air, play_beat }
+import ./beat { beats_per_leak, play_beat }
 import ./fern { Fern, differs_only_at }
 import ./laws
 
@@ -39,7 +39,7 @@ pub fn Play.new(take fern: Fern, kit: Kit, seconds_to_fill: F64) -> Play {
 }
 
 pub fn Play.advance(edit self, seconds: F64, is_blowing: Bool) {
-  claim has_kept_sealed_air(old @fern, @fern)
+  claim laws.keeps_plant_and_tools(old @fern, @fern) and laws.keeps_sealed_air(old @fern, @fern)
 
   @beats_due += seconds * @pace * (if is_blowing { 1.0 } else { snap_speed })
   while @beats_due >= 1.0 {

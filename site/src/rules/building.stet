@@ -1,12 +1,14 @@
 // What a child can do to the shape of her own fern, and when she can't.
 import ./fern { Fern, has_only_grown, has_only_lost }
-import ./garden
 import ./laws
 import ./plant { Plant, Spring }
-import ./play { Play }
+import ./play { Kit, Play }
 import ./shape { Frond, Place, Site, Stem, coil_at, opening_of, plant_of }
 
 const seconds_to_fill = 8.0
+
+// A saved fern that uses more than this doesn't open, so it mustn't shrink.
+pub const kit = Kit { pegs: 8, pins: 4 }
 
 // These change a fern's shape, so they're only for a child's own.
 pub table Craft | label: Str {
@@ -29,7 +31,7 @@ pub fn seedling() -> Fern { Fern(plant_of([Stem { place: :middle, spring: :green
 pub fn play_with(take fern: Fern) -> Play {
   claim identical(result.fern, fern) and result.kit.pegs == 8 and result.kit.pins == 4
 
-  Play(fern, garden.kit, seconds_to_fill)
+  Play(fern, kit, seconds_to_fill)
 }
 
 // A fern after a change, what the change was, and the number of the first coil that it was made to.
@@ -65,7 +67,7 @@ pub fn snip(fern: Fern, id: Size) -> Rebuilt {
   claim fails == laws.must_stay(fern, id)
   claim if succeeds { result.at == id and has_only_lost(fern, result.fern, id) }
 
-  if fern.plant.coils[id].parent is none and fern.plant.stem_count() == 1 { fail Refusal.last_stem }
+  if fern.plant.coils[id].parent is none and fern.plant.has_one_stem() { fail Refusal.last_stem }
   if fern.is_pinched_within(id) { fail Refusal.has_peg }
   if not fern.reaches_mouth(id) and fern.branch_air(id) > 0 { fail Refusal.holds_pinched_air }
   Rebuilt { fern: fern.pruned(id), craft: :snip, at: id }

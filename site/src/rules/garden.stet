@@ -7,7 +7,7 @@ import ./play { Kit, Play }
 
 const seconds_to_fill = 10.0
 
-pub const kit = Kit { pegs: 8, pins: 4 }
+const kit = Kit { pegs: 8, pins: 4 }
 
 pub table Species | label: Str       | habit: Str {
   lady            | "Lady fern"      | "Its leaflets are weakest, so each frond opens before the stem moves on."
@@ -65,7 +65,8 @@ fn grow_stem(
     length = (longest - (longest - 4.0) * height.pow(1.4)).to_int_clamped(3, 30)
     for side in [-1.0, 1.0] {
       spring = frond_spring(edit rng, species)
-      sides.push(Sprout { ..grow_frond(species, spring, length, side, height), opening })
+      frond = grow_frond(spring, length, side, height, at => leaflet_spring(species, spring, at))
+      sides.push(Sprout { ..frond, opening })
     }
 
     opening += 3 + length / 4
@@ -76,11 +77,18 @@ fn grow_stem(
 
 // A frond that's all of one color. At the usual length it holds 50 units, with its leaflets.
 pub fn plain_frond(spring: Spring, side: F64, height: F64, length: Int = 14) -> Sprout {
-  grow_frond(:harlequin, spring, length, side, height)
+  grow_frond(spring, length, side, height, _ => spring)
 }
 
 // A frond's side is -1 or 1, and its height goes from 0 at the foot of its stem to 1 at the tip.
-fn grow_frond(species: Species, spring: Spring, length: Int, side: F64, height: F64) -> Sprout {
+// `leaflet_at` gives a leaflet's spring, by how far along the frond it is, from 0 to 1.
+fn grow_frond(
+  spring: Spring,
+  length: Int,
+  side: F64,
+  height: F64,
+  leaflet_at: fn(F64) -> Spring,
+) -> Sprout {
   bulk = 0.55 + F64(length) / 40.0
   var sides = List<Sprout>()
   for opening in 1..length - 1 {
@@ -94,7 +102,7 @@ fn grow_frond(species: Species, spring: Spring, length: Int, side: F64, height: 
       scale: bulk * (0.9 - 0.42 * along * along),
     }
 
-    sides.push(Sprout { opening, length: 3, spring: leaflet_spring(species, spring, along), form })
+    sides.push(Sprout { opening, length: 3, spring: leaflet_at(along), form })
   }
 
   form = Form {

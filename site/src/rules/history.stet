@@ -1,7 +1,6 @@
 // The steps that a child can take back, and how each is undone.
 import ./building { Rebuilt }
 import ./fern { Cutting, Fern, LeftOut, has_only_gained, has_only_lost, is_undisturbed }
-import ./garden
 import ./laws
 import ./plant { Spring }
 
@@ -33,7 +32,7 @@ fn take_back(fern: Fern, step: Step) -> Undone {
     :grow(at) => Undone { fern: building.snip(fern, at).fern, at }
     :paint(at, was) => Undone { fern: building.paint(fern, at, was).fern, at }
     :snip(cutting) => {
-      back = fern.rejoined(cutting, garden.kit.pins - fern.holes.size)
+      back = fern.rejoined(cutting, building.kit.pins - fern.holes.size)
       Undone { fern: back.fern, at: cutting.at, left_out: back.left_out }
     }
   }
@@ -83,7 +82,7 @@ pub fn History.record(edit self, before: Fern, rebuilt: Rebuilt) {
 
 // Takes back the newest step. One that's refused stays, to be tried again.
 pub fn History.undo(edit self, fern: Fern) -> Undone {
-  require not @steps.is_empty() and fern.holes.size <= garden.kit.pins
+  require not @steps.is_empty() and fern.holes.size <= building.kit.pins
   spec step = (old @steps)[old @steps.size - 1]
   claim identical(@steps, (old @steps)[..old @steps.size - (if fails { 0 } else { 1 })])
   claim if succeeds {

@@ -1,7 +1,7 @@
 // One of a child's ferns, as it's saved in her browser.
 import json { Json }
+import ./building { kit }
 import ./fern { Fern }
-import ./garden
 import ./laws
 import ./shape { Stem, is_buildable, plant_of, stems_of }
 
@@ -45,7 +45,7 @@ pub fn Keepsake.fern(self) -> Fern? {
   }
 
   if not is_buildable(@stems) { return none }
-  if @pegs.size > garden.kit.pegs or @pins.size > garden.kit.pins { return none }
+  if @pegs.size > kit.pegs or @pins.size > kit.pins { return none }
   fern = try Fern.restored(plant_of(@stems), @air, @pegs, @pins)
   if (@pegs + @pins).any(id => fern.plant.is_leaflet(id)) { none } else { fern }
 }

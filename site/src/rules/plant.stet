@@ -195,7 +195,7 @@ pub fn Plant.sides_of(self, stem: Int) -> List<Int> {
   List.filled_by(@coils.size, id => Int(id)).filter(id => @coils[id].parent == stem)
 }
 
-pub fn Plant.stem_count(self) -> Int { @coils.count(coil => coil.parent is none) }
+pub fn Plant.has_one_stem(self) -> Bool { @coils.count(coil => coil.parent is none) == 1 }
 
 pub fn Plant.capacity(self) -> Int { @coils.sum(coil => coil.length) }
 
@@ -216,8 +216,6 @@ pub fn Plant.name_of(self, id: Int) -> Text {
   frond = "{coil.spring.name} frond {@coils[..id + 1].count(other => other.parent == parent)}"
   if @has_one_stem() { frond } else { "{frond}, {@stem_name(parent)}" }
 }
-
-fn Plant.has_one_stem(self) -> Bool { @stem_count() == 1 }
 
 fn Plant.stem_name(self, id: Int) -> Text {
   if @has_one_stem() { return "main stem" }

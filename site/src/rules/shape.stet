@@ -91,5 +91,5 @@ pub fn name_at(plant: Plant, site: Site) -> Text {
   if coil_at(plant, site) is some(id) { return plant.name_of(id) }
   bud = site.bud else return "{site.place.name} stem"
   name = "bud {bud + 1}"
-  if plant.stem_count() == 1 { name } else { "{name}, {site.place.name} stem" }
+  if plant.has_one_stem() { name } else { "{name}, {site.place.name} stem" }
 }

@@ -1,7 +1,28 @@
-import test_tabs { css }
-import ./driving { open_page, open_workshop, press_all, reopen_workshop }
+import test_tabs { css, open_tab, wait }
+import ./driving { gauges, open_page, open_workshop, press_all, reopen_workshop, seals }
 
 with test_tabs
+
+test "README.md's example of play goes just as it says" {
+  set_time_limit(120s)
+  tab = open_tab("/")
+  tab.set_frame_rate(4)
+  tab.click("My ferns")
+  expect gauges(tab) == "green 0 / 40"
+  press_all(tab, "up up g")
+  tab.key_down("space")
+  wait(9s)
+  expect gauges(tab) == "yellow 34 / 34, green 40 / 40"
+
+  tab.press("p")
+  tab.key_up("space")
+  wait(3s)
+  expect gauges(tab) == "yellow 34 / 34, green 3 / 40"
+  expect seals(tab) == ["34 units", "yellow frond 1"]
+  tab.press("p")
+  wait(3s)
+  expect gauges(tab) == "yellow 0 / 34, green 0 / 40" and seals(tab).is_empty()
+}
 
 test "the page fits a phone" {
   tab = open_page()
